@@ -1,0 +1,67 @@
+// The plain version of Euclid's algorithm, and long numbers to try. These use nothing of the
+// package's own.
+import big { Nat }
+import random { Rng }
+
+// Where the algorithm has got to, with the cofactors that lead there.
+pub data PlainEuclid { larger: Nat, smaller: Nat, u0: Nat, v0: Nat, u1: Nat, v1: Nat, count: Int }
+
+pub fn PlainEuclid.new(larger: Nat, smaller: Nat) -> PlainEuclid {
+  PlainEuclid { larger, smaller, u0: nat(1), v0: nat(0), u1: nat(0), v1: nat(1), count: 0 }
+}
+
+pub fn PlainEuclid.step(edit self) {
+  division = @larger.div_rem(@smaller) else panic("Euclid's algorithm has already ended")
+  self = PlainEuclid {
+    larger: @smaller,
+    smaller: division.remainder,
+    u0: @u1,
+    v0: @v1,
+    u1: @u0.add(division.quotient.mul(@u1)),
+    v1: @v0.add(division.quotient.mul(@v1)),
+    count: @count + 1,
+  }
+}
+
+// Whether the smaller number and the gap between the two are both at least 2^floor_bits.
+pub fn PlainEuclid.is_above(self, floor_bits: Int) -> Bool {
+  @smaller.bit_length() > floor_bits
+    and @larger.checked_sub(@smaller) is some(gap)
+    and gap.bit_length() > floor_bits
+}
+
+pub fn nat(n: u64) -> Nat { Nat.from_u64(n) }
+
+// A number of up to this many words, often with the runs of zeros and ones that carries get wrong.
+pub fn any_nat(edit rng: Rng, words: Int) -> Nat {
+  has_runs = rng.chance(0.5)
+  Nat.from_limbs(List.filled_by(words, _ => match if has_runs { rng.below(6) } else { 5 } {
+    0 => u64(0)
+    1 => u64.max_value()
+    2 => u64(1) << rng.below(64)
+    3 => u64.max_value() >> rng.below(64)
+    else => rng.next()
+  }))
+}
+
+// Two numbers with no common factor, the larger first and of at least this many bits. They're built
+// from their quotients, which lean to the sizes where a guess is most likely to go wrong.
+pub fn coprime_pair(edit rng: Rng, bits: Int) -> (Nat, Nat) {
+  var larger = nat(1), smaller = nat(0)
+  chance_of_large = [0.0, 0.02, 0.3][rng.below(3)]
+  small_limit = [1, 2, 8][rng.below(3)]
+  while larger.bit_length() < bits {
+    quotient = if rng.chance(chance_of_large) {
+      width = [16, 30, 31, 32, 33, 62, 63, 64, 65, 128, rng.below(bits)][rng.below(11)]
+      nat(1).shl(width).add(nat(u64(rng.below(3)))).checked_sub(nat(1)) else nat(1)
+    } else {
+      nat(u64(1 + rng.below(small_limit)))
+    }
+
+    if not quotient.is_zero() {
+      (larger, smaller) = (quotient.mul(larger).add(smaller), larger)
+    }
+  }
+
+  (larger, smaller)
+}
