@@ -65,3 +65,12 @@ pub fn coprime_pair(edit rng: Rng, bits: Int) -> (Nat, Nat) {
 
   (larger, smaller)
 }
+
+pub fn plain_gcd(a: Nat, b: Nat) -> Nat {
+  var larger = a, smaller = b
+  while larger.div_rem(smaller) is some(division) {
+    (larger, smaller) = (smaller, division.remainder)
+  }
+
+  larger
+}

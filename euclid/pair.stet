@@ -1,0 +1,90 @@
+// Two long numbers as arrays of machine words, and the passes that apply guessed steps to them.
+import big { Nat }
+import u128 { U128, mul_wide }
+import ./guess { Steps }
+
+// The lowest word comes first. The shorter number is padded with zeros, so that one loop can run
+// over both.
+pub type Pair { first: List<u64>, second: List<u64> }
+
+// This and `into_numbers` move the words, and don't copy them.
+pub fn Pair.new(take first: Nat, take second: Nat) -> Pair {
+  size = max(first.limbs.size, second.limbs.size)
+  var pair = Pair { first: take first.limbs, second: take second.limbs }
+  pair.first.grow_to(size, 0)
+  pair.second.grow_to(size, 0)
+  pair
+}
+
+pub fn Pair.into_numbers(take self) -> (Nat, Nat) {
+  Pair { first, second } = take self
+  (without_padding(first), without_padding(second))
+}
+
+pub fn Pair.size(self) -> Int { @first.size }
+
+fn without_padding(take words: List<u64>) -> Nat {
+  while words.last() == 0 { words.pop() }
+  Nat { limbs: words }
+}
+
+// Takes as many steps of Euclid's algorithm as the leading words make certain, and returns them.
+// The first number has to be the larger, and stays so. If any steps are taken, the second number
+// and the gap between the two are still at least 2^floor_bits.
+pub fn Pair.take_certain_steps(edit self, floor_bits: Int) -> Steps? {
+  shift = (try @first.last()).leading_zeros()
+  cut = 64 * @first.size - shift - 128
+  steps = try guess.certain_steps(leading(@first, shift), leading(@second, shift), floor_bits - cut)
+
+  if steps.is_odd {
+    subtract_multiples(edit @second, edit @first, steps.v0, steps.u0, steps.v1, steps.u1)
+    swap(edit @first, edit @second)
+  } else {
+    subtract_multiples(edit @first, edit @second, steps.u0, steps.v0, steps.u1, steps.v1)
+  }
+
+  // A pass removes less than a word.
+  if @first.last() == 0 {
+    @first.pop()
+    @second.pop()
+  }
+
+  steps
+}
+
+// The first 128 bits after the top `shift`, with zeros after the end of a short number.
+inline fn leading(words: [u64], shift: Int) -> U128 {
+  require words.size >= 1, 0 <= shift < 64
+
+  top = words[words.size - 1]
+  next = words.get(words.size - 2) else 0
+  third = words.get(words.size - 3) else 0
+  U128 {
+    high: (top <<% shift) | ((next >> 1) >> (63 - shift)),
+    low: (next <<% shift) | ((third >> 1) >> (63 - shift)),
+  }
+}
+
+// Replaces (x, y) with (xx x - xy y, yy y - yx x), in one pass.
+//
+// Over n words, -y is ~y + 1 - 2^(64 n). So the loop only adds: it starts each carry at the
+// multiplier of that 1, and the same amount has to be carried out at the top. Any other carry
+// would mean that a result was negative or too long, which a certain step can't cause.
+fn subtract_multiples(edit x: [u64], edit y: [u64], xx: u64, xy: u64, yx: u64, yy: u64) {
+  require x.size == y.size
+
+  var x_carry = xy, y_carry = yx
+  for i in 0..x.size {
+    new_x = two_products(x[i], xx, ~y[i], xy, x_carry)
+    new_y = two_products(y[i], yy, ~x[i], yx, y_carry)
+    (x[i], x_carry) = (new_x.low, new_x.high)
+    (y[i], y_carry) = (new_y.low, new_y.high)
+  }
+
+  if x_carry != xy or y_carry != yx { panic("a guessed step didn't hold for the whole numbers") }
+}
+
+// This fits in 128 bits, since cofactors are below 2^63.
+inline fn two_products(a: u64, a_cofactor: u64, b: u64, b_cofactor: u64, carry: u64) -> U128 {
+  mul_wide(a, a_cofactor).wrapping_add(mul_wide(b, b_cofactor)).wrapping_add(U128 { low: carry })
+}

@@ -1,0 +1,22 @@
+import random
+import ./plain { PlainEuclid, any_nat, coprime_pair, nat }
+
+test "each pass lands where the plain algorithm does" (seed: u64) {
+  var rng = random.new(seed)
+  (a, b) = coprime_pair(edit rng, 1 + rng.below(500))
+  factor = any_nat(edit rng, rng.below(3)).add(nat(1))
+  floor_bits = rng.below(200)
+
+  var plain = PlainEuclid(a.mul(factor), b.mul(factor))
+  while not plain.smaller.is_zero() {
+    var words = Pair(plain.larger, plain.smaller)
+    plain = PlainEuclid(plain.larger, plain.smaller)
+    if words.take_certain_steps(floor_bits) is some(steps) {
+      while plain.v0 != nat(steps.v0) or plain.v1 != nat(steps.v1) { plain.step() }
+      expect plain.is_above(floor_bits)
+    }
+
+    expect words.into_numbers() == (plain.larger, plain.smaller)
+    plain.step()
+  }
+}
