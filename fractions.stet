@@ -70,6 +70,27 @@ pub fn Fraction.parse(text: Str) -> Fraction fails NotAFraction | DivisionByZero
   }
 }
 
+pub fn Fraction.neg(self) -> Fraction {
+  Fraction { numerator: @numerator.neg(), denominator: @denominator }
+}
+
+pub fn Fraction.add(self, other: Fraction) -> Fraction {
+  sum(self, other.numerator.negative, other.numerator.magnitude, other.denominator)
+}
+
+pub fn Fraction.sub(self, other: Fraction) -> Fraction {
+  sum(self, not other.numerator.negative, other.numerator.magnitude, other.denominator)
+}
+
+pub fn Fraction.mul(self, other: Fraction) -> Fraction {
+  product(self, other.numerator.negative, other.numerator.magnitude, other.denominator)
+}
+
+pub fn Fraction.div(self, divisor: Fraction) -> Fraction fails DivisionByZero {
+  if divisor.numerator.is_zero() { fail DivisionByZero {} }
+  product(self, divisor.numerator.negative, divisor.denominator, divisor.numerator.magnitude)
+}
+
 // Returns the greatest common divisor, by Lehmer's algorithm. If one number is 0, that's the other.
 pub fn gcd(a: Nat, b: Nat) -> Nat { lehmer.gcd(a, b) }
 
@@ -82,9 +103,42 @@ fn in_lowest_terms(is_negative: Bool, numerator: Nat, denominator: Nat) -> Fract
 
   common = gcd(numerator, denominator)
   Fraction {
-    numerator: Integer.from_sign_and_magnitude(is_negative, cancel(numerator, common)),
+    numerator: signed(is_negative, cancel(numerator, common)),
     denominator: cancel(denominator, common),
   }
+}
+
+// Adds a fraction that's given as its parts, in lowest terms. This is Henrici's method (Knuth,
+// 4.5.1): the factor that the denominators share is canceled before anything is multiplied, and
+// the total can then only have factors in common with that one.
+fn sum(x: Fraction, is_negative: Bool, numerator: Nat, denominator: Nat) -> Fraction {
+  common = gcd(x.denominator, denominator)
+  x_rest = cancel(x.denominator, common)
+  left = signed(x.numerator.negative, times_canceled(x.numerator.magnitude, denominator, common))
+  total = left.add(signed(is_negative, numerator.mul(x_rest)))
+
+  still_common = gcd(total.magnitude, common)
+  Fraction {
+    numerator: signed(total.negative, cancel(total.magnitude, still_common)),
+    denominator: times_canceled(x_rest, denominator, still_common),
+  }
+}
+
+// Multiplies by a fraction that's given as its parts, in lowest terms. Each numerator is canceled
+// against the other's denominator first, so the products are no longer than the answer.
+fn product(x: Fraction, is_negative: Bool, numerator: Nat, denominator: Nat) -> Fraction {
+  down = gcd(x.numerator.magnitude, denominator)
+  up = gcd(x.denominator, numerator)
+  magnitude = times_canceled(cancel(x.numerator.magnitude, down), numerator, up)
+  Fraction {
+    numerator: signed(x.numerator.negative != is_negative, magnitude),
+    denominator: times_canceled(cancel(x.denominator, up), denominator, down),
+  }
+}
+
+// Returns a (b / factor), without copying b in the usual case that there's nothing to cancel.
+fn times_canceled(a: Nat, b: Nat, factor: Nat) -> Nat {
+  if is_one(factor) { a.mul(b) } else { a.mul(cancel(b, factor)) }
 }
 
 fn cancel(n: Nat, factor: Nat) -> Nat {
@@ -93,6 +147,10 @@ fn cancel(n: Nat, factor: Nat) -> Nat {
     some(division) if division.remainder.is_zero() => division.quotient
     else => panic("a common divisor didn't divide its number")
   }
+}
+
+fn signed(is_negative: Bool, take magnitude: Nat) -> Integer {
+  Integer.from_sign_and_magnitude(is_negative, magnitude)
 }
 
 fn is_one(n: Nat) -> Bool { n.limbs.size == 1 and n.limbs[0] == 1 }

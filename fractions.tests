@@ -54,3 +54,64 @@ test "other text is refused" {
 test "text may have any number of digits" {
   expect Fraction.parse("{"3".repeat(6000)}/{"9".repeat(6000)}") == Fraction.new(1, 3)
 }
+
+// Two fractions whose parts share long factors in every way that arithmetic has to cancel.
+fn related_fractions(edit rng: Rng) -> (Fraction, Fraction) {
+  factors = List.filled_by(3, _ => any_nat(edit rng, rng.below(3)).add(nat(1)))
+  parts =
+    List.filled_by(4, _ => any_nat(edit rng, rng.below(3)).add(nat(1)).mul(factors[rng.below(3)]))
+  (
+    Fraction.from_integers(
+      parts[0].to_integer().mul_int(rng.between(-3, 3)),
+      parts[1].to_integer(),
+    ),
+    Fraction.from_integers(
+      parts[2].to_integer().mul_int(rng.between(-3, 3)),
+      parts[3].to_integer(),
+    ),
+  )
+}
+
+// The schoolbook formulas, which multiply first.
+fn expect_schoolbook_results(x: Fraction, y: Fraction) {
+  (a, b) = (x.numerator, x.denominator.to_integer())
+  (c, d) = (y.numerator, y.denominator.to_integer())
+  expect x.neg().is_reduced_form_of(a.neg(), b)
+  expect x.add(y).is_reduced_form_of(a.mul(d).add(c.mul(b)), b.mul(d))
+  expect x.sub(y).is_reduced_form_of(a.mul(d).sub(c.mul(b)), b.mul(d))
+  expect x.mul(y).is_reduced_form_of(a.mul(c), b.mul(d))
+  if c.is_zero() {
+    expect x.div(y) fails DivisionByZero {}
+  } else {
+    expect x.div(y).is_reduced_form_of(a.mul(d), b.mul(c))
+  }
+}
+
+test "arithmetic is right for all small fractions" {
+  for a in -4..=4 {
+    for c in -4..=4 {
+      for b in 1..=6 {
+        for d in 1..=6 {
+          expect_schoolbook_results(Fraction.new(a, b), Fraction.new(c, d))
+        }
+      }
+    }
+  }
+}
+
+test "arithmetic is right for long fractions with shared factors" (seed: u64) {
+  var rng = random.new(seed)
+  (x, y) = related_fractions(edit rng)
+  expect_schoolbook_results(x, y)
+
+  // These have to cancel long factors from the total too.
+  expect x.add(y).sub(y) == x
+  expect x.sub(x) == Fraction.from_int(0)
+}
+
+test "the 100th harmonic number" {
+  var total = Fraction.from_int(0)
+  for n in 1..=100 { total = total.add(Fraction.new(1, n)) }
+  expect "{total}"
+    == "14466636279520351160221518043104131447711/2788815009188499086581352357412492142272"
+}
