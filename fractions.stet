@@ -8,6 +8,7 @@ pub module
 import big { Integer, Nat }
 import system
 import ./euclid/lehmer
+import ./order
 
 // A fraction in lowest terms, with a positive denominator. Each number has just one such form, so
 // `==` compares values, and a Fraction can be the key of a Map.
@@ -89,6 +90,16 @@ pub fn Fraction.mul(self, other: Fraction) -> Fraction {
 pub fn Fraction.div(self, divisor: Fraction) -> Fraction fails DivisionByZero {
   if divisor.numerator.is_zero() { fail DivisionByZero {} }
   product(self, divisor.numerator.negative, divisor.denominator, divisor.numerator.magnitude)
+}
+
+// Returns -1, 0 or 1, as this fraction is less than, equal to or greater than the other.
+pub fn Fraction.compare(self, other: Fraction) -> Int {
+  (sign, other_sign) = (@numerator.sign(), other.numerator.sign())
+  if sign != other_sign or sign == 0 { return (sign - other_sign).sign() }
+
+  sign * order.compare_ratios(
+    @numerator.magnitude, @denominator, other.numerator.magnitude, other.denominator,
+  )
 }
 
 // Returns the greatest common divisor, by Lehmer's algorithm. If one number is 0, that's the other.

@@ -80,6 +80,7 @@ fn expect_schoolbook_results(x: Fraction, y: Fraction) {
   expect x.add(y).is_reduced_form_of(a.mul(d).add(c.mul(b)), b.mul(d))
   expect x.sub(y).is_reduced_form_of(a.mul(d).sub(c.mul(b)), b.mul(d))
   expect x.mul(y).is_reduced_form_of(a.mul(c), b.mul(d))
+  expect x.compare(y) == a.mul(d).compare(c.mul(b))
   if c.is_zero() {
     expect x.div(y) fails DivisionByZero {}
   } else {
