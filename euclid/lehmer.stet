@@ -1,6 +1,7 @@
 // Lehmer's algorithm for the greatest common divisor.
-import big { Nat, NatDivision }
+import big { Nat }
 import ./pair { Pair }
+import ./run { divide }
 
 // Returns the greatest common divisor. If one number is 0, that's the other.
 pub fn gcd(a: Nat, b: Nat) -> Nat {
@@ -40,8 +41,4 @@ fn gcd_with_word(larger: Nat, smaller: Nat) -> Nat {
   var remainder: u64 = 0
   for next in reverse larger.limbs { remainder = remainder.div_wide(next, word).1 }
   Nat.from_u64(word.gcd(remainder))
-}
-
-fn divide(dividend: Nat, divisor: Nat) -> NatDivision {
-  dividend.div_rem(divisor) else panic("Euclid's algorithm stops before a remainder of 0")
 }

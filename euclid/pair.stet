@@ -52,6 +52,15 @@ pub fn Pair.take_certain_steps(edit self, floor_bits: Int) -> Steps? {
   steps
 }
 
+// Given a pair of cofactors, (u0, u1) or (v0, v1), makes them include some further steps.
+pub fn Pair.extend_cofactors(edit self, steps: Steps) {
+  (first_carry, second_carry) = add_multiples(edit @first, edit @second, steps)
+  if (first_carry | second_carry) != 0 {
+    @first.push(first_carry)
+    @second.push(second_carry)
+  }
+}
+
 // The first 128 bits after the top `shift`, with zeros after the end of a short number.
 inline fn leading(words: [u64], shift: Int) -> U128 {
   require words.size >= 1, 0 <= shift < 64
@@ -82,6 +91,21 @@ fn subtract_multiples(edit x: [u64], edit y: [u64], xx: u64, xy: u64, yx: u64, y
   }
 
   if x_carry != xy or y_carry != yx { panic("a guessed step didn't hold for the whole numbers") }
+}
+
+// Replaces (x, y) with (u0 x + v0 y, u1 x + v1 y), and returns the words that are carried out.
+fn add_multiples(edit x: [u64], edit y: [u64], steps: Steps) -> (u64, u64) {
+  require x.size == y.size
+
+  var x_carry: u64 = 0, y_carry: u64 = 0
+  for i in 0..x.size {
+    new_x = two_products(x[i], steps.u0, y[i], steps.v0, x_carry)
+    new_y = two_products(x[i], steps.u1, y[i], steps.v1, y_carry)
+    (x[i], x_carry) = (new_x.low, new_x.high)
+    (y[i], y_carry) = (new_y.low, new_y.high)
+  }
+
+  (x_carry, y_carry)
 }
 
 // This fits in 128 bits, since cofactors are below 2^63.
