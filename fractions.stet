@@ -1,12 +1,13 @@
 // Exact fractions of unlimited size.
 //
 //     third = Fraction.new(2, 6)
-//     text = "{third}"  // "1/3"
+//     text = "{third.add(Fraction.parse("0.5"))}"  // "5/6"
 
 pub module
 
 import big { Integer, Nat }
 import system
+import ./closest { closest_ratio }
 import ./euclid/lehmer
 import ./order
 
@@ -34,6 +35,12 @@ pub data NotAFraction {}
 
 NotAFraction is Shown {
   fn text(self) -> Text { "expected a number such as 7, -3/4 or 1.25" }
+}
+
+pub data LimitBelowOne {}
+
+LimitBelowOne is Shown {
+  fn text(self) -> Text { "the limit on a denominator must be at least 1" }
 }
 
 pub fn Fraction.from_int(n: Int) -> Fraction {
@@ -100,6 +107,22 @@ pub fn Fraction.compare(self, other: Fraction) -> Int {
   sign * order.compare_ratios(
     @numerator.magnitude, @denominator, other.numerator.magnitude, other.denominator,
   )
+}
+
+// Returns the closest fraction whose denominator is at most `max_denominator`. Of two that are
+// equally close, it's the one with the smaller denominator, or else the one nearer to zero.
+pub fn Fraction.closest(self, max_denominator: Int) -> Fraction fails LimitBelowOne {
+  if max_denominator < 1 { fail LimitBelowOne {} }
+  @closest_big(Nat.from_u64(u64(max_denominator)))
+}
+
+// The same as `closest`, for a limit of any size.
+pub fn Fraction.closest_big(self, max_denominator: Nat) -> Fraction fails LimitBelowOne {
+  if max_denominator.is_zero() { fail LimitBelowOne {} }
+  if @denominator.compare(max_denominator) <= 0 { return self }
+
+  (magnitude, denominator) = closest_ratio(@numerator.magnitude, @denominator, max_denominator)
+  Fraction { numerator: signed(@numerator.negative, magnitude), denominator }
 }
 
 // Returns the greatest common divisor, by Lehmer's algorithm. If one number is 0, that's the other.

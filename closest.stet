@@ -1,0 +1,46 @@
+// Finds the closest fraction within a limit on its denominator, from the continued fraction.
+import big { Nat }
+import ./euclid/run { Run, divide }
+
+// Returns the numerator and denominator, in lowest terms, of the closest fraction to n/d whose
+// denominator is at most `limit`. n/d has to be in lowest terms itself.
+//
+// The answer is the last convergent within the limit, or else the fraction on the other side of
+// n/d that adds as many of that convergent's parts as will fit to those of the one before. The two
+// are neighbors in the Farey sequence, so nothing within the limit lies between them.
+pub fn closest_ratio(n: Nat, d: Nat, limit: Nat) -> (Nat, Nat) {
+  require not limit.is_zero(), limit.compare(d) < 0
+
+  whole = divide(n, d)
+  state = last_convergent(whole.remainder, d, limit)
+
+  count = divide(minus(limit, state.v0), state.v1).quotient
+  other_denominator = state.v0.add(count.mul(state.v1))
+  other_remainder = minus(state.larger, count.mul(state.smaller))
+
+  // Each is as far from n/d as its remainder over its denominator, divided by d. In a tie, the
+  // convergent has the smaller denominator, or else both are whole and it's the smaller number.
+  if state.smaller.mul(other_denominator).compare(other_remainder.mul(state.v1)) <= 0 {
+    (whole.quotient.mul(state.v1).add(state.u1), state.v1)
+  } else {
+    other_numerator = state.u0.add(count.mul(state.u1))
+    (whole.quotient.mul(other_denominator).add(other_numerator), other_denominator)
+  }
+}
+
+// Runs Euclid's algorithm until one more step would take v1 over the limit. That happens before
+// the remainders run out, since v1 would then be d.
+fn last_convergent(n: Nat, d: Nat, limit: Nat) -> Run {
+  // d is v1 larger + v0 smaller, so v1 can't pass the limit while the remainders are above this.
+  var state = Run(d, n)
+  state.advance(d.bit_length() - limit.bit_length())
+
+  // That leaves only a few steps.
+  loop {
+    division = state.divide()
+    if state.v0.add(division.quotient.mul(state.v1)).compare(limit) > 0 { return state }
+    state.take_step(division)
+  }
+}
+
+fn minus(a: Nat, b: Nat) -> Nat { a.checked_sub(b) else panic("a run went past its limit") }
