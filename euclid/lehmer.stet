@@ -24,8 +24,8 @@ fn reduce(take larger: Nat, take smaller: Nat) -> Nat {
 
     // The next quotient is too large, or too near a whole number, for the leading words to decide.
     if smaller.limbs.size > 1 {
-      remainder = divide(larger, smaller).remainder
-      (larger, smaller) = (smaller, remainder)
+      larger = divide(larger, smaller).remainder
+      swap(edit larger, edit smaller)
     }
   }
 
