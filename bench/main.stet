@@ -3,7 +3,7 @@ import big { Nat }
 import fractions { Fraction }
 import random { Rng }
 
-const lengths = [1, 2, 4, 16, 100, 1000, 10_000]
+const lengths = [1, 2, 4, 16, 100, 1000, 10_000, 100_000]
 
 fn random_nat(edit rng: Rng, words: Int) -> Nat {
   Nat.from_limbs(List.filled_by(words, _ => rng.next()))

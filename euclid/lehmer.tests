@@ -19,6 +19,7 @@ test "it agrees with the plain algorithm on runs of zeros and ones" (seed: u64) 
   a = any_nat(edit rng, rng.below(8)).mul(factor)
   b = any_nat(edit rng, rng.below(8)).mul(factor)
   expect gcd(a, b) == plain_gcd(a, b)
+  expect gcd(a, b, split_bits: 16) == plain_gcd(a, b)
   expect gcd(a, a) == a
   expect gcd(a, a.add(b)) == plain_gcd(a, b)
 }
@@ -28,4 +29,5 @@ test "it finds a planted factor behind awkward quotients" (seed: u64) {
   (a, b) = coprime_pair(edit rng, 1 + rng.below(1500))
   factor = any_nat(edit rng, rng.below(4)).add(nat(1))
   expect gcd(a.mul(factor), b.mul(factor)) == factor
+  expect gcd(a.mul(factor), b.mul(factor), split_bits: 40) == factor
 }

@@ -2,6 +2,9 @@
 import big { Nat, NatDivision }
 import ./pair { Pair }
 
+// A leading part of at least this many bits is worth a run of its own. Below it, passes are faster.
+pub const default_split_bits = 100 * 64
+
 // The remainders that are left of a pair (a, b), and the cofactors that give them, as in Steps.
 // u0/v0 and u1/v1 are the last two convergents of b/a.
 pub data Run { larger: Nat, smaller: Nat, u0: Nat, v0: Nat, u1: Nat, v1: Nat, is_odd: Bool }
@@ -20,11 +23,24 @@ pub fn Run.new(take larger: Nat, take smaller: Nat) -> Run {
 
 // Takes steps for as long as they leave the smaller number, and the gap between the two, at least
 // 2^floor_bits.
-pub fn Run.advance(edit self, floor_bits: Int) {
-  require floor_bits >= 0
+//
+// Tests lower `split_bits`, to take short numbers down the path for long ones.
+pub fn Run.advance(edit self, floor_bits: Int, split_bits: Int = default_split_bits) {
+  require floor_bits >= 0, split_bits >= 1
 
+  half = @larger.bit_length() / 2
   loop {
-    @take_passes(floor_bits)
+    bits = @larger.bit_length()
+    leading_bits = min(min(half, bits), 2 * (bits - floor_bits))
+    if leading_bits < split_bits {
+      @take_passes(floor_bits)
+    } else if take_leading_steps(edit @larger, edit @smaller, leading_bits, split_bits)
+        is some(leading) {
+      @extend_cofactors(leading)
+      continue
+    }
+
+    // The leading bits can't decide the next step.
     if @smaller.bit_length() <= floor_bits { return }
 
     division = @divide()
@@ -49,6 +65,48 @@ pub fn Run.take_step(edit self, take division: NatDivision) {
 
 pub fn divide(dividend: Nat, divisor: Nat) -> NatDivision {
   dividend.div_rem(divisor) else panic("Euclid's algorithm stops at a remainder of 0")
+}
+
+// Lehmer's idea on a larger scale, known as the half-gcd: runs the algorithm halfway down the
+// numbers' leading bits, and applies those steps to the whole numbers with four multiplications.
+// Returns that run, or none if it took no steps.
+//
+// The run stops while its smaller number and its gap are over twice the sum of its cofactors, so
+// the bits that were cut off can't take away half of either. Its steps are therefore certain, and
+// they lower the floor of the whole numbers by at most half of `leading_bits`, rounded up.
+pub fn take_leading_steps(
+  edit larger: Nat,
+  edit smaller: Nat,
+  leading_bits: Int,
+  split_bits: Int,
+) -> Run? {
+  cut = larger.bit_length() - leading_bits
+  var leading = Run(larger.shr(cut), smaller.shr(cut))
+  leading.advance(leading_bits / 2 + 1, split_bits)
+  if leading.v0.is_zero() { return none }
+
+  (a, b) = (larger.low_bits(cut), smaller.low_bits(cut))
+  larger = corrected(leading.larger.shl(cut), leading.u0.mul(a), leading.v0.mul(b), leading.is_odd)
+  smaller =
+    corrected(leading.smaller.shl(cut), leading.v1.mul(b), leading.u1.mul(a), leading.is_odd)
+  if larger.compare(smaller) <= 0 { panic("a guessed step didn't hold for the whole numbers") }
+  leading
+}
+
+// Returns n + (x - y) after an even number of steps, and n - (x - y) after an odd one.
+fn corrected(n: Nat, x: Nat, y: Nat, is_odd: Bool) -> Nat {
+  total = if is_odd { n.add(y).checked_sub(x) } else { n.add(x).checked_sub(y) }
+  total else panic("a guessed step didn't hold for the whole numbers")
+}
+
+fn Run.extend_cofactors(edit self, next: Run) {
+  (@u0, @u1) = next.applied_to_cofactors(@u0, @u1)
+  (@v0, @v1) = next.applied_to_cofactors(@v0, @v1)
+  @is_odd = @is_odd != next.is_odd
+}
+
+fn Run.applied_to_cofactors(self, x: Nat, y: Nat) -> (Nat, Nat) {
+  (@u0.mul(x).add(@v0.mul(y)), @u1.mul(x).add(@v1.mul(y)))
 }
 
 // Applies steps that are guessed from two leading words, until no more are certain.

@@ -22,9 +22,12 @@ fn plain_run(larger: Nat, smaller: Nat, floor_bits: Int) -> Run {
 }
 
 fn expect_plain_steps(larger: Nat, smaller: Nat, floor_bits: Int) {
-  var run = Run(larger, smaller)
-  run.advance(floor_bits)
-  expect run == plain_run(larger, smaller, floor_bits)
+  expected = plain_run(larger, smaller, floor_bits)
+  for split_bits in [1, 16, 150, default_split_bits] {
+    var run = Run(larger, smaller)
+    run.advance(floor_bits, split_bits)
+    expect run == expected
+  }
 }
 
 test "a run takes just the plain steps, for awkward quotients" (seed: u64) {

@@ -1,0 +1,87 @@
+// Checks numbers of up to a few million bits, which take paths that short ones don't, against
+// identities whose answers are known without computing a common divisor.
+import big { Nat }
+import fractions { Fraction }
+import random
+
+data Wrong { what: Text }
+
+fn check(what: Str, holds: Bool) {
+  if not holds { fail Wrong { what } }
+  Console.print("ok: {what}")
+}
+
+fn one() -> Nat { Nat.from_u64(1) }
+
+fn ratio(n: Nat, d: Nat) -> Fraction { Fraction.from_integers(n.to_integer(), d.to_integer()) }
+
+// Returns F(n) and F(n + 1).
+fn fibonacci(n: Int) -> (Nat, Nat) {
+  if n == 0 { return (Nat.zero(), one()) }
+  (a, b) = fibonacci(n / 2)
+  odd = a.mul(a).add(b.mul(b))
+  even = a.mul(b.shl(1).checked_sub(a) else panic("the sequence rises"))
+  if n % 2 == 0 { (even, odd) } else { (odd, even.add(odd)) }
+}
+
+// Every quotient is 1, which takes the most steps.
+fn check_fibonacci() {
+  common = fractions.gcd(fibonacci(3_000_000).0, fibonacci(2_999_000).0)
+  check("gcd(F(m), F(n)) is F(gcd(m, n))", common == fibonacci(1000).0)
+
+  (a, b) = fibonacci(2_000_000)
+  (c, d) = fibonacci(1_000_000)
+  check("the closest to a Fibonacci ratio is another", ratio(b, a).closest_big(c) == ratio(d, c))
+}
+
+// Every quotient is huge, so no guess from leading words is ever certain.
+fn check_all_ones() {
+  check(
+    "gcd(2^m - 1, 2^n - 1) is 2^gcd(m, n) - 1",
+    fractions.gcd(all_ones(987 * 3001), all_ones(610 * 3001)) == all_ones(3001),
+  )
+}
+
+fn all_ones(bits: Size) -> Nat {
+  one().shl(bits).checked_sub(one()) else panic("2^n is positive")
+}
+
+// Powers of different primes have ordinary quotients, and no common factor.
+fn check_powers() {
+  (a, b) = (Nat.from_u64(3).pow(600_000), Nat.from_u64(5).pow(400_000))
+  factor = Nat.from_u64(7).pow(200_000)
+  x = ratio(a.mul(factor), b.mul(factor))
+  check("a long factor is canceled", x.numerator.magnitude == a and x.denominator == b)
+
+  y = ratio(b, factor.mul(Nat.from_u64(15)))
+  check("(x + y) - y is x", x.add(y).sub(y) == x)
+  check("(x y) / y is x", x.mul(y).div(y) == x)
+  check("text is read back", Fraction.parse("{x}") == x)
+
+  // Two fractions with denominators of at most b differ by at least 1 / b^2.
+  nearby = x.add(ratio(one(), b.mul(b).mul(Nat.from_u64(2)).add(one())))
+  check("the last bits decide a comparison", x.compare(nearby) == -1 and nearby.compare(x) == 1)
+  check("a fraction is recovered from one that's very near it", nearby.closest_big(b) == x)
+}
+
+// The `big` library has a gcd of its own, which is quick enough at these lengths.
+fn check_against_library() {
+  var rng = random.new(1), agrees = true
+  for _ in 0..40 {
+    parts = [2000, 2000, 500].map(words => {
+      Nat.from_limbs(List.filled_by(1 + rng.below(words), _ => rng.next()))
+    })
+
+    (a, b) = (parts[0].mul(parts[2]), parts[1].mul(parts[2]))
+    agrees = agrees and fractions.gcd(a, b) == a.gcd(b)
+  }
+
+  check("gcd agrees with the big library's", agrees)
+}
+
+fn main() {
+  check_fibonacci()
+  check_all_ones()
+  check_powers()
+  check_against_library()
+}
