@@ -1,12 +1,19 @@
 // Lehmer's algorithm for the greatest common divisor.
 import big { Nat }
-import ./pair { Pair }
+import ./pair { take_pair }
 import ./run { default_split_bits, divide, take_leading_steps }
+import ./short { gcd_of_short }
 
 // Returns the greatest common divisor. If one number is 0, that's the other.
 pub fn gcd(a: Nat, b: Nat, split_bits: Int = default_split_bits) -> Nat {
-  (larger, smaller) = if a.compare(b) >= 0 { (a, b) } else { (b, a) }
-  if smaller.limbs.size <= 1 { return gcd_with_word(larger, smaller) }
+  if a.compare(b) >= 0 { gcd_in_order(a, b, split_bits) } else { gcd_in_order(b, a, split_bits) }
+}
+
+fn gcd_in_order(larger: Nat, smaller: Nat, split_bits: Int) -> Nat {
+  if smaller.is_zero() { return larger }
+  if smaller.limbs == [1] { return smaller }
+  if larger.limbs.size <= 2 { return gcd_of_short(larger, smaller) }
+  if smaller.limbs.size == 1 { return gcd_with_word(larger, smaller.limbs[0]) }
 
   // Dividing first avoids copying a long number that one step would make short.
   if larger.limbs.size > smaller.limbs.size + 1 {
@@ -17,34 +24,38 @@ pub fn gcd(a: Nat, b: Nat, split_bits: Int = default_split_bits) -> Nat {
 }
 
 fn reduce(take larger: Nat, take smaller: Nat, split_bits: Int) -> Nat {
-  while smaller.limbs.size > 1 {
+  while larger.limbs.size > 2 and not smaller.is_zero() {
     // With no cofactors to keep, passes stay ahead for longer than they do in a Run.
     leading_bits = larger.bit_length() / 3
-    if leading_bits < 2 * split_bits {
-      var words = Pair(larger, smaller)
-      while words.take_certain_steps(0) is not none and words.size() > 1 {}
-      (larger, smaller) = words.into_numbers()
-    } else if take_leading_steps(edit larger, edit smaller, leading_bits, split_bits) is not none {
-      continue
+    has_moved = if leading_bits < 2 * split_bits {
+      take_passes(edit larger, edit smaller)
+    } else {
+      take_leading_steps(edit larger, edit smaller, leading_bits, split_bits) is not none
     }
 
     // The next quotient is too large, or too near a whole number, for the leading words to decide.
-    if smaller.limbs.size > 1 {
+    if not has_moved {
       larger = divide(larger, smaller).remainder
       swap(edit larger, edit smaller)
     }
   }
 
-  gcd_with_word(larger, smaller)
+  if smaller.is_zero() { larger } else { gcd_of_short(larger, smaller) }
 }
 
-fn gcd_with_word(larger: Nat, smaller: Nat) -> Nat {
-  require smaller.limbs.size <= 1
+// Applies guessed steps until two words are left, or none is certain. Returns whether there were
+// any.
+fn take_passes(edit larger: Nat, edit smaller: Nat) -> Bool {
+  var words = take_pair(edit larger, edit smaller), has_moved = false
+  while words.size() > 2 and words.take_certain_steps(0) is not none { has_moved = true }
+  (larger, smaller) = words.into_numbers()
+  has_moved
+}
 
-  word = smaller.limbs.first() else return larger
-  if word == 1 { return smaller }
+fn gcd_with_word(n: Nat, word: u64) -> Nat {
+  require word > 0
 
   var remainder: u64 = 0
-  for next in reverse larger.limbs { remainder = remainder.div_wide(next, word).1 }
+  for next in reverse n.limbs { remainder = remainder.div_wide(next, word).1 }
   Nat.from_u64(word.gcd(remainder))
 }

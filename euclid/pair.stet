@@ -16,6 +16,11 @@ pub fn Pair.new(take first: Nat, take second: Nat) -> Pair {
   pair
 }
 
+// Leaves both numbers at 0.
+pub fn take_pair(edit first: Nat, edit second: Nat) -> Pair {
+  Pair(replace(edit first, Nat.zero()), replace(edit second, Nat.zero()))
+}
+
 pub fn Pair.into_numbers(take self) -> (Nat, Nat) {
   Pair { first, second } = take self
   (without_padding(first), without_padding(second))

@@ -1,6 +1,6 @@
 // Euclid's algorithm on long numbers, keeping the cofactors of all the steps that it has taken.
 import big { Nat, NatDivision }
-import ./pair { Pair }
+import ./pair { take_pair }
 
 // A leading part of at least this many bits is worth a run of its own. Below it, passes are faster.
 pub const default_split_bits = 100 * 64
@@ -122,8 +122,4 @@ fn Run.take_passes(edit self, floor_bits: Int) {
   (@larger, @smaller) = words.into_numbers()
   (@u0, @u1) = us.into_numbers()
   (@v0, @v1) = vs.into_numbers()
-}
-
-fn take_pair(edit first: Nat, edit second: Nat) -> Pair {
-  Pair(replace(edit first, Nat.zero()), replace(edit second, Nat.zero()))
 }

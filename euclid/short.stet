@@ -1,0 +1,37 @@
+// Common divisors of numbers of one or two words. Those fit in registers, where shifting and
+// subtracting is about three times as fast as dividing.
+import big { Nat }
+import u128 { U128 }
+
+// Neither number may be 0.
+pub fn gcd_of_short(a: Nat, b: Nat) -> Nat {
+  require 1 <= a.limbs.size <= 2, 1 <= b.limbs.size <= 2
+
+  if a.limbs.size == 1 and b.limbs.size == 1 { return Nat.from_u64(a.limbs[0].gcd(b.limbs[0])) }
+
+  var x = as_u128(a), y = as_u128(b)
+  twos = x.bit_or(y).trailing_zeros()
+  (x, y) = (odd_part(x), odd_part(y))
+
+  // Stein's binary algorithm. Which number is the smaller can't be predicted, so it's chosen by a
+  // mask and not by a branch.
+  while (x.high | y.high) != 0 and x != y {
+    mask = u64(0) -% u64(Int(x.less(y)))
+    both = U128 { high: mask, low: mask }
+    difference = x.wrapping_sub(y)
+    y = y.wrapping_add(difference.bit_and(both))
+    x = odd_part(difference.bit_xor(both).wrapping_sub(both))
+  }
+
+  common = (if x == y { x } else { U128 { low: x.low.gcd(y.low) } }).shl(twos)
+  Nat.from_limbs([common.low, common.high])
+}
+
+fn as_u128(n: Nat) -> U128 { U128 { high: n.limbs.get(1) else 0, low: n.limbs[0] } }
+
+inline fn odd_part(n: U128) -> U128 {
+  if n.low == 0 { return n.shr(n.trailing_zeros()) }
+
+  shift = n.low.trailing_zeros()
+  U128 { high: n.high >> shift, low: (n.low >> shift) | ((n.high <<% 1) <<% (63 - shift)) }
+}
