@@ -15,6 +15,7 @@ import ./order
 // `==` compares values, and a Fraction can be the key of a Map.
 pub type Fraction { pub readonly numerator: Integer, pub readonly denominator: Nat }
   claim @denominator.value() > 0
+  tested claim euclid_gcd(@numerator.magnitude.value(), @denominator.value()) == 1
 
 Fraction is Equal
 
@@ -44,15 +45,25 @@ LimitBelowOne is Shown {
 }
 
 pub fn Fraction.from_int(n: Int) -> Fraction {
+  claim result.has_value(n, 1)
+
   Fraction { numerator: Integer.from_int(n), denominator: Nat.from_u64(1) }
 }
 
 pub fn Fraction.new(numerator: Int, denominator: Int) -> Fraction fails DivisionByZero {
-  Fraction.from_integers(Integer.from_int(numerator), Integer.from_int(denominator))
+  claim fails == (denominator == 0)
+  claim if succeeds { result.has_value(numerator, denominator) }
+
+  if denominator == 0 { fail DivisionByZero {} }
+  (above, below) = (Integer.from_int(numerator), Integer.from_int(denominator))
+  in_lowest_terms(above.negative != below.negative, above.magnitude, below.magnitude)
 }
 
 pub fn Fraction.from_integers(numerator: Integer, denominator: Integer) -> Fraction
     fails DivisionByZero {
+  claim fails == (denominator.value() == 0)
+  claim if succeeds { result.has_value(numerator.value(), denominator.value()) }
+
   if denominator.is_zero() { fail DivisionByZero {} }
   in_lowest_terms(
     numerator.negative != denominator.negative,
@@ -79,24 +90,77 @@ pub fn Fraction.parse(text: Str) -> Fraction fails NotAFraction | DivisionByZero
 }
 
 pub fn Fraction.neg(self) -> Fraction {
+  claim result.has_value(-@top(), @bottom())
+
   Fraction { numerator: @numerator.neg(), denominator: @denominator }
 }
 
+pub fn Fraction.reciprocal(self) -> Fraction fails DivisionByZero {
+  claim fails == (@top() == 0)
+  claim if succeeds { result.has_value(@bottom(), @top()) }
+
+  if @numerator.is_zero() { fail DivisionByZero {} }
+  Fraction {
+    numerator: signed(@numerator.negative, @denominator),
+    denominator: @numerator.magnitude,
+  }
+}
+
 pub fn Fraction.add(self, other: Fraction) -> Fraction {
-  sum(self, other.numerator.negative, other.numerator.magnitude, other.denominator)
+  claim result.has_value(
+    @top() * other.bottom() + other.top() * @bottom(),
+    @bottom() * other.bottom(),
+  )
+
+  // This is Henrici's method (Knuth, 4.5.1). The factor that the denominators share is canceled
+  // before anything is multiplied, and only that factor can then have any in common with the total.
+  common = gcd(@denominator, other.denominator)
+  rest = cancel(@denominator, common)
+  left =
+    signed(@numerator.negative, times_canceled(@numerator.magnitude, other.denominator, common))
+  right = signed(other.numerator.negative, other.numerator.magnitude.mul(rest))
+  total = left.add(right)
+
+  still_common = gcd(total.magnitude, common)
+  numerator = signed(total.negative, cancel(total.magnitude, still_common))
+  denominator = times_canceled(rest, other.denominator, still_common)
+  prove left.value() * common.value() == @top() * other.bottom()
+  prove right.value() * common.value() == other.top() * @bottom()
+  prove numerator.value() * still_common.value() == total.value()
+  prove denominator.value() * still_common.value() * common.value() == @bottom() * other.bottom()
+  Fraction { numerator, denominator }
 }
 
 pub fn Fraction.sub(self, other: Fraction) -> Fraction {
-  sum(self, not other.numerator.negative, other.numerator.magnitude, other.denominator)
+  claim result.has_value(
+    @top() * other.bottom() - other.top() * @bottom(),
+    @bottom() * other.bottom(),
+  )
+
+  @add(other.neg())
 }
 
 pub fn Fraction.mul(self, other: Fraction) -> Fraction {
-  product(self, other.numerator.negative, other.numerator.magnitude, other.denominator)
+  claim result.has_value(@top() * other.top(), @bottom() * other.bottom())
+
+  // Each numerator is canceled against the other's denominator first, so the products are no longer
+  // than the answer.
+  down = gcd(@numerator.magnitude, other.denominator)
+  up = gcd(@denominator, other.numerator.magnitude)
+  magnitude = times_canceled(cancel(@numerator.magnitude, down), other.numerator.magnitude, up)
+  Fraction {
+    numerator: signed(@numerator.negative != other.numerator.negative, magnitude),
+    denominator: times_canceled(cancel(@denominator, up), other.denominator, down),
+  }
 }
 
 pub fn Fraction.div(self, divisor: Fraction) -> Fraction fails DivisionByZero {
-  if divisor.numerator.is_zero() { fail DivisionByZero {} }
-  product(self, divisor.numerator.negative, divisor.denominator, divisor.numerator.magnitude)
+  claim fails == (divisor.top() == 0)
+  claim if succeeds {
+    result.has_value(@top() * divisor.bottom(), @bottom() * divisor.top())
+  }
+
+  @mul(divisor.reciprocal())
 }
 
 // Returns -1, 0 or 1, as this fraction is less than, equal to or greater than the other.
@@ -126,13 +190,19 @@ pub fn Fraction.closest_big(self, max_denominator: Nat) -> Fraction fails LimitB
 }
 
 // Returns the greatest common divisor, by Lehmer's algorithm. If one number is 0, that's the other.
-pub fn gcd(a: Nat, b: Nat) -> Nat { lehmer.gcd(a, b) }
+pub fn gcd(a: Nat, b: Nat) -> Nat {
+  tested claim result.value() == euclid_gcd(a.value(), b.value())
+
+  lehmer.gcd(a, b)
+}
 
 fn parse_digits(digits: Str) -> Nat fails NotAFraction {
   Nat.parse_decimal(digits, system.no_limit) else fail NotAFraction {}
 }
 
 fn in_lowest_terms(is_negative: Bool, numerator: Nat, denominator: Nat) -> Fraction {
+  claim result.has_value(with_sign(is_negative, numerator), denominator.value())
+
   require not denominator.is_zero()
 
   common = gcd(numerator, denominator)
@@ -142,40 +212,16 @@ fn in_lowest_terms(is_negative: Bool, numerator: Nat, denominator: Nat) -> Fract
   }
 }
 
-// Adds a fraction that's given as its parts, in lowest terms. This is Henrici's method (Knuth,
-// 4.5.1): the factor that the denominators share is canceled before anything is multiplied, and
-// the total can then only have factors in common with that one.
-fn sum(x: Fraction, is_negative: Bool, numerator: Nat, denominator: Nat) -> Fraction {
-  common = gcd(x.denominator, denominator)
-  x_rest = cancel(x.denominator, common)
-  left = signed(x.numerator.negative, times_canceled(x.numerator.magnitude, denominator, common))
-  total = left.add(signed(is_negative, numerator.mul(x_rest)))
-
-  still_common = gcd(total.magnitude, common)
-  Fraction {
-    numerator: signed(total.negative, cancel(total.magnitude, still_common)),
-    denominator: times_canceled(x_rest, denominator, still_common),
-  }
-}
-
-// Multiplies by a fraction that's given as its parts, in lowest terms. Each numerator is canceled
-// against the other's denominator first, so the products are no longer than the answer.
-fn product(x: Fraction, is_negative: Bool, numerator: Nat, denominator: Nat) -> Fraction {
-  down = gcd(x.numerator.magnitude, denominator)
-  up = gcd(x.denominator, numerator)
-  magnitude = times_canceled(cancel(x.numerator.magnitude, down), numerator, up)
-  Fraction {
-    numerator: signed(x.numerator.negative != is_negative, magnitude),
-    denominator: times_canceled(cancel(x.denominator, up), denominator, down),
-  }
-}
-
 // Returns a (b / factor), without copying b in the usual case that there's nothing to cancel.
 fn times_canceled(a: Nat, b: Nat, factor: Nat) -> Nat {
+  claim result.value() * factor.value() == a.value() * b.value() and factor.value() > 0
+
   if is_one(factor) { a.mul(b) } else { a.mul(cancel(b, factor)) }
 }
 
 fn cancel(n: Nat, factor: Nat) -> Nat {
+  claim result.value() * factor.value() == n.value() and factor.value() > 0
+
   if is_one(factor) { return n }
   match n.div_rem(factor) {
     some(division) if division.remainder.is_zero() => division.quotient
@@ -187,4 +233,26 @@ fn signed(is_negative: Bool, take magnitude: Nat) -> Integer {
   Integer.from_sign_and_magnitude(is_negative, magnitude)
 }
 
-fn is_one(n: Nat) -> Bool { n.limbs.size == 1 and n.limbs[0] == 1 }
+fn is_one(n: Nat) -> Bool {
+  claim if result { n.value() == 1 }
+
+  n.limbs.size == 1 and n.limbs[0] == 1
+}
+
+// The claims above are written in terms of these definitions, which are never compiled.
+
+pub spec fn Fraction.top(self) -> Int { @numerator.value() }
+pub spec fn Fraction.bottom(self) -> Int { @denominator.value() }
+
+// Whether the fraction equals n/d.
+pub spec fn Fraction.has_value(self, n: Int, d: Int) -> Bool { @top() * d == n * @bottom() }
+
+spec fn with_sign(is_negative: Bool, n: Nat) -> Int {
+  if is_negative { -n.value() } else { n.value() }
+}
+
+pub spec fn euclid_gcd(a: Int, b: Int) -> Int {
+  decreases max(b, 0)
+
+  if b <= 0 { a } else { euclid_gcd(b, a % b) }
+}

@@ -34,10 +34,13 @@ pub fn Run.advance(edit self, floor_bits: Int, split_bits: Int = default_split_b
     leading_bits = min(min(half, bits), 2 * (bits - floor_bits))
     if leading_bits < split_bits {
       @take_passes(floor_bits)
-    } else if take_leading_steps(edit @larger, edit @smaller, leading_bits, split_bits)
-        is some(leading) {
-      @extend_cofactors(leading)
-      continue
+    } else {
+      // allow(may-not-terminate): each level of the recursion has at most half the bits of the last.
+      steps = take_leading_steps(edit @larger, edit @smaller, leading_bits, split_bits)
+      if steps is some(leading) {
+        @extend_cofactors(leading)
+        continue
+      }
     }
 
     // The leading bits can't decide the next step.

@@ -16,12 +16,15 @@ fn one() -> Nat { Nat.from_u64(1) }
 fn ratio(n: Nat, d: Nat) -> Fraction { Fraction.from_integers(n.to_integer(), d.to_integer()) }
 
 // Returns F(n) and F(n + 1).
-fn fibonacci(n: Int) -> (Nat, Nat) {
-  if n == 0 { return (Nat.zero(), one()) }
-  (a, b) = fibonacci(n / 2)
-  odd = a.mul(a).add(b.mul(b))
-  even = a.mul(b.shl(1).checked_sub(a) else panic("the sequence rises"))
-  if n % 2 == 0 { (even, odd) } else { (odd, even.add(odd)) }
+fn fibonacci(n: u64) -> (Nat, Nat) {
+  var a = Nat.zero(), b = one()
+  for bit in reverse 0..n.bit_width() {
+    odd = a.mul(a).add(b.mul(b))
+    even = a.mul(b.shl(1).checked_sub(a) else panic("the sequence rises"))
+    (a, b) = if ((n >> bit) & 1) == 0 { (even, odd) } else { (odd, even.add(odd)) }
+  }
+
+  (a, b)
 }
 
 // Every quotient is 1, which takes the most steps.
