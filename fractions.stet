@@ -165,6 +165,8 @@ pub fn Fraction.div(self, divisor: Fraction) -> Fraction fails DivisionByZero {
 
 // Returns -1, 0 or 1, as this fraction is less than, equal to or greater than the other.
 pub fn Fraction.compare(self, other: Fraction) -> Int {
+  tested claim result == sign_of(@top() * other.bottom() - other.top() * @bottom())
+
   (sign, other_sign) = (@numerator.sign(), other.numerator.sign())
   if sign != other_sign or sign == 0 { return (sign - other_sign).sign() }
 
@@ -182,6 +184,17 @@ pub fn Fraction.closest(self, max_denominator: Int) -> Fraction fails LimitBelow
 
 // The same as `closest`, for a limit of any size.
 pub fn Fraction.closest_big(self, max_denominator: Nat) -> Fraction fails LimitBelowOne {
+  tested claim fails == (max_denominator.value() == 0)
+  tested claim if succeeds { result.bottom() <= max_denominator.value() }
+
+  // A test can't try every denominator of a long limit, so this is about the largest 20.
+  tested claim if succeeds {
+    every below in 0..20 {
+      max_denominator.value() <= below
+        or not @has_closer_than(result, max_denominator.value() - below)
+    }
+  }
+
   if max_denominator.is_zero() { fail LimitBelowOne {} }
   if @denominator.compare(max_denominator) <= 0 { return self }
 
@@ -246,6 +259,17 @@ pub spec fn Fraction.bottom(self) -> Int { @denominator.value() }
 
 // Whether the fraction equals n/d.
 pub spec fn Fraction.has_value(self, n: Int, d: Int) -> Bool { @top() * d == n * @bottom() }
+
+// Whether either of the fractions with this denominator that lie next to this one is closer to it.
+pub spec fn Fraction.has_closer_than(self, found: Fraction, denominator: Int) -> Bool {
+  past = (@top() * denominator).floor_mod(@bottom())
+  error = (@top() * found.bottom() - found.top() * @bottom()).abs()
+  min(past, @bottom() - past) * found.bottom() < error * denominator
+}
+
+pub spec fn sign_of(n: Int) -> Int {
+  if n < 0 { -1 } else if n == 0 { 0 } else { 1 }
+}
 
 spec fn with_sign(is_negative: Bool, n: Nat) -> Int {
   if is_negative { -n.value() } else { n.value() }
