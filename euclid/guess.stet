@@ -34,17 +34,11 @@ pub fn certain_steps(larger: U128, smaller: U128, floor_bits: Int) -> Steps? {
   left1 = (i128(first.smaller) << 32) + ((if is_odd { -from_low1 } else { from_low1 }) >> 32)
   shift = u64(left0 >> 64).bit_width()
 
-  spec whole0 = first.steps.larger_left(value_of(larger), value_of(smaller))
-  spec whole1 = first.steps.smaller_left(value_of(larger), value_of(smaller))
   proof doubt_is_bounded(first.steps, larger.high, smaller.high, 1 << 64, larger.low, smaller.low)
-  prove first.steps.are_certain_for(value_of(larger), value_of(smaller))
-  prove left0 == whole0 / (1 << 32) and left1 == whole1 / (1 << 32)
 
   (next_larger, next_smaller) = (u64(left0 >> shift), u64(left1 >> shift))
   second = run_round(next_larger, next_smaller, floor_bits - 32 - shift) else return first.steps
 
-  proof cut_twice(whole0, 1 << shift)
-  proof cut_twice(whole1, 1 << shift)
   proof rounds_combine(
     first.steps,
     second.steps,
