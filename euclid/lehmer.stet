@@ -2,7 +2,7 @@
 import big { Nat }
 import ./pair { take_pair }
 import ./run { default_split_bits, divide, take_leading_steps }
-import ./short { gcd_of_short }
+import ./short { gcd_of_short, gcd_with_word }
 
 // Returns the greatest common divisor. If one number is 0, that's the other.
 pub fn gcd(a: Nat, b: Nat, split_bits: Int = default_split_bits) -> Nat {
@@ -50,12 +50,4 @@ fn take_passes(edit larger: Nat, edit smaller: Nat) -> Bool {
   while words.size() > 2 and words.take_certain_steps(0) is not none { has_moved = true }
   (larger, smaller) = words.into_numbers()
   has_moved
-}
-
-fn gcd_with_word(n: Nat, word: u64) -> Nat {
-  require word > 0
-
-  var remainder: u64 = 0
-  for next in reverse n.limbs { remainder = remainder.div_wide(next, word).1 }
-  Nat.from_u64(word.gcd(remainder))
 }

@@ -1,7 +1,7 @@
-// Common divisors of numbers of one or two words. Those fit in registers, where shifting and
-// subtracting is about three times as fast as dividing.
+// Common divisors with numbers of one or two words. Those fit in registers, where there are faster
+// ways than dividing.
 import big { Nat }
-import u128 { U128 }
+import u128 { U128, mul_wide }
 
 // Neither number may be 0.
 pub fn gcd_of_short(a: Nat, b: Nat) -> Nat {
@@ -25,6 +25,24 @@ pub fn gcd_of_short(a: Nat, b: Nat) -> Nat {
 
   common = (if x == y { x } else { U128 { low: x.low.gcd(y.low) } }).shl(twos)
   Nat.from_limbs([common.low, common.high])
+}
+
+// Folds n into two words that have the same remainder, with two multiplications for each word.
+pub fn gcd_with_word(n: Nat, word: u64) -> Nat {
+  require word > 1
+
+  // These are 2^64 and 2^128, modulo the word. Their sum is below 2^64, so the fold can't overflow.
+  low_weight = u64(1).div_wide(0, word).1
+  high_weight = low_weight.div_wide(0, word).1
+
+  var folded = U128 {}
+  for next in reverse n.limbs {
+    folded = mul_wide(folded.low, low_weight)
+      .wrapping_add(U128 { low: next })
+      .wrapping_add(mul_wide(folded.high, high_weight))
+  }
+
+  Nat.from_u64(word.gcd((folded.high % word).div_wide(folded.low, word).1))
 }
 
 fn as_u128(n: Nat) -> U128 { U128 { high: n.limbs.get(1) else 0, low: n.limbs[0] } }

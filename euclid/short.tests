@@ -18,3 +18,11 @@ test "a difference may end in a whole word of zeros" {
   expect gcd_of_short(a, b) == nat(3)
   expect gcd_of_short(a, a) == a
 }
+
+test "a word divides its long multiples, and the fold doesn't overflow" (n: Nat, any_word: u64) {
+  all_ones = Nat.from_limbs([u64.max_value(); 6])
+  for word in [max(any_word, 2), (1 << 63) - 1, 1 << 63, (1 << 63) + 1, u64.max_value()] {
+    expect gcd_with_word(n, word) == plain_gcd(n, nat(word))
+    expect gcd_with_word(n.add(all_ones).mul(nat(word)), word) == nat(word)
+  }
+}
