@@ -14,3 +14,11 @@
 4. A comparison is never wrong, however close the two fractions are.
 5. The closest fraction keeps to my limit, and no fraction within that limit is closer.
 6. Dividing by zero is refused, and never gives me a fraction.
+
+## Other rules that a user would notice
+- Zero is 0/1, and has no sign.
+- Text may begin with `+` or `-`, and a decimal may leave out the digits on one side of its point.
+  Spaces, exponents and a sign on the denominator are refused.
+- A fraction that's already within the limit is its own closest. A limit below 1 is always refused.
+- `compare` cancels nothing. If the leading bits can't decide, it multiplies in full, which is much
+  quicker than finding a common divisor.
