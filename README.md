@@ -4,10 +4,10 @@ Exact fractions of unlimited size, as a Stet package. Common factors are cancele
 algorithm, which works out many steps of Euclid's from the leading words, and applies them to the
 whole numbers in one pass.
 
-Add it to a project with `stet add PATH/TO/THIS/FOLDER math/fractions`.
+Add it to a project with `stet add PATH/TO/THIS/FOLDER local/fractions`.
 
 ```stet
-import math/fractions { Fraction }
+import local/fractions { Fraction }
 
 fn main() {
   total = Fraction.new(1, 6).add(Fraction.parse("0.25"))
@@ -64,9 +64,9 @@ These rest on the `big` library's own claims, and are about calls that return.
 - `new`, `from_int` and `from_integers` give the value that was asked for, and `add`, `sub`, `mul`,
   `div`, `neg` and `reciprocal` give the exact answer. They fail just when they would divide by
   zero. That a factor really divides a number is checked each time one is canceled.
-- Steps that are guessed from two leading words keep the common divisors, and leave two positive
-  numbers with the larger first, whatever the other words are. Reading those two words and applying
-  the steps are only tested.
+- Steps that are guessed from two leading words can be undone in whole numbers (their determinant is
+  1 or -1), and leave two positive numbers with the larger first, whatever the other words are.
+  Reading those two words, applying the steps, and that any steps are found at all are only tested.
 
 ## What's checked at run time
 A pass panics if a result would be negative or too long. So do steps from a long leading part, if a
