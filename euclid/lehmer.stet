@@ -17,9 +17,9 @@ fn gcd_in_order(larger: Nat, smaller: Nat, split_bits: Int) -> Nat {
 
   // Dividing first avoids copying a long number that one step would make short.
   if larger.limbs.size > smaller.limbs.size + 1 {
-    reduce(smaller, divide(larger, smaller).remainder, split_bits)
+    reduce(copy smaller, divide(larger, smaller).remainder, split_bits)
   } else {
-    reduce(larger, smaller, split_bits)
+    reduce(copy larger, copy smaller, split_bits)
   }
 }
 
