@@ -127,7 +127,14 @@ pub fn Fraction.add(self, other: Fraction) -> Fraction {
   prove left.value() * common.value() == @top() * other.bottom()
   prove right.value() * common.value() == other.top() * @bottom()
   prove numerator.value() * still_common.value() == total.value()
-  prove denominator.value() * still_common.value() * common.value() == @bottom() * other.bottom()
+  proof canceling_keeps_value(
+    numerator.value(),
+    denominator.value(),
+    still_common.value() * common.value(),
+    @top() * other.bottom() + other.top() * @bottom(),
+    @bottom() * other.bottom(),
+  )
+
   Fraction { numerator, denominator }
 }
 
@@ -279,4 +286,9 @@ pub spec fn euclid_gcd(a: Int, b: Int) -> Int {
   decreases max(b, 0)
 
   if b <= 0 { a } else { euclid_gcd(b, a % b) }
+}
+
+proof fn canceling_keeps_value(n: Int, d: Int, factor: Int, whole_n: Int, whole_d: Int) {
+  require n * factor == whole_n, d * factor == whole_d
+  claim n * whole_d == whole_n * d
 }
