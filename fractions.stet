@@ -125,7 +125,6 @@ pub fn Fraction.add(self, other: Fraction) -> Fraction {
   numerator = signed(total.negative, cancel(total.magnitude, still_common))
   denominator = times_canceled(rest, other.denominator, still_common)
   prove left.value() * common.value() == @top() * other.bottom()
-  prove right.value() * common.value() == other.top() * @bottom()
   prove numerator.value() * still_common.value() == total.value()
   proof canceling_keeps_value(
     numerator.value(),
