@@ -1,154 +1,179 @@
 // Guesses steps of Euclid's algorithm from the two leading words of a pair of long numbers, and
 // keeps only those that are certain to hold whatever the other words are.
-part proofs/guess
+import hint
+import ./leaps { leaps, ratio_bits }
 
-import u128 { U128 }
+// A guess starts from about this many bits of the larger number.
+pub const window_bits = 126
 
-// Two rounds with cofactors below this limit combine to cofactors below 2^63.
-const round_limit: u64 = 1 << 31
+// Every cofactor is smaller than 2^cofactor_bits, which is what a pass has room for.
+pub const cofactor_bits = 49
 
-// Consecutive steps of Euclid's algorithm, collected in four cofactors. An even number of steps
-// turns the pair (a, b) into (u0 a - v0 b, v1 b - u1 a), and an odd number into the negatives of
-// those.
-pub data Steps { u0: u64, v0: u64, u1: u64, v1: u64, is_odd: Bool }
+// Each of the two rounds stops once it has removed this many of its 62 bits.
+const round_bits = 21
 
-// The steps that were taken on a pair of single words, and what they left of the pair.
-data Round { steps: Steps, larger: u64, smaller: u64 }
+// A round's last quotient may take it this many bits further.
+const overshoot_bits = 7
 
-// Returns about 57 bits' worth of steps, or none if not even one step is certain. `larger` and
-// `smaller` are cut from the whole numbers at the same bit, best so that `larger` fills its words.
+// The leading part of a long number. The true value, on the same scale, differs by less than
+// `window_doubt`.
+pub type Window = i128 where -(3 << 125) < it < 3 << 125
+
+pub const window_doubt = 4
+
+// Consecutive steps of Euclid's algorithm, collected in four cofactors. They turn the pair (a, b)
+// into (u0 a + v0 b, u1 a + v1 b). The cofactors' signs alternate, both across and down.
+pub data Steps { u0: Int, v0: Int, u1: Int, v1: Int }
+
+// A remainder of a pair of single words. Its two cofactors share a word, as v 2^32 + u, so that one
+// product updates both.
+data Remainder { value: Int, cofactors: Int }
+
+// Returns about 45 bits' worth of steps, or none if not even one step is certain. `larger` and
+// `smaller` are cut from the whole numbers at the same bit, best so that `larger` fills its window.
 //
 // After the steps, the smaller number and the gap between the two are both at least 2^floor_bits.
 // That's counted from the cut, so it may be negative.
-pub fn certain_steps(larger: U128, smaller: U128, floor_bits: Int) -> Steps? {
-  claim if result is some(steps) { steps.are_certain_for(value_of(larger), value_of(smaller)) }
-  claim if result is some(steps) { steps.v1 < 1 << 63 }
+pub inline fn certain_steps(larger: Window, smaller: Window, floor_bits: Int) -> Steps? {
+  require floor_bits > -(1 << 62)
 
-  first = try run_round(larger.high, smaller.high, floor_bits - 64)
+  tested claim if result is some(steps) { steps.are_certain_for(larger, smaller) }
+  tested claim if result is some(steps) { steps.v1.abs() < 1 << cofactor_bits }
 
-  // The first round used up half of each high word, and the low words refill them.
-  Steps { u0, v0, u1, v1, is_odd } = first.steps
-  from_low0 = i128(u0) * larger.low - i128(v0) * smaller.low
-  from_low1 = i128(v1) * smaller.low - i128(u1) * larger.low
-  left0 = (i128(first.larger) << 32) + ((if is_odd { -from_low0 } else { from_low0 }) >> 32)
-  left1 = (i128(first.smaller) << 32) + ((if is_odd { -from_low1 } else { from_low1 }) >> 32)
-  shift = u64(left0 >> 64).bit_width()
+  (a, b) = try run_round(Int(larger >> 64), Int(smaller >> 64), floor_bits - 64)
+  first = Steps { u0: a.u(), v0: a.v(), u1: b.u(), v1: b.v() }
+  if a.value >> (62 - round_bits) != 0 { return first }
 
-  proof doubt_is_bounded(first.steps, larger.high, smaller.high, 1 << 64, larger.low, smaller.low)
+  // The first round used up the top of each high word, and the low words refill them.
+  (larger_low, smaller_low) = (Int(u64.wrap(larger) >> 1), Int(u64.wrap(smaller) >> 1))
+  (c, d) = run_round(
+    a.refilled(larger_low, smaller_low),
+    b.refilled(larger_low, smaller_low),
+    floor_bits - (64 - round_bits),
+  ) else return first
 
-  (next_larger, next_smaller) = (u64(left0 >> shift), u64(left1 >> shift))
-  second = run_round(next_larger, next_smaller, floor_bits - 32 - shift) else return first.steps
+  both = Steps {
+    u0: c.u() * a.u() + c.v() * b.u(),
+    v0: c.u() * a.v() + c.v() * b.v(),
+    u1: d.u() * a.u() + d.v() * b.u(),
+    v1: d.u() * a.v() + d.v() * b.v(),
+  }
 
-  proof rounds_combine(
-    first.steps,
-    second.steps,
-    value_of(larger),
-    value_of(smaller),
-    next_larger,
-    next_smaller,
-    (1 << shift) * (1 << 32),
-  )
-  followed_by(first.steps, second.steps)
+  if both.v1.abs() < 1 << cofactor_bits { both } else { first }
 }
 
-// Runs Euclid's algorithm on two words, for as long as its steps are certain.
+// Runs Euclid's algorithm on two words, and returns the last two remainders that are certain.
 //
-// Each word stands for a true value that's between 1/2 below it and 3/2 above it. The cofactors
-// multiply that doubt, so a remainder is off by less than twice its `v`. A quotient is right if the
-// true remainder is positive and less than the one before, so the loop stops as soon as the doubt
-// could change either. This is Jebelean's condition, with a wider margin.
-inline fn run_round(larger: u64, smaller: u64, floor_bits: Int) -> Round? {
-  claim if result is some(round) {
-    round.larger == round.steps.larger_left(larger, smaller)
-      and round.smaller == round.steps.smaller_left(larger, smaller)
-      and round.steps.have_margin_for(larger, smaller)
-  }
+// Each word stands for a true value that's within 3/2 of it. The cofactors multiply that doubt, so
+// a remainder is off by less than three times its `v`. The quotients are right if the true
+// remainders are positive and in order. This is Jebelean's condition, with a wider margin.
+inline fn run_round(larger: Int, smaller: Int, floor_bits: Int) -> (Remainder, Remainder)? {
+  if floor_bits >= 62 or smaller < 0 or smaller > larger { return none }
+  floor = 1 << max(floor_bits, 0)
 
-  if floor_bits >= 63 or smaller == 0 or smaller > larger { return none }
-  floor = u64(1) << max(floor_bits, 0)
-
-  var r0 = larger, r1 = smaller, is_odd = false
-  var u0: u64 = 1, v0: u64 = 0, u1: u64 = 0, v1: u64 = 1
+  var (a, b) = as_euclids(likely_remainders(larger, smaller, max(floor, 1 << (62 - round_bits))))
   loop {
-    invariant 0 < r1 <= r0 and v0 <= v1 < round_limit
-    invariant r0 == if is_odd { v0 * smaller - u0 * larger } else { u0 * larger - v0 * smaller }
-    invariant r1 == if is_odd { u1 * larger - v1 * smaller } else { v1 * smaller - u1 * larger }
-    invariant u0 * v1 - v0 * u1 == if is_odd { -1 } else { 1 }
-    invariant if v0 == 0 {
-      u0 == 1 and u1 == 0 and v1 == 1
+    (v0, v1) = (a.v().abs(), b.v().abs())
+    if v0 == 0 { return none }
+    if b.value >= floor + 3 * v1 and a.value - b.value >= floor + 3 * (v0 + v1) { return (a, b) }
+
+    hint.cold_path()
+    (a, b) = (remainder_before(a, b), a)
+  }
+}
+
+// Reduces two words until the larger is below `stop`, or a quotient is very large. The smaller may
+// then be negative, as after any Leap.
+inline fn likely_remainders(larger: Int, smaller: Int, stop: Int) -> (Remainder, Remainder) {
+  require stop >= 1 << (62 - round_bits)
+
+  var a = Remainder { value: larger, cofactors: 1 }
+  var b = Remainder { value: smaller, cofactors: 1 << 32 }
+  while a.value >= stop {
+    index = u64(0).div_wide(u64.wrap(a.value +% b.value), u64(a.value >> ratio_bits)).0
+    leap = leaps[Int(index)]
+    if leap.ab != 0 {
+      (a, b) = (combined(leap.aa, a, leap.ab, b), combined(leap.ba, a, leap.bb, b))
     } else {
-      u0 <= v0 and u0 <= u1 <= v1 and r1 > 2 * v1 and r0 - r1 > 2 * (v0 + v1)
+      divisor = b.without_sign()
+      if divisor.value < stop >> overshoot_bits { break }
+
+      (a, b) = (divisor, combined(1, a, -(a.value / divisor.value), divisor))
     }
-
-    quotient = r0 / r1
-    r2 = r0 % r1
-    v2 = v0 + quotient * v1
-    if v2 >= round_limit or r2 < floor + 2 * v2 or r1 - r2 < floor + 2 * (v1 + v2) { break }
-
-    (u0, u1) = (u1, u0 + quotient * u1)
-    (v0, v1) = (v1, v2)
-    (r0, r1) = (r1, r2)
-    is_odd = not is_odd
   }
 
-  if v0 == 0 { return none }
-  Round { steps: Steps { u0, v0, u1, v1, is_odd }, larger: r0, smaller: r1 }
+  (a, b)
 }
 
-fn followed_by(first: Steps, second: Steps) -> Steps {
-  Steps {
-    u0: second.u0 * first.u0 + second.v0 * first.u1,
-    v0: second.u0 * first.v0 + second.v0 * first.v1,
-    u1: second.u1 * first.u0 + second.v1 * first.u1,
-    v1: second.u1 * first.v0 + second.v1 * first.v1,
-    is_odd: first.is_odd != second.is_odd,
-  }
+// If b is negative, the last quotient was one too large, and Euclid's remainders are a + b and -b.
+// That can't be predicted, so a mask chooses and not a branch.
+inline fn as_euclids(remainders: (Remainder, Remainder)) -> (Remainder, Remainder) {
+  (a, b) = remainders
+  mask = b.value >> 63
+  (
+    Remainder { value: a.value + (mask & b.value), cofactors: a.cofactors + (mask & b.cofactors) },
+    b.without_sign(),
+  )
 }
+
+// Undoes a step. Its quotient is in the cofactors, though near the start one of their two ratios
+// may be too large.
+fn remainder_before(a: Remainder, b: Remainder) -> Remainder {
+  by_v = (b.v() / a.v()).abs()
+  combined(if a.u() == 0 { by_v } else { min(by_v, (b.u() / a.u()).abs()) }, a, 1, b)
+}
+
+// Returns x a + y b. The products may overflow, but the sum is another remainder, and fits.
+inline fn combined(x: Int, a: Remainder, y: Int, b: Remainder) -> Remainder {
+  Remainder { value: x *% a.value +% y *% b.value, cofactors: x *% a.cofactors +% y *% b.cofactors }
+}
+
+inline fn Remainder.without_sign(self) -> Remainder {
+  sign = @value >> 63
+  Remainder { value: (@value ^ sign) - sign, cofactors: (@cofactors ^ sign) - sign }
+}
+
+// Returns this remainder of the whole windows, to `round_bits` more places. The arguments are the
+// 63 bits that follow each high word. The 1 makes up for rounding both products down.
+inline fn Remainder.refilled(self, larger_low: Int, smaller_low: Int) -> Int {
+  from_larger = Int((i128(@u() << (round_bits + 1)) * larger_low) >> 64)
+  from_smaller = Int((i128(@v() << (round_bits + 1)) * smaller_low) >> 64)
+  (@value << round_bits) + (from_larger + from_smaller + 1)
+}
+
+inline fn Remainder.u(self) -> Int { Int(i32.wrap(@cofactors)) }
+inline fn Remainder.v(self) -> Int { (@cofactors + (1 << 31)) >> 32 }
 
 // The claims above are written in terms of these definitions, which are never compiled.
 
-pub spec fn value_of(n: U128) -> Int { n.high * (1 << 64) + n.low }
-
-pub spec fn Steps.larger_left(self, a: Int, b: Int) -> Int {
-  if @is_odd { @v0 * b - @u0 * a } else { @u0 * a - @v0 * b }
-}
-
-pub spec fn Steps.smaller_left(self, a: Int, b: Int) -> Int {
-  if @is_odd { @u1 * a - @v1 * b } else { @v1 * b - @u1 * a }
-}
+pub spec fn Steps.larger_left(self, a: Int, b: Int) -> Int { @u0 * a + @v0 * b }
+pub spec fn Steps.smaller_left(self, a: Int, b: Int) -> Int { @u1 * a + @v1 * b }
 
 // Whether the cofactors are those of at least one step. The determinant means that the steps can be
 // undone in whole numbers, so they keep every common divisor, and add none.
 pub spec fn Steps.are_well_formed(self) -> Bool {
-  @u0 * @v1 - @v0 * @u1 == (if @is_odd { -1 } else { 1 })
-    and @u0 <= @v0
-    and @u0 <= @u1 <= @v1
-    and 1 <= @v0 <= @v1
+  (@u0 * @v1 - @v0 * @u1).abs() == 1
+    and if @v1 > 0 {
+      0 <= @u0 <= -@v0 <= @v1 and @u0 <= -@u1 <= @v1 and @v0 < 0
+    } else {
+      0 <= -@u0 <= @v0 <= -@v1 and -@u0 <= @u1 <= -@v1 and @v0 > 0
+    }
 }
 
 // Jebelean's condition on the leading parts of two numbers. `certain_steps_hold` shows that it's
 // enough.
 pub spec fn Steps.are_certain_for(self, a: Int, b: Int) -> Bool {
   @are_well_formed()
-    and @smaller_left(a, b) > @v1
-    and @larger_left(a, b) - @smaller_left(a, b) > @v0 + @v1
-}
-
-spec fn Steps.have_margin_for(self, a: Int, b: Int) -> Bool {
-  @are_well_formed()
-    and @v1 < round_limit
-    and @smaller_left(a, b) > 2 * @v1
-    and @larger_left(a, b) - @smaller_left(a, b) > 2 * (@v0 + @v1)
+    and @smaller_left(a, b) > 2 * window_doubt * @v1.abs()
+    and @larger_left(a, b) - @smaller_left(a, b) > 2 * window_doubt * (@v0.abs() + @v1.abs())
 }
 
 // Whatever follows the leading parts x and y, and however long it is, certain steps leave two
 // positive numbers with the larger first. A quotient that was too large or too small wouldn't.
 pub proof fn certain_steps_hold(steps: Steps, x: Int, y: Int, unit: Int, x_tail: Int, y_tail: Int) {
-  require steps.are_certain_for(x, y), 0 <= x_tail < unit, 0 <= y_tail < unit
+  require steps.are_certain_for(x, y), max(x_tail.abs(), y_tail.abs()) < window_doubt * unit
 
   spec a = x * unit + x_tail
   spec b = y * unit + y_tail
   claim 0 < steps.smaller_left(a, b) < steps.larger_left(a, b)
-
-  doubt_is_bounded(steps, x, y, unit, x_tail, y_tail)
 }

@@ -1,43 +1,51 @@
-import big { Nat }
+import big { Integer, Nat }
 import random
 import ./plain { PlainEuclid, coprime_pair, nat }
 
-fn two_words(n: Nat) -> U128 {
-  words = n.low_limbs(2)
-  U128 { high: words[1], low: words[0] }
-}
+fn window_of(n: Nat) -> Window { n.to_integer().to_i128() else panic("it fits") }
 
 // Whether the plain algorithm takes just these steps on two whole numbers, and is then still above
 // the floor.
 fn holds_for(steps: Steps, larger: Nat, smaller: Nat, floor_bits: Int) -> Bool {
   var plain = PlainEuclid(larger, smaller)
-  while plain.u0 != nat(steps.u0) or plain.v1 != nat(steps.v1) or plain.v0 != nat(steps.v0) {
+  while plain.u0 != nat(u64(steps.u0.abs()))
+      or plain.v1 != nat(u64(steps.v1.abs()))
+      or plain.v0 != nat(u64(steps.v0.abs())) {
     if plain.smaller.is_zero() { return false }
     plain.step()
   }
 
-  plain.u1 == nat(steps.u1)
-    and steps.is_odd == (plain.count % 2 == 1)
+  plain.u1 == nat(u64(steps.u1.abs()))
+    and (steps.v1 < 0) == (plain.count % 2 == 1)
     and plain.is_above(floor_bits)
 }
 
-// The other words pull a quotient furthest when one number's are all ones and the other's zeros.
-fn holds_for_any_tail(larger: U128, smaller: U128, floor_bits: Int) -> Bool {
+// A window followed by a word that is as far below it, or above it, as a true value can be.
+fn with_tail(window: Window, is_high: Bool) -> Nat {
+  sign = if is_high { 1 } else { -1 }
+  Integer.from_i128(window + sign * window_doubt).shl(64).sub_int(sign).magnitude
+}
+
+// The other bits pull a quotient furthest when they raise one number and lower the other.
+fn holds_for_any_tail(larger: Window, smaller: Window, floor_bits: Int) -> Bool {
   steps = certain_steps(larger, smaller, floor_bits) else return true
-  tails = [0, u64.max_value()]
-  tails.all(
-    larger_tail => tails.all(
-      smaller_tail => holds_for(
+  [false, true].all(
+    is_first_high => [false, true].all(
+      is_second_high => holds_for(
         steps,
-        Nat.from_limbs([larger_tail, larger.low, larger.high]),
-        Nat.from_limbs([smaller_tail, smaller.low, smaller.high]),
+        with_tail(larger, is_first_high),
+        with_tail(smaller, is_second_high),
         floor_bits + 64,
       )
     )
   )
 }
 
-test "guessed steps hold whatever the other words are" (larger: U128, smaller: U128, floor: i8) {
+test "guessed steps hold whatever the other words are" (
+  larger: Window,
+  smaller: Window,
+  floor: i8,
+) {
   expect holds_for_any_tail(larger, smaller, floor)
 }
 
@@ -48,28 +56,28 @@ test "guessed steps hold for awkward quotients" (seed: u64) {
     cut = larger.bit_length()
     floor_bits = if rng.chance(0.5) { 0 } else { rng.below(130) }
     expect holds_for_any_tail(
-      two_words(larger.shl(128).shr(cut)),
-      two_words(smaller.shl(128).shr(cut)),
+      window_of(larger.shl(window_bits).shr(cut)),
+      window_of(smaller.shl(window_bits).shr(cut)),
       floor_bits,
     )
   }
 }
 
-test "a guess usually takes nearly a word's worth of steps" {
+test "a guess usually takes nearly as many steps as a pass has room for" {
   var rng = random.new(1), bits = 0
   for _ in 0..200 {
-    larger = U128 { high: rng.next() | (1 << 63), low: rng.next() }
-    smaller = U128 { high: rng.next() >> 1, low: rng.next() }
-    bits += (certain_steps(larger, smaller, 0)?.v1 else 0).bit_width()
+    larger = Nat.from_limbs([rng.next(), rng.next() | (1 << 63)]).shr(128 - window_bits)
+    smaller = Nat.from_limbs([rng.next(), rng.next() >> 1]).shr(128 - window_bits)
+    bits += u64(certain_steps(window_of(larger), window_of(smaller), 0)?.v1.abs() else 0)
+      .bit_width()
   }
 
-  // Each of the two rounds ends about two bits short of its 31, since it drops its last step.
-  expect bits >= 200 * 56
+  expect bits >= 200 * (cofactor_bits - 5)
 }
 
 test "nothing is guessed when the other words could change the first quotient" {
-  larger = U128 { high: 1 << 63 }
+  larger = i128(1) << (window_bits - 1)
   expect certain_steps(larger, larger, 0) is none
-  expect certain_steps(larger, U128 { high: 1 << 62 }, 0) is none
-  expect certain_steps(larger, U128 { low: 5 }, 0) is none
+  expect certain_steps(larger, larger / 2, 0) is none
+  expect certain_steps(larger, 5, 0) is none
 }

@@ -1,7 +1,7 @@
 // Two long numbers as arrays of machine words, and the passes that apply guessed steps to them.
 import big { Nat }
 import u128 { U128, mul_wide }
-import ./guess { Steps }
+import ./guess { Steps, Window, window_bits }
 
 // The lowest word comes first. The shorter number is padded with zeros, so that one loop can run
 // over both.
@@ -36,16 +36,18 @@ fn without_padding(take words: List<u64>) -> Nat {
 // Takes as many steps of Euclid's algorithm as the leading words make certain, and returns them.
 // The first number has to be the larger, and stays so. If any steps are taken, the second number
 // and the gap between the two are still at least 2^floor_bits.
-pub fn Pair.take_certain_steps(edit self, floor_bits: Int) -> Steps? {
+pub simd fn Pair.take_certain_steps(edit self, floor_bits: Int) -> Steps? {
   shift = (try @first.last()).leading_zeros()
-  cut = 64 * @first.size - shift - 128
+  cut = 64 * @first.size - shift - window_bits
   steps = try guess.certain_steps(leading(@first, shift), leading(@second, shift), floor_bits - cut)
 
-  if steps.is_odd {
-    subtract_multiples(edit @second, edit @first, steps.v0, steps.u0, steps.v1, steps.u1)
+  (u0, v0, u1, v1) =
+    (u64(steps.u0.abs()), u64(steps.v0.abs()), u64(steps.u1.abs()), u64(steps.v1.abs()))
+  if steps.v1 < 0 {
+    subtract_multiples(edit @second, edit @first, v0, u0, v1, u1)
     swap(edit @first, edit @second)
   } else {
-    subtract_multiples(edit @first, edit @second, steps.u0, steps.v0, steps.u1, steps.v1)
+    subtract_multiples(edit @first, edit @second, u0, v0, u1, v1)
   }
 
   // A pass removes less than a word.
@@ -66,8 +68,8 @@ pub fn Pair.extend_cofactors(edit self, steps: Steps) {
   }
 }
 
-// The first 128 bits after the top `shift`, with zeros after the end of a short number.
-inline fn leading(words: [u64], shift: Int) -> U128 {
+// The first bits after the top `shift`, with zeros after the end of a short number.
+inline fn leading(words: [u64], shift: Int) -> Window {
   require words.size >= 1, 0 <= shift < 64
 
   top = words[words.size - 1]
@@ -76,7 +78,7 @@ inline fn leading(words: [u64], shift: Int) -> U128 {
   U128 {
     high: (top <<% shift) | ((next >> 1) >> (63 - shift)),
     low: (next <<% shift) | ((third >> 1) >> (63 - shift)),
-  }
+  }.shr(128 - window_bits).wrap_to_i128()
 }
 
 // Replaces (x, y) with (xx x - xy y, yy y - yx x), in one pass.
@@ -104,8 +106,8 @@ fn add_multiples(edit x: [u64], edit y: [u64], steps: Steps) -> (u64, u64) {
 
   var x_carry: u64 = 0, y_carry: u64 = 0
   for i in 0..x.size {
-    new_x = two_products(x[i], steps.u0, y[i], steps.v0, x_carry)
-    new_y = two_products(x[i], steps.u1, y[i], steps.v1, y_carry)
+    new_x = two_products(x[i], u64(steps.u0.abs()), y[i], u64(steps.v0.abs()), x_carry)
+    new_y = two_products(x[i], u64(steps.u1.abs()), y[i], u64(steps.v1.abs()), y_carry)
     (x[i], x_carry) = (new_x.low, new_x.high)
     (y[i], y_carry) = (new_y.low, new_y.high)
   }

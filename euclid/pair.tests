@@ -12,7 +12,10 @@ test "each pass lands where the plain algorithm does" (seed: u64) {
     var words = Pair(plain.larger, plain.smaller)
     plain = PlainEuclid(plain.larger, plain.smaller)
     if words.take_certain_steps(floor_bits) is some(steps) {
-      while plain.v0 != nat(steps.v0) or plain.v1 != nat(steps.v1) { plain.step() }
+      while plain.v0 != nat(u64(steps.v0.abs())) or plain.v1 != nat(u64(steps.v1.abs())) {
+        plain.step()
+      }
+
       expect plain.is_above(floor_bits)
     }
 

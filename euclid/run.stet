@@ -119,7 +119,7 @@ fn Run.take_passes(edit self, floor_bits: Int) {
   while words.take_certain_steps(floor_bits) is some(steps) {
     us.extend_cofactors(steps)
     vs.extend_cofactors(steps)
-    @is_odd = @is_odd != steps.is_odd
+    @is_odd = @is_odd != (steps.v1 < 0)
   }
 
   (@larger, @smaller) = words.into_numbers()
