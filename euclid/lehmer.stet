@@ -1,6 +1,6 @@
 // Lehmer's algorithm for the greatest common divisor.
 import big { Nat }
-import ./pair { take_pair }
+import ./pair { Pair }
 import ./run { default_split_bits, divide, take_leading_steps }
 import ./short { gcd_of_short, gcd_with_word }
 
@@ -45,9 +45,9 @@ fn reduce(take larger: Nat, take smaller: Nat, split_bits: Int) -> Nat {
 
 // Applies guessed steps until two words are left, or none is certain. Returns whether there were
 // any.
-fn take_passes(edit larger: Nat, edit smaller: Nat) -> Bool {
-  var words = take_pair(edit larger, edit smaller), has_moved = false
-  while words.size() > 2 and words.take_certain_steps(0) is not none { has_moved = true }
-  (larger, smaller) = words.into_numbers()
+simd fn take_passes(edit larger: Nat, edit smaller: Nat) -> Bool {
+  var pair = Pair(larger, smaller), has_moved = false
+  while not pair.is_short() and pair.take_certain_steps(0) is not none { has_moved = true }
+  if has_moved { (larger, smaller) = pair.numbers() }
   has_moved
 }

@@ -1,121 +1,141 @@
-// Two long numbers as arrays of machine words, and the passes that apply guessed steps to them.
+// Two long numbers, and the passes that apply guessed steps to them.
 import big { Nat }
-import u128 { U128, mul_wide }
+import ./digits { base, digit_bits, digits_of, lanes, max_digit, number_of, whole }
 import ./guess { Steps, Window, window_bits }
 
-// The lowest word comes first. The shorter number is padded with zeros, so that one loop can run
-// over both.
-pub type Pair { first: List<u64>, second: List<u64> }
+// Both lists are whole rows of digits, as `digits_of` lays them out. Those above `top` are 0, and
+// the ones at `top` can't both be folded into the digits below.
+pub type Pair { first: List<F64>, second: List<F64>, top: Size }
 
-// This and `into_numbers` move the words, and don't copy them.
-pub fn Pair.new(take first: Nat, take second: Nat) -> Pair {
-  size = max(first.limbs.size, second.limbs.size)
-  var pair = Pair { first: take first.limbs, second: take second.limbs }
-  pair.first.grow_to(size, 0)
-  pair.second.grow_to(size, 0)
+type Row = [F64; lanes]
+
+// A row of sums of products, each split at the base.
+data Halves { low: Row, high: Row }
+
+// Floats near this are a base apart, so adding it rounds a product to its high half.
+const rounder = 1.5 * base * F64(1 << 52)
+
+// The two leading digits of a window are scaled to this many bits.
+const leading_bits = 104
+
+// The numbers have room to grow by `extra_bits`.
+pub fn Pair.new(first: Nat, second: Nat, extra_bits: Size = 0) -> Pair {
+  bits = max(first.bit_length(), second.bit_length())
+  size = (lanes + (bits + extra_bits) / digit_bits + 3).round_up(lanes)
+  var pair = Pair {
+    first: digits_of(first, size),
+    second: digits_of(second, size),
+    top: lanes + bits / digit_bits,
+  }
+
+  pair.fold_top()
   pair
 }
 
-// Leaves both numbers at 0.
-pub fn take_pair(edit first: Nat, edit second: Nat) -> Pair {
-  Pair(replace(edit first, Nat.zero()), replace(edit second, Nat.zero()))
+pub fn Pair.numbers(self) -> (Nat, Nat) {
+  (positive(@first[lanes..=@top]), positive(@second[lanes..=@top]))
 }
 
-pub fn Pair.into_numbers(take self) -> (Nat, Nat) {
-  Pair { first, second } = take self
-  (without_padding(first), without_padding(second))
+fn positive(digits: [F64]) -> Nat {
+  number_of(digits) else panic("a guessed step didn't hold for the whole numbers")
 }
 
-pub fn Pair.size(self) -> Int { @first.size }
-
-fn without_padding(take words: List<u64>) -> Nat {
-  while words.last() == 0 { words.pop() }
-  Nat { limbs: words }
-}
+// Whether both numbers fit in two words, going by their count of digits.
+pub inline fn Pair.is_short(self) -> Bool { @top < lanes + 2 }
 
 // Takes as many steps of Euclid's algorithm as the leading words make certain, and returns them.
 // The first number has to be the larger, and stays so. If any steps are taken, the second number
 // and the gap between the two are still at least 2^floor_bits.
-pub simd fn Pair.take_certain_steps(edit self, floor_bits: Int) -> Steps? {
-  shift = (try @first.last()).leading_zeros()
-  cut = 64 * @first.size - shift - window_bits
-  steps = try guess.certain_steps(leading(@first, shift), leading(@second, shift), floor_bits - cut)
+pub inline fn Pair.take_certain_steps(edit self, floor_bits: Int) -> Steps? {
+  (first, second) = (@first[@top - 3..=@top], @second[@top - 3..=@top])
+  bits = Int(first[3].mul_add(base, first[2]).bits() >> 52) - 1022
+  if not (digit_bits < bits <= leading_bits) { return none }
 
-  (u0, v0, u1, v1) =
-    (u64(steps.u0.abs()), u64(steps.v0.abs()), u64(steps.u1.abs()), u64(steps.v1.abs()))
-  if steps.v1 < 0 {
-    subtract_multiples(edit @second, edit @first, v0, u0, v1, u1)
-    swap(edit @first, edit @second)
-  } else {
-    subtract_multiples(edit @first, edit @second, u0, v0, u1, v1)
-  }
-
-  // A pass removes less than a word.
-  if @first.last() == 0 {
-    @first.pop()
-    @second.pop()
-  }
-
+  scale = 1 << (leading_bits - bits)
+  cut = (@top - 1 - lanes) * digit_bits + bits - window_bits
+  steps = try guess.certain_steps(window(first, scale), window(second, scale), floor_bits - cut)
+  @apply(F64(steps.u0), F64(steps.v0), F64(steps.u1), F64(steps.v1))
   steps
 }
 
 // Given a pair of cofactors, (u0, u1) or (v0, v1), makes them include some further steps.
-pub fn Pair.extend_cofactors(edit self, steps: Steps) {
-  (first_carry, second_carry) = add_multiples(edit @first, edit @second, steps)
-  if (first_carry | second_carry) != 0 {
-    @first.push(first_carry)
-    @second.push(second_carry)
-  }
+pub inline fn Pair.extend_cofactors(edit self, steps: Steps) {
+  @apply(F64(steps.u0).abs(), F64(steps.v0).abs(), F64(steps.u1).abs(), F64(steps.v1).abs())
 }
 
-// The first bits after the top `shift`, with zeros after the end of a short number.
-inline fn leading(words: [u64], shift: Int) -> Window {
-  require words.size >= 1, 0 <= shift < 64
+// Rounding the two low digits down loses less than 1 each, and the digits below them far less.
+inline fn window(digits: [F64], scale: Int) -> Window {
+  require digits.size == 4
 
-  top = words[words.size - 1]
-  next = words.get(words.size - 2) else 0
-  third = words.get(words.size - 3) else 0
-  U128 {
-    high: (top <<% shift) | ((next >> 1) >> (63 - shift)),
-    low: (next <<% shift) | ((third >> 1) >> (63 - shift)),
-  }.shr(128 - window_bits).wrap_to_i128()
+  gap = window_bits - leading_bits
+  leading = (i128(whole(digits[3]) *% scale) <<% digit_bits) +% i128(whole(digits[2])) * scale
+  (leading <<% gap)
+    +% ((i128(whole(digits[1])) * scale) >> (digit_bits - gap))
+    +% ((i128(whole(digits[0])) * scale) >> (2 * digit_bits - gap))
 }
 
-// Replaces (x, y) with (xx x - xy y, yy y - yx x), in one pass.
-//
-// Over n words, -y is ~y + 1 - 2^(64 n). So the loop only adds: it starts each carry at the
-// multiplier of that 1, and the same amount has to be carried out at the top. Any other carry
-// would mean that a result was negative or too long, which a certain step can't cause.
-fn subtract_multiples(edit x: [u64], edit y: [u64], xx: u64, xy: u64, yx: u64, yy: u64) {
-  require x.size == y.size
-
-  var x_carry = xy, y_carry = yx
-  for i in 0..x.size {
-    new_x = two_products(x[i], xx, ~y[i], xy, x_carry)
-    new_y = two_products(y[i], yy, ~x[i], yx, y_carry)
-    (x[i], x_carry) = (new_x.low, new_x.high)
-    (y[i], y_carry) = (new_y.low, new_y.high)
+// Replaces (x, y) with (xx x + xy y, yx x + yy y), in one pass. It starts at the top, so that the
+// processor can get on with the next guess while it finishes.
+inline fn Pair.apply(edit self, xx: F64, xy: F64, yx: F64, yy: F64) {
+  @top += 1
+  var at = @top / lanes * lanes
+  edit xs = @first[..at + lanes]
+  edit ys = @second[..at + lanes]
+  var x = products(xx, row(xs, at), xy, row(ys, at)), y = products(yx, row(xs, at), yy, row(ys, at))
+  while at >= lanes {
+    (x_below, y_below) = (row(xs, at - lanes), row(ys, at - lanes))
+    (next_x, next_y) = (products(xx, x_below, xy, y_below), products(yx, x_below, yy, y_below))
+    store_carried(edit xs[at..at + lanes], x, next_x.high)
+    store_carried(edit ys[at..at + lanes], y, next_y.high)
+    (x, y, at) = (next_x, next_y, at - lanes)
   }
 
-  if x_carry != xy or y_carry != yx { panic("a guessed step didn't hold for the whole numbers") }
+  @fold_top()
 }
 
-// Replaces (x, y) with (u0 x + v0 y, u1 x + v1 y), and returns the words that are carried out.
-fn add_multiples(edit x: [u64], edit y: [u64], steps: Steps) -> (u64, u64) {
-  require x.size == y.size
+inline fn row(digits: [F64], at: Size) -> Row {
+  require at + lanes <= digits.size
 
-  var x_carry: u64 = 0, y_carry: u64 = 0
-  for i in 0..x.size {
-    new_x = two_products(x[i], u64(steps.u0.abs()), y[i], u64(steps.v0.abs()), x_carry)
-    new_y = two_products(x[i], u64(steps.u1.abs()), y[i], u64(steps.v1.abs()), y_carry)
-    (x[i], x_carry) = (new_x.low, new_x.high)
-    (y[i], y_carry) = (new_y.low, new_y.high)
+  var found = [0.0; lanes]
+  for k in 0..lanes { found[k] = digits[at + k] }
+  found
+}
+
+// Works out u a + v b exactly. With cofactors below a quarter of the base, each half is at most
+// the base.
+inline fn products(u: F64, a: Row, v: F64, b: Row) -> Halves {
+  var low = [0.0; lanes], high = [0.0; lanes]
+  for k in 0..lanes {
+    one = u.mul_add(a[k], rounder)
+    both = v.mul_add(b[k], one)
+    low[k] = u.mul_add(a[k], rounder - one) + v.mul_add(b[k], one - both)
+    high[k] = both.mul_add(1.0 / base, -rounder / base)
   }
 
-  (x_carry, y_carry)
+  Halves { low, high }
 }
 
-// This fits in 128 bits, since cofactors are below 2^63.
-inline fn two_products(a: u64, a_cofactor: u64, b: u64, b_cofactor: u64, carry: u64) -> U128 {
-  mul_wide(a, a_cofactor).wrapping_add(mul_wide(b, b_cofactor)).wrapping_add(U128 { low: carry })
+// Adds each high half to the low half of the next digit.
+inline fn store_carried(edit digits: [F64], halves: Halves, high_below: Row) {
+  require digits.size == lanes
+
+  var carried = [0.0; lanes]
+  for k in 0..lanes {
+    carried[k] = if k == 0 { high_below[lanes - 1] } else { halves.high[k - 1] }
+  }
+
+  for k in 0..lanes { digits[k] = halves.low[k] + carried[k] }
+}
+
+// Leading digits that cancel each other are merged, so that the rest show the numbers' size.
+inline fn Pair.fold_top(edit self) {
+  while @top > lanes {
+    x = @first[@top].mul_add(base, @first[@top - 1])
+    y = @second[@top].mul_add(base, @second[@top - 1])
+    if x.abs() > max_digit or y.abs() > max_digit { break }
+
+    (@first[@top], @second[@top]) = (0.0, 0.0)
+    @top -= 1
+    (@first[@top], @second[@top]) = (x, y)
+  }
 }

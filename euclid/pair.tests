@@ -19,7 +19,19 @@ test "each pass lands where the plain algorithm does" (seed: u64) {
       expect plain.is_above(floor_bits)
     }
 
-    expect words.into_numbers() == (plain.larger, plain.smaller)
+    expect words.numbers() == (plain.larger, plain.smaller)
     plain.step()
   }
+}
+
+test "many passes in a row leave the plain remainders and cofactors" (seed: u64) {
+  var rng = random.new(seed)
+  smaller = any_nat(edit rng, rng.below(24))
+  var plain = PlainEuclid(smaller.add(any_nat(edit rng, smaller.limbs.size)), smaller)
+  var words = Pair(plain.larger, plain.smaller), vs = Pair(nat(0), nat(1), 64 * 25)
+  while words.take_certain_steps(0) is some(steps) { vs.extend_cofactors(steps) }
+
+  remainders = words.numbers()
+  while plain.smaller != remainders.1 { plain.step() }
+  expect remainders.0 == plain.larger and vs.numbers() == (plain.v0, plain.v1)
 }

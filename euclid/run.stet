@@ -1,9 +1,9 @@
 // Euclid's algorithm on long numbers, keeping the cofactors of all the steps that it has taken.
 import big { Nat, NatDivision }
-import ./pair { take_pair }
+import ./pair { Pair }
 
 // A leading part of at least this many bits is worth a run of its own. Below it, passes are faster.
-pub const default_split_bits = 100 * 64
+pub const default_split_bits = 500 * 64
 
 // The remainders that are left of a pair (a, b), and the cofactors that give them, as in Steps.
 // u0/v0 and u1/v1 are the last two convergents of b/a.
@@ -113,16 +113,16 @@ fn Run.applied_to_cofactors(self, x: Nat, y: Nat) -> (Nat, Nat) {
 }
 
 // Applies steps that are guessed from two leading words, until no more are certain.
-fn Run.take_passes(edit self, floor_bits: Int) {
-  var words = take_pair(edit @larger, edit @smaller)
-  var us = take_pair(edit @u0, edit @u1), vs = take_pair(edit @v0, edit @v1)
-  while words.take_certain_steps(floor_bits) is some(steps) {
+simd fn Run.take_passes(edit self, floor_bits: Int) {
+  growth = max(@larger.bit_length() - floor_bits, 0) + 1
+  var remainders = Pair(@larger, @smaller), us = Pair(@u0, @u1, growth), vs = Pair(@v0, @v1, growth)
+  while remainders.take_certain_steps(floor_bits) is some(steps) {
     us.extend_cofactors(steps)
     vs.extend_cofactors(steps)
     @is_odd = @is_odd != (steps.v1 < 0)
   }
 
-  (@larger, @smaller) = words.into_numbers()
-  (@u0, @u1) = us.into_numbers()
-  (@v0, @v1) = vs.into_numbers()
+  (@larger, @smaller) = remainders.numbers()
+  (@u0, @u1) = us.numbers()
+  (@v0, @v1) = vs.numbers()
 }
