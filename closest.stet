@@ -1,6 +1,7 @@
 // Finds the closest fraction within a limit on its denominator, from the continued fraction.
 import big { Nat }
-import ./euclid/run { Run, divide }
+import ./arithmetic/quotient { divide }
+import ./euclid/run { Run }
 
 // Returns the numerator and denominator, in lowest terms, of the closest fraction to n/d whose
 // denominator is at most `limit`. n/d has to be in lowest terms itself.

@@ -7,6 +7,7 @@ pub module
 
 import big { Integer, Nat }
 import system
+import ./arithmetic/quotient { divide }
 import ./closest { closest_ratio }
 import ./euclid/lehmer
 import ./order
@@ -242,10 +243,9 @@ fn cancel(n: Nat, factor: Nat) -> Nat {
   claim result.value() * factor.value() == n.value() and factor.value() > 0
 
   if is_one(factor) { return n }
-  match n.div_rem(factor) {
-    some(division) if division.remainder.is_zero() => division.quotient
-    else => panic("a common divisor didn't divide its number")
-  }
+  division = divide(n, factor)
+  if not division.remainder.is_zero() { panic("a common divisor didn't divide its number") }
+  division.quotient
 }
 
 fn signed(is_negative: Bool, take magnitude: Nat) -> Integer {

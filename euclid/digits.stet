@@ -1,6 +1,7 @@
 // Long numbers as digits that are held in floats. A fused multiply-add gives both halves of a
 // product exactly, for eight digits at a time, where integer instructions would manage one.
 import big { Nat }
+import ../arithmetic/rows { lanes, whole }
 
 pub const digit_bits = 51
 pub const base = F64(1 << digit_bits)
@@ -8,8 +9,6 @@ pub const base = F64(1 << digit_bits)
 // A digit may be negative, and up to twice the base. So a pass never has to follow a carry further
 // than the next digit.
 pub const max_digit = 2.0 * base
-
-pub const lanes = 8
 
 // Returns `size` digits: a row of zeros, then the number's from the lowest, and then more zeros.
 pub fn digits_of(n: Nat, size: Size) -> List<F64> {
@@ -47,6 +46,3 @@ pub fn number_of(digits: [F64]) -> Nat? {
   while words.last() == 0 { words.pop() }
   Nat { limbs: words }
 }
-
-// A digit is always a whole number that fits.
-pub inline fn whole(digit: F64) -> Int { digit.to_int() else panic("a digit is out of range") }

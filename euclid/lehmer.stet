@@ -1,7 +1,8 @@
 // Lehmer's algorithm for the greatest common divisor.
 import big { Nat }
+import ../arithmetic/quotient { divide }
 import ./pair { Pair }
-import ./run { default_split_bits, divide, take_leading_steps }
+import ./run { default_split_bits, take_leading_steps }
 import ./short { gcd_of_short, gcd_with_word }
 
 // Returns the greatest common divisor. If one number is 0, that's the other.

@@ -1,19 +1,18 @@
 // Two long numbers, and the passes that apply guessed steps to them.
 import big { Nat }
-import ./digits { base, digit_bits, digits_of, lanes, max_digit, number_of, whole }
+import ../arithmetic/rows { Row, lanes, moved_up, rounder, row, whole }
+import ./digits { base, digit_bits, digits_of, max_digit, number_of }
 import ./guess { Steps, Window, window_bits }
 
 // Both lists are whole rows of digits, as `digits_of` lays them out. Those above `top` are 0, and
 // the ones at `top` can't both be folded into the digits below.
 pub type Pair { first: List<F64>, second: List<F64>, top: Size }
 
-type Row = [F64; lanes]
-
 // A row of sums of products, each split at the base.
 data Halves { low: Row, high: Row }
 
 // Floats near this are a base apart, so adding it rounds a product to its high half.
-const rounder = 1.5 * base * F64(1 << 52)
+const splitter = rounder * base
 
 // The two leading digits of a window are scaled to this many bits.
 const leading_bits = 104
@@ -93,23 +92,15 @@ inline fn Pair.apply(edit self, xx: F64, xy: F64, yx: F64, yy: F64) {
   @fold_top()
 }
 
-inline fn row(digits: [F64], at: Size) -> Row {
-  require at + lanes <= digits.size
-
-  var found = [0.0; lanes]
-  for k in 0..lanes { found[k] = digits[at + k] }
-  found
-}
-
 // Works out u a + v b exactly. With cofactors below a quarter of the base, each half is at most
 // the base.
 inline fn products(u: F64, a: Row, v: F64, b: Row) -> Halves {
   var low = [0.0; lanes], high = [0.0; lanes]
   for k in 0..lanes {
-    one = u.mul_add(a[k], rounder)
+    one = u.mul_add(a[k], splitter)
     both = v.mul_add(b[k], one)
-    low[k] = u.mul_add(a[k], rounder - one) + v.mul_add(b[k], one - both)
-    high[k] = both.mul_add(1.0 / base, -rounder / base)
+    low[k] = u.mul_add(a[k], splitter - one) + v.mul_add(b[k], one - both)
+    high[k] = both.mul_add(1.0 / base, -rounder)
   }
 
   Halves { low, high }
@@ -119,11 +110,7 @@ inline fn products(u: F64, a: Row, v: F64, b: Row) -> Halves {
 inline fn store_carried(edit digits: [F64], halves: Halves, high_below: Row) {
   require digits.size == lanes
 
-  var carried = [0.0; lanes]
-  for k in 0..lanes {
-    carried[k] = if k == 0 { high_below[lanes - 1] } else { halves.high[k - 1] }
-  }
-
+  carried = moved_up(halves.high, high_below)
   for k in 0..lanes { digits[k] = halves.low[k] + carried[k] }
 }
 

@@ -1,5 +1,6 @@
 // Euclid's algorithm on long numbers, keeping the cofactors of all the steps that it has taken.
 import big { Nat, NatDivision }
+import ../arithmetic/quotient { divide }
 import ./pair { Pair }
 
 // A leading part of at least this many bits is worth a run of its own. Below it, passes are faster.
@@ -64,10 +65,6 @@ pub fn Run.take_step(edit self, take division: NatDivision) {
   swap(edit @v0, edit @v1)
   swap(edit @larger, edit @smaller)
   @is_odd = not @is_odd
-}
-
-pub fn divide(dividend: Nat, divisor: Nat) -> NatDivision {
-  dividend.div_rem(divisor) else panic("Euclid's algorithm stops at a remainder of 0")
 }
 
 // Lehmer's idea on a larger scale, known as the half-gcd: runs the algorithm halfway down the
