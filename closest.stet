@@ -1,5 +1,6 @@
 // Finds the closest fraction within a limit on its denominator, from the continued fraction.
 import big { Nat }
+import ./arithmetic/product { product }
 import ./arithmetic/quotient { divide }
 import ./euclid/run { Run }
 
@@ -16,16 +17,16 @@ pub fn closest_ratio(n: Nat, d: Nat, limit: Nat) -> (Nat, Nat) {
   state = last_convergent(whole.remainder, d, limit)
 
   count = divide(minus(limit, state.v0), state.v1).quotient
-  other_denominator = state.v0.add(count.mul(state.v1))
-  other_remainder = minus(state.larger, count.mul(state.smaller))
+  other_denominator = state.v0.add(product(count, state.v1))
+  other_remainder = minus(state.larger, product(count, state.smaller))
 
   // Each is as far from n/d as its remainder over its denominator, divided by d. In a tie, the
   // convergent has the smaller denominator, or else both are whole and it's the smaller number.
-  if state.smaller.mul(other_denominator).compare(other_remainder.mul(state.v1)) <= 0 {
-    (whole.quotient.mul(state.v1).add(state.u1), state.v1)
+  if product(state.smaller, other_denominator).compare(product(other_remainder, state.v1)) <= 0 {
+    (product(whole.quotient, state.v1).add(state.u1), state.v1)
   } else {
-    other_numerator = state.u0.add(count.mul(state.u1))
-    (whole.quotient.mul(other_denominator).add(other_numerator), other_denominator)
+    other_numerator = state.u0.add(product(count, state.u1))
+    (product(whole.quotient, other_denominator).add(other_numerator), other_denominator)
   }
 }
 
@@ -39,7 +40,7 @@ fn last_convergent(n: Nat, d: Nat, limit: Nat) -> Run {
   // That leaves only a few steps.
   loop {
     division = state.divide()
-    if state.v0.add(division.quotient.mul(state.v1)).compare(limit) > 0 { return state }
+    if state.v0.add(product(division.quotient, state.v1)).compare(limit) > 0 { return state }
     state.take_step(division)
   }
 }

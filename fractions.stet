@@ -7,6 +7,7 @@ pub module
 
 import big { Integer, Nat }
 import system
+import ./arithmetic/product { product }
 import ./arithmetic/quotient { divide }
 import ./closest { closest_ratio }
 import ./euclid/lehmer
@@ -119,7 +120,7 @@ pub fn Fraction.add(self, other: Fraction) -> Fraction {
   rest = cancel(@denominator, common)
   left =
     signed(@numerator.negative, times_canceled(@numerator.magnitude, other.denominator, common))
-  right = signed(other.numerator.negative, other.numerator.magnitude.mul(rest))
+  right = signed(other.numerator.negative, product(other.numerator.magnitude, rest))
   total = left.add(right)
 
   still_common = gcd(total.magnitude, common)
@@ -236,7 +237,7 @@ fn in_lowest_terms(is_negative: Bool, numerator: Nat, denominator: Nat) -> Fract
 fn times_canceled(a: Nat, b: Nat, factor: Nat) -> Nat {
   claim result.value() * factor.value() == a.value() * b.value() and factor.value() > 0
 
-  if is_one(factor) { a.mul(b) } else { a.mul(cancel(b, factor)) }
+  if is_one(factor) { product(a, b) } else { product(a, cancel(b, factor)) }
 }
 
 fn cancel(n: Nat, factor: Nat) -> Nat {

@@ -1,5 +1,6 @@
 // Compares two fractions, by their leading bits wherever those decide it.
 import big { Nat }
+import ./arithmetic/product { product }
 
 // Two of these multiply to 124 bits, which leaves an i128 room to line the products up.
 const kept_bits = 62
@@ -19,7 +20,7 @@ pub fn compare_ratios(a: Nat, b: Nat, c: Nat, d: Nat) -> Int {
   if left_high <= right_low { return -1 }
   if right_high <= left_low { return 1 }
 
-  a.mul(d).compare(c.mul(b))
+  product(a, d).compare(product(c, b))
 }
 
 // On the scale of the factors' leading bits, the product is at least the first of these, and less

@@ -1,5 +1,6 @@
 // Euclid's algorithm on long numbers, keeping the cofactors of all the steps that it has taken.
 import big { Nat, NatDivision }
+import ../arithmetic/product { product }
 import ../arithmetic/quotient { divide }
 import ./pair { Pair }
 
@@ -58,8 +59,8 @@ pub fn Run.advance(edit self, floor_bits: Int, split_bits: Int = default_split_b
 pub fn Run.divide(self) -> NatDivision { divide(@larger, @smaller) }
 
 pub fn Run.take_step(edit self, take division: NatDivision) {
-  @u0 = @u0.add(division.quotient.mul(@u1))
-  @v0 = @v0.add(division.quotient.mul(@v1))
+  @u0 = @u0.add(product(division.quotient, @u1))
+  @v0 = @v0.add(product(division.quotient, @v1))
   @larger = division.remainder
   swap(edit @u0, edit @u1)
   swap(edit @v0, edit @v1)
@@ -86,9 +87,18 @@ pub fn take_leading_steps(
   if leading.v0.is_zero() { return none }
 
   (a, b) = (larger.low_bits(cut), smaller.low_bits(cut))
-  larger = corrected(leading.larger.shl(cut), leading.u0.mul(a), leading.v0.mul(b), leading.is_odd)
-  smaller =
-    corrected(leading.smaller.shl(cut), leading.v1.mul(b), leading.u1.mul(a), leading.is_odd)
+  larger = corrected(
+    leading.larger.shl(cut),
+    product(leading.u0, a),
+    product(leading.v0, b),
+    leading.is_odd,
+  )
+  smaller = corrected(
+    leading.smaller.shl(cut),
+    product(leading.v1, b),
+    product(leading.u1, a),
+    leading.is_odd,
+  )
   if larger.compare(smaller) <= 0 { panic("a guessed step didn't hold for the whole numbers") }
   leading
 }
@@ -106,7 +116,7 @@ fn Run.extend_cofactors(edit self, next: Run) {
 }
 
 fn Run.applied_to_cofactors(self, x: Nat, y: Nat) -> (Nat, Nat) {
-  (@u0.mul(x).add(@v0.mul(y)), @u1.mul(x).add(@v1.mul(y)))
+  (product(@u0, x).add(product(@v0, y)), product(@u1, x).add(product(@v1, y)))
 }
 
 // Applies steps that are guessed from two leading words, until no more are certain.

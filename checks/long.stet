@@ -82,9 +82,41 @@ fn check_against_library() {
   check("gcd agrees with the big library's", agrees)
 }
 
+// Whole numbers multiply with nothing to cancel. Digits of half the base are the worst for a
+// transform's rounding, and the lengths are around those where the method changes.
+fn check_products() {
+  var rng = random.new(2), agrees = true
+  for (size, other_size) in [
+    (40, 40),
+    (40, 20_000),
+    (511, 512),
+    (4095, 4096),
+    (4096, 4096),
+    (5250, 5250),
+    (5251, 5250),
+    (8000, 8000),
+    (8001, 8001),
+  ] {
+    for pattern in [
+      0,
+      0x8000_8000_8000_8000,
+      0x7fff_7fff_7fff_7fff,
+      0x8000_7fff_8001_7fff,
+      u64.max_value(),
+    ] {
+      a = Nat.from_limbs(List.filled_by(size, _ => if pattern == 0 { rng.next() } else { pattern }))
+      b = Nat.from_limbs(List.filled_by(other_size, i => a.limbs[i % size]))
+      agrees = agrees and ratio(a, one()).mul(ratio(b, one())).numerator.magnitude == a.mul(b)
+    }
+  }
+
+  check("products agree with the big library's", agrees)
+}
+
 fn main() {
   check_fibonacci()
   check_all_ones()
   check_powers()
   check_against_library()
+  check_products()
 }

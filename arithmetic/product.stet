@@ -1,0 +1,122 @@
+// Multiplies by the method that's fastest for the numbers' lengths.
+import big { Nat }
+import ./fourier { ComplexRow, min_rows, multiply_rows, transform, transform_back }
+import ./rows { Row, lanes, moved_up, rounder }
+
+// A transform treats a number as a polynomial in 2^16, with coefficients from -2^15 to 2^15.
+const digit_bits = 16
+const base = F64(1 << digit_bits)
+
+// If either factor has fewer words, the `big` library is faster.
+const min_transform_words = 40
+
+// For factors with this many words between them, even the worst case of a transform's rounding
+// errors stays below 1/2 (Percival, 2003). In practice they stay below 1/16.
+const max_transform_words = 10_500
+
+// Up to this many words in the shorter factor, it pays to cut a longer product into pieces.
+const max_pieced_words = 8000
+
+pub fn product(a: Nat, b: Nat) -> Nat {
+  tested claim result.value() == a.value() * b.value()
+
+  if a.limbs.size >= b.limbs.size { product_in_order(a, b) } else { product_in_order(b, a) }
+}
+
+fn product_in_order(longer: Nat, shorter: Nat) -> Nat {
+  (long_size, short_size) = (longer.limbs.size, shorter.limbs.size)
+  if not (min_transform_words <= short_size <= max_pieced_words) { return longer.mul(shorter) }
+
+  if long_size + short_size > max_transform_words {
+    cut = long_size / 2 * 64
+    return product(longer.shr(cut), shorter).shl(cut).add(product(longer.low_bits(cut), shorter))
+  }
+
+  transformed_product(longer, shorter) else panic("a transform's rounding errors are bounded")
+}
+
+// Returns none if a coefficient of the product isn't plainly a whole number.
+fn transformed_product(a: Nat, b: Nat) -> Nat? {
+  require a.limbs.size + b.limbs.size <= max_transform_words
+
+  // The first half of the digits are the real parts, and the rest are the imaginary parts.
+  digits = a.bit_length() / digit_bits + b.bit_length() / digit_bits + 3
+  size = max(1 << (digits / (2 * lanes)).bit_width(), min_rows)
+  var xs = transformed(a, size)
+  multiply_rows(edit xs, transformed(b, size))
+  transform_back(edit xs)
+  number_of(xs, a.limbs.size + b.limbs.size)
+}
+
+simd fn transformed(n: Nat, size: Size) -> List<ComplexRow> {
+  var carries = [0.0; lanes]
+  var rows = List.filled_by(size, i => {
+    ComplexRow { re: digits_at(n.limbs, 2 * i, edit carries), im: [0.0; lanes] }
+  })
+
+  for i in 0..min(n.limbs.size / 2 + 1 - size, size) {
+    rows[i].im = digits_at(n.limbs, 2 * (size + i), edit carries)
+  }
+
+  transform(edit rows)
+  rows
+}
+
+// The digits of two words. One that's over half the base is made negative, and carries 1.
+inline fn digits_at(words: [u64], at: Size, edit carries: Row) -> Row {
+  if at > words.size { return [0.0; lanes] }
+
+  (low, high) = (words.get(at) else 0, words.get(at + 1) else 0)
+  var digits = [0.0; lanes], next = [0.0; lanes]
+  for k in 0..lanes {
+    digits[k] = F64(Int(((if k < 4 { low } else { high }) >> (k % 4 * digit_bits)) & 0xffff))
+    next[k] = digits[k].mul_add(1.0 / base, rounder) - rounder
+  }
+
+  carried = moved_up(next, carries)
+  for k in 0..lanes { digits[k] = next[k].mul_add(-base, digits[k]) + carried[k] }
+  carries = next
+  digits
+}
+
+// Rounds the coefficients, and follows their carries.
+simd fn number_of(rows: [ComplexRow], word_count: Size) -> Nat? {
+  scale = 1.0 / F64(rows.size)
+  count = min(word_count.ceil_div(2), 2 * rows.size)
+  var errors = [0.0; lanes]
+  halves = List.filled_by(count, i => {
+    half_words(if i < rows.size { rows[i].re } else { rows[i - rows.size].im }, scale, edit errors)
+  })
+
+  if errors.any(error => error > 0.25) { return none }
+
+  var words = List.filled(2 * count, u64(0)), carry = 0
+  for i, four in halves {
+    for j in 0..2 {
+      low = four[2 * j] + carry
+      high = four[2 * j + 1] + (low >> 32)
+      words[2 * i + j] = u64(u32.wrap(low)) | (u64.wrap(high) <<% 32)
+      carry = high >> 32
+    }
+  }
+
+  while words.last() == 0 { words.pop() }
+  Nat { limbs: words }
+}
+
+// Adds up a row's coefficients in pairs. Each is below 2^45, so a pair fits in an Int.
+inline fn half_words(row: Row, scale: F64, edit errors: Row) -> [Int; 4] {
+  var values = [0; lanes], pairs = [0; 4]
+  for k in 0..lanes {
+    rounded = row[k].mul_add(scale, rounder)
+    error = row[k].mul_add(scale, rounder - rounded).abs()
+    errors[k] = if error > errors[k] { error } else { errors[k] }
+    values[k] = Int.wrap(rounded.bits() -% rounder.bits())
+  }
+
+  for k in 0..4 {
+    pairs[k] = values[2 * k] +% (values[2 * k + 1] <<% digit_bits)
+  }
+
+  pairs
+}

@@ -1,0 +1,22 @@
+import random
+import ../euclid/plain { any_nat, nat }
+
+test "a transform gives the big library's product" (seed: u64) {
+  var rng = random.new(seed)
+  a = any_nat(edit rng, rng.below(36)).shr(rng.below(64))
+  b = any_nat(edit rng, rng.below(36)).shr(rng.below(64))
+  expect transformed_product(a, b) == a.mul(b)
+}
+
+test "the top digit's carry has room, at every length around a transform's size" {
+  for bits in 990..1030 {
+    ones = nat(1).shl(bits).checked_sub(nat(1)) else panic("it's positive")
+    expect transformed_product(ones, ones) == ones.mul(ones)
+  }
+}
+
+test "long factors are multiplied in either order" {
+  var rng = random.new(1)
+  (a, b) = (any_nat(edit rng, each(39, 45, 300)), any_nat(edit rng, 130))
+  expect product(a, b) == a.mul(b)
+}
