@@ -7,11 +7,15 @@ pub module
 
 import big { Integer, Nat }
 import system
-import ./arithmetic/product { product }
-import ./arithmetic/quotient { divide }
+import ./arithmetic/product { product, product_of_three, two_products }
+import ./arithmetic/threads { both }
+import ./cancel { Canceled, canceled, is_one, lowest_terms }
 import ./closest { closest_ratio }
 import ./euclid/lehmer
 import ./order
+
+// From this many words, a common divisor takes long enough to be worth a core of its own.
+const min_threaded_words = 10
 
 // A fraction in lowest terms, with a positive denominator. Each number has just one such form, so
 // `==` compares values, and a Fraction can be the key of a Map.
@@ -114,29 +118,7 @@ pub fn Fraction.add(self, other: Fraction) -> Fraction {
     @bottom() * other.bottom(),
   )
 
-  // This is Henrici's method (Knuth, 4.5.1). The factor that the denominators share is canceled
-  // before anything is multiplied, and only that factor can then have any in common with the total.
-  common = gcd(@denominator, other.denominator)
-  rest = cancel(@denominator, common)
-  left =
-    signed(@numerator.negative, times_canceled(@numerator.magnitude, other.denominator, common))
-  right = signed(other.numerator.negative, product(other.numerator.magnitude, rest))
-  total = left.add(right)
-
-  still_common = gcd(total.magnitude, common)
-  numerator = signed(total.negative, cancel(total.magnitude, still_common))
-  denominator = times_canceled(rest, other.denominator, still_common)
-  prove left.value() * common.value() == @top() * other.bottom()
-  prove numerator.value() * still_common.value() == total.value()
-  proof canceling_keeps_value(
-    numerator.value(),
-    denominator.value(),
-    still_common.value() * common.value(),
-    @top() * other.bottom() + other.top() * @bottom(),
-    @bottom() * other.bottom(),
-  )
-
-  Fraction { numerator, denominator }
+  sum(self, other, subtracts: false)
 }
 
 pub fn Fraction.sub(self, other: Fraction) -> Fraction {
@@ -145,21 +127,13 @@ pub fn Fraction.sub(self, other: Fraction) -> Fraction {
     @bottom() * other.bottom(),
   )
 
-  @add(other.neg())
+  sum(self, other, subtracts: true)
 }
 
 pub fn Fraction.mul(self, other: Fraction) -> Fraction {
   claim result.has_value(@top() * other.top(), @bottom() * other.bottom())
 
-  // Each numerator is canceled against the other's denominator first, so the products are no longer
-  // than the answer.
-  down = gcd(@numerator.magnitude, other.denominator)
-  up = gcd(@denominator, other.numerator.magnitude)
-  magnitude = times_canceled(cancel(@numerator.magnitude, down), other.numerator.magnitude, up)
-  Fraction {
-    numerator: signed(@numerator.negative != other.numerator.negative, magnitude),
-    denominator: times_canceled(cancel(@denominator, up), other.denominator, down),
-  }
+  times(self, other, divides: false)
 }
 
 pub fn Fraction.div(self, divisor: Fraction) -> Fraction fails DivisionByZero {
@@ -168,7 +142,8 @@ pub fn Fraction.div(self, divisor: Fraction) -> Fraction fails DivisionByZero {
     result.has_value(@top() * divisor.bottom(), @bottom() * divisor.top())
   }
 
-  @mul(divisor.reciprocal())
+  if divisor.numerator.is_zero() { fail DivisionByZero {} }
+  times(self, divisor, divides: true)
 }
 
 // Returns -1, 0 or 1, as this fraction is less than, equal to or greater than the other.
@@ -226,37 +201,75 @@ fn in_lowest_terms(is_negative: Bool, numerator: Nat, denominator: Nat) -> Fract
 
   require not denominator.is_zero()
 
-  common = gcd(numerator, denominator)
+  (above, below) = lowest_terms(numerator, denominator)
+  Fraction { numerator: signed(is_negative, above), denominator: below }
+}
+
+// This is Henrici's method (Knuth, 4.5.1). The factor that the denominators share is canceled
+// before anything is multiplied, and only that factor can then have any in common with the total.
+fn sum(x: Fraction, y: Fraction, subtracts: Bool) -> Fraction {
+  spec addend = if subtracts { -y.top() } else { y.top() }
+  claim result.has_value(x.top() * y.bottom() + addend * x.bottom(), x.bottom() * y.bottom())
+
+  (b, c, d) = (x.denominator, y.numerator.magnitude, y.denominator)
+  is_negative = y.numerator.negative != subtracts
+  shared = canceled(b, d) else return Fraction {
+    numerator: cross_sum(x.numerator, d, is_negative, c, b),
+    denominator: product(b, d),
+  }
+
+  total = cross_sum(x.numerator, shared.second, is_negative, c, shared.first)
+  Canceled { first: magnitude, second: rest, factor: _ } = canceled(
+    total.magnitude, shared.factor,
+  ) else {
+    denominator = if shared.first.limbs.size < shared.second.limbs.size {
+      product(shared.first, d)
+    } else {
+      product(b, shared.second)
+    }
+
+    return Fraction { numerator: total, denominator }
+  }
+
   Fraction {
-    numerator: signed(is_negative, cancel(numerator, common)),
-    denominator: cancel(denominator, common),
+    numerator: signed(total.negative, magnitude),
+    denominator: product_of_three(shared.first, shared.second, rest),
   }
 }
 
-// Returns a (b / factor), without copying b in the usual case that there's nothing to cancel.
-fn times_canceled(a: Nat, b: Nat, factor: Nat) -> Nat {
-  claim result.value() * factor.value() == a.value() * b.value() and factor.value() > 0
+// Returns a d + c b, or a d - c b.
+fn cross_sum(a: Integer, d: Nat, is_negative: Bool, c: Nat, b: Nat) -> Integer {
+  claim result.value() == a.value() * d.value() + with_sign(is_negative, c) * b.value()
 
-  if is_one(factor) { product(a, b) } else { product(a, cancel(b, factor)) }
+  (left, right) = two_products(a.magnitude, d, c, b)
+  signed(a.negative, left).add(signed(is_negative, right))
 }
 
-fn cancel(n: Nat, factor: Nat) -> Nat {
-  claim result.value() * factor.value() == n.value() and factor.value() > 0
+// Each numerator is canceled against the other's denominator first, so the products are no longer
+// than the answer.
+fn times(x: Fraction, y: Fraction, divides: Bool) -> Fraction {
+  claim if divides {
+    result.has_value(x.top() * y.bottom(), x.bottom() * y.top())
+  } else {
+    result.has_value(x.top() * y.top(), x.bottom() * y.bottom())
+  }
 
-  if is_one(factor) { return n }
-  division = divide(n, factor)
-  if not division.remainder.is_zero() { panic("a common divisor didn't divide its number") }
-  division.quotient
+  require not (divides and y.numerator.is_zero())
+
+  (a, b) = (x.numerator.magnitude, x.denominator)
+  c = if divides { y.denominator } else { y.numerator.magnitude }
+  d = if divides { y.numerator.magnitude } else { y.denominator }
+  words = min(min(a.limbs.size, d.limbs.size), min(c.limbs.size, b.limbs.size))
+  (down, up) = both(words >= min_threaded_words, () => lowest_terms(a, d), () => lowest_terms(c, b))
+  (magnitude, denominator) = two_products(down.0, up.0, down.1, up.1)
+  Fraction {
+    numerator: signed(x.numerator.negative != y.numerator.negative, magnitude),
+    denominator,
+  }
 }
 
 fn signed(is_negative: Bool, take magnitude: Nat) -> Integer {
   Integer.from_sign_and_magnitude(is_negative, magnitude)
-}
-
-fn is_one(n: Nat) -> Bool {
-  claim if result { n.value() == 1 }
-
-  n.limbs.size == 1 and n.limbs[0] == 1
 }
 
 // The claims above are written in terms of these definitions, which are never compiled.

@@ -2,6 +2,7 @@
 import big { Nat }
 import ./fourier { ComplexRow, min_rows, multiply_rows, transform, transform_back }
 import ./rows { Row, lanes, moved_up, rounder }
+import ./threads { both }
 
 // A transform treats a number as a polynomial in 2^16, with coefficients from -2^15 to 2^15.
 const digit_bits = 16
@@ -17,10 +18,29 @@ const max_transform_words = 10_500
 // Up to this many words in the shorter factor, it pays to cut a longer product into pieces.
 const max_pieced_words = 8000
 
+// From this many words in each factor, a product is worth a core of its own.
+const min_threaded_words = 64
+
 pub fn product(a: Nat, b: Nat) -> Nat {
   tested claim result.value() == a.value() * b.value()
 
   if a.limbs.size >= b.limbs.size { product_in_order(a, b) } else { product_in_order(b, a) }
+}
+
+// Returns a b and c d.
+pub fn two_products(a: Nat, b: Nat, c: Nat, d: Nat) -> (Nat, Nat) {
+  tested claim result.0.value() == a.value() * b.value()
+  tested claim result.1.value() == c.value() * d.value()
+
+  words = min(min(a.limbs.size, b.limbs.size), min(c.limbs.size, d.limbs.size))
+  both(words >= min_threaded_words, () => product(a, b), () => product(c, d))
+}
+
+// Leaves the longer of a and b until last.
+pub fn product_of_three(a: Nat, b: Nat, c: Nat) -> Nat {
+  claim result.value() == a.value() * b.value() * c.value()
+
+  if a.limbs.size <= b.limbs.size { product(product(a, c), b) } else { product(a, product(b, c)) }
 }
 
 fn product_in_order(longer: Nat, shorter: Nat) -> Nat {
