@@ -2,7 +2,9 @@
 import big { Nat }
 import ./arithmetic/product { product }
 import ./arithmetic/quotient { divide }
+import ./arithmetic/short_division { short_exact_quotient }
 import ./euclid/lehmer { gcd }
+import ./euclid/short { as_u128 }
 
 // What's left of two numbers, and the factor that was canceled.
 pub data Canceled { first: Nat, second: Nat, factor: Nat }
@@ -60,9 +62,14 @@ fn canceled_by_remainder(longer: Nat, shorter: Nat) -> Canceled? {
 fn exact_quotient(n: Nat, factor: Nat) -> Nat {
   claim result.value() * factor.value() == n.value() and factor.value() > 0
 
-  division = divide(n, factor)
-  if not division.remainder.is_zero() { panic("a common divisor didn't divide its number") }
-  division.quotient
+  quotient = if 1 <= factor.limbs.size <= 2 {
+    short_exact_quotient(n, as_u128(factor))
+  } else {
+    division = divide(n, factor)
+    if division.remainder.is_zero() { division.quotient } else { none }
+  }
+
+  quotient else panic("a common divisor didn't divide its number")
 }
 
 pub inline fn is_one(n: Nat) -> Bool {

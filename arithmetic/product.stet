@@ -45,6 +45,7 @@ pub fn product_of_three(a: Nat, b: Nat, c: Nat) -> Nat {
 
 fn product_in_order(longer: Nat, shorter: Nat) -> Nat {
   (long_size, short_size) = (longer.limbs.size, shorter.limbs.size)
+  if short_size == 1 and shorter.limbs[0] == 1 { return copy longer }
   if not (min_transform_words <= short_size <= max_pieced_words) { return longer.mul(shorter) }
 
   if long_size + short_size > max_transform_words {

@@ -1,7 +1,8 @@
 // Common divisors with numbers of one or two words. Those fit in registers, where there are faster
 // ways than dividing.
 import big { Nat }
-import u128 { U128, mul_wide }
+import u128 { U128 }
+import ../arithmetic/short_division { short_remainder }
 
 // Neither number may be 0.
 pub fn gcd_of_short(a: Nat, b: Nat) -> Nat {
@@ -27,25 +28,13 @@ pub fn gcd_of_short(a: Nat, b: Nat) -> Nat {
   Nat.from_limbs([common.low, common.high])
 }
 
-// Folds n into two words that have the same remainder, with two multiplications for each word.
 pub fn gcd_with_word(n: Nat, word: u64) -> Nat {
   require word > 1
 
-  // These are 2^64 and 2^128, modulo the word. Their sum is below 2^64, so the fold can't overflow.
-  low_weight = u64(1).div_wide(0, word).1
-  high_weight = low_weight.div_wide(0, word).1
-
-  var folded = U128 {}
-  for next in reverse n.limbs {
-    folded = mul_wide(folded.low, low_weight)
-      .wrapping_add(U128 { low: next })
-      .wrapping_add(mul_wide(folded.high, high_weight))
-  }
-
-  Nat.from_u64(word.gcd((folded.high % word).div_wide(folded.low, word).1))
+  Nat.from_u64(word.gcd(short_remainder(n, word)))
 }
 
-fn as_u128(n: Nat) -> U128 { U128 { high: n.limbs.get(1) else 0, low: n.limbs[0] } }
+pub fn as_u128(n: Nat) -> U128 { U128 { high: n.limbs.get(1) else 0, low: n.limbs[0] } }
 
 inline fn odd_part(n: U128) -> U128 {
   if n.low == 0 { return n.shr(n.trailing_zeros()) }
