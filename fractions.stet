@@ -13,6 +13,7 @@ import ./cancel { Canceled, canceled, is_one, lowest_terms }
 import ./closest { closest_ratio }
 import ./euclid/lehmer
 import ./order
+import ./word_ratio { WordRatio, word_ratio }
 
 // From this many words, a common divisor takes long enough to be worth a core of its own.
 const min_threaded_words = 10
@@ -207,12 +208,18 @@ fn in_lowest_terms(is_negative: Bool, numerator: Nat, denominator: Nat) -> Fract
 
 // This is Henrici's method (Knuth, 4.5.1). The factor that the denominators share is canceled
 // before anything is multiplied, and only that factor can then have any in common with the total.
-fn sum(x: Fraction, y: Fraction, subtracts: Bool) -> Fraction {
+simd fn sum(x: Fraction, y: Fraction, subtracts: Bool) -> Fraction {
   spec addend = if subtracts { -y.top() } else { y.top() }
   claim result.has_value(x.top() * y.bottom() + addend * x.bottom(), x.bottom() * y.bottom())
 
-  (b, c, d) = (x.denominator, y.numerator.magnitude, y.denominator)
   is_negative = y.numerator.negative != subtracts
+  if x.in_words() is some(p)
+      and word_ratio(is_negative, y.numerator.magnitude, y.denominator) is some(q)
+      and p.plus(q) is some(short) {
+    return Fraction { numerator: short.numerator(), denominator: short.denominator() }
+  }
+
+  (b, c, d) = (x.denominator, y.numerator.magnitude, y.denominator)
   shared = canceled(b, d) else return Fraction {
     numerator: cross_sum(x.numerator, d, is_negative, c, b),
     denominator: product(b, d),
@@ -247,7 +254,7 @@ fn cross_sum(a: Integer, d: Nat, is_negative: Bool, c: Nat, b: Nat) -> Integer {
 
 // Each numerator is canceled against the other's denominator first, so the products are no longer
 // than the answer.
-fn times(x: Fraction, y: Fraction, divides: Bool) -> Fraction {
+simd fn times(x: Fraction, y: Fraction, divides: Bool) -> Fraction {
   claim if divides {
     result.has_value(x.top() * y.bottom(), x.bottom() * y.top())
   } else {
@@ -259,6 +266,11 @@ fn times(x: Fraction, y: Fraction, divides: Bool) -> Fraction {
   (a, b) = (x.numerator.magnitude, x.denominator)
   c = if divides { y.denominator } else { y.numerator.magnitude }
   d = if divides { y.numerator.magnitude } else { y.denominator }
+  if x.in_words() is some(p) and word_ratio(y.numerator.negative, c, d) is some(q) {
+    short = p.times(q)
+    return Fraction { numerator: short.numerator(), denominator: short.denominator() }
+  }
+
   words = min(min(a.limbs.size, d.limbs.size), min(c.limbs.size, b.limbs.size))
   (down, up) = both(words >= min_threaded_words, () => lowest_terms(a, d), () => lowest_terms(c, b))
   (magnitude, denominator) = two_products(down.0, up.0, down.1, up.1)
@@ -266,6 +278,10 @@ fn times(x: Fraction, y: Fraction, divides: Bool) -> Fraction {
     numerator: signed(x.numerator.negative != y.numerator.negative, magnitude),
     denominator,
   }
+}
+
+inline fn Fraction.in_words(self) -> WordRatio? {
+  word_ratio(@numerator.negative, @numerator.magnitude, @denominator)
 }
 
 fn signed(is_negative: Bool, take magnitude: Nat) -> Integer {

@@ -100,6 +100,26 @@ test "arithmetic is right for all small fractions" {
   }
 }
 
+test "arithmetic is right for parts of one word, up to the largest" (seed: u64) {
+  var rng = random.new(seed)
+  factor = 1 + (rng.next() >> (1 + rng.below(63)))
+  parts = List.filled_by(4, _ => {
+    word = max(rng.next() >> rng.below(64), 1)
+    nat([word, u64.max_value() - word % 9, max(word / factor, 1) * factor][rng.below(3)])
+  })
+
+  [a, b, c, d] =
+    parts.map(n => Integer.from_sign_and_magnitude(rng.chance(0.3), n)) else panic("there are four")
+  expect_schoolbook_results(Fraction.from_integers(a, b), Fraction.from_integers(c, d))
+}
+
+test "a sum of one-word fractions may need a third word" {
+  expect_schoolbook_results(
+    Fraction.parse("18446744073709551615/18446744073709551614"),
+    Fraction.parse("18446744073709551614/18446744073709551613"),
+  )
+}
+
 test "arithmetic is right for long fractions with shared factors" (seed: u64) {
   var rng = random.new(seed)
   (x, y) = related_fractions(edit rng)

@@ -4,11 +4,35 @@ import big { Nat }
 import u128 { U128 }
 import ../arithmetic/short_division { short_remainder }
 
+// The common divisors of all numbers below this are in a table.
+const table_size = 128
+
+const small_gcds: List<u8> =
+  List.filled_by(table_size * table_size, i => u8((i / table_size).gcd(i % table_size)))
+
+// The binary algorithm takes a step for every bit or two, and its end can't be predicted. So one
+// division first makes the numbers the same length, and then a table may save it all.
+pub inline fn word_gcd(a: u64, b: u64) -> u64 {
+  tested claim result == a.gcd(b)
+
+  (larger, smaller) = (max(a, b), min(a, b))
+  if smaller == 0 { return larger }
+
+  rest = larger % smaller
+  if smaller < table_size {
+    small_gcds[Int(smaller * table_size + rest)]
+  } else {
+    smaller.gcd(rest)
+  }
+}
+
 // Neither number may be 0.
 pub fn gcd_of_short(a: Nat, b: Nat) -> Nat {
   require 1 <= a.limbs.size <= 2, 1 <= b.limbs.size <= 2
 
-  if a.limbs.size == 1 and b.limbs.size == 1 { return Nat.from_u64(a.limbs[0].gcd(b.limbs[0])) }
+  if a.limbs.size == 1 and b.limbs.size == 1 {
+    return Nat.from_u64(word_gcd(a.limbs[0], b.limbs[0]))
+  }
 
   var x = as_u128(a), y = as_u128(b)
   twos = x.bit_or(y).trailing_zeros()
