@@ -1,38 +1,42 @@
 // Compares two fractions, by their leading bits wherever those decide it.
 import big { Nat }
-import ./arithmetic/product { product }
+import hint
+import ./arithmetic/product { two_products }
 
-// Two of these multiply to 124 bits, which leaves an i128 room to line the products up.
-const kept_bits = 62
+const word_base = F64(1 << 32) * F64(1 << 32)
+
+// A part's estimate is within 2^-51 of it, so each side's is within 2^-49. This is twice the sum.
+const doubt = 1.0 / F64(1 << 47)
 
 // Returns -1, 0 or 1, as a/b is less than, equal to or greater than c/d. None of them may be 0.
-pub fn compare_ratios(a: Nat, b: Nat, c: Nat, d: Nat) -> Int {
+pub inline fn compare_ratios(a: Nat, b: Nat, c: Nat, d: Nat) -> Int {
   require not a.is_zero(), not b.is_zero(), not c.is_zero(), not d.is_zero()
 
+  // That's a d against c b, and a product has the words of both its factors, or one fewer.
+  extra_words = a.limbs.size + d.limbs.size - c.limbs.size - b.limbs.size
+  if extra_words.abs() >= 2 { return extra_words.sign() }
+
+  left = estimate(a) * estimate(d) * [1.0 / word_base, 1.0, word_base][extra_words + 1]
+  right = estimate(c) * estimate(b)
+  if (left - right).abs() > doubt * right { return 2 * Int(left > right) - 1 }
+
+  compare_in_full(a, b, c, d)
+}
+
+fn compare_in_full(a: Nat, b: Nat, c: Nat, d: Nat) -> Int {
+  hint.no_inline()
   if b == d { return a.compare(c) }
 
-  // That's a d against c b, and a product has the bits of both its factors, or one fewer.
-  extra_bits = a.bit_length() + d.bit_length() - c.bit_length() - b.bit_length()
-  if extra_bits.abs() >= 2 { return extra_bits.sign() }
-
-  (left_low, left_high) = product_bounds(a, d, max(extra_bits, 0))
-  (right_low, right_high) = product_bounds(c, b, max(-extra_bits, 0))
-  if left_high <= right_low { return -1 }
-  if right_high <= left_low { return 1 }
-
-  product(a, d).compare(product(c, b))
+  (left, right) = two_products(a, d, c, b)
+  left.compare(right)
 }
 
-// On the scale of the factors' leading bits, the product is at least the first of these, and less
-// than the second.
-fn product_bounds(x: Nat, y: Nat, shift: Int) -> (i128, i128) {
-  (x_bits, y_bits) = (leading_bits(x), leading_bits(y))
-  ((x_bits * y_bits) << shift, ((x_bits + 1) * (y_bits + 1)) << shift)
-}
+// The two leading words, or a single word followed by zeros. Lengths can't be predicted, so a mask
+// chooses and not a branch.
+inline fn estimate(n: Nat) -> F64 {
+  require not n.is_zero()
 
-// A short number is followed by zeros.
-fn leading_bits(n: Nat) -> i128 {
-  top = n.limbs[n.limbs.size - 1]
-  next = n.limbs.get(n.limbs.size - 2) else 0
-  ((i128(top) << kept_bits) | i128(next >> (64 - kept_bits))) >> top.bit_width()
+  size = n.limbs.size
+  next = n.limbs[max(size - 2, 0)] & (u64(0) -% u64(Int(size >= 2)))
+  F64(n.limbs[size - 1]) * word_base + 2.0 * F64(Int(next >> 1))
 }
