@@ -6,11 +6,11 @@
 pub module
 
 import big { Integer, Nat }
-import system
 import ./arithmetic/product { product, product_of_three, two_products }
 import ./arithmetic/threads { both }
 import ./cancel { Canceled, canceled, is_one, lowest_terms }
 import ./closest { closest_ratio }
+import ./decimal
 import ./euclid/lehmer
 import ./order
 import ./word_ratio { WordRatio, word_ratio }
@@ -90,9 +90,13 @@ pub fn Fraction.parse(text: Str) -> Fraction fails NotAFraction | DivisionByZero
     if denominator.is_zero() { fail DivisionByZero {} }
     in_lowest_terms(is_negative, numerator, denominator)
   } else if unsigned.cut('.') is (whole, some(places)) {
-    in_lowest_terms(is_negative, parse_digits(whole + places), Nat.from_u64(10).pow(places.size))
+    (magnitude, denominator) = decimal.parts_of(whole, places) else fail NotAFraction {}
+    Fraction { numerator: signed(is_negative, magnitude), denominator }
   } else {
-    in_lowest_terms(is_negative, parse_digits(unsigned), Nat.from_u64(1))
+    Fraction {
+      numerator: signed(is_negative, parse_digits(unsigned)),
+      denominator: Nat.from_u64(1),
+    }
   }
 }
 
@@ -194,7 +198,8 @@ pub fn gcd(a: Nat, b: Nat) -> Nat {
 }
 
 fn parse_digits(digits: Str) -> Nat fails NotAFraction {
-  Nat.parse_decimal(digits, system.no_limit) else fail NotAFraction {}
+  if digits.is_empty() { fail NotAFraction {} }
+  decimal.number_of(digits, "") else fail NotAFraction {}
 }
 
 fn in_lowest_terms(is_negative: Bool, numerator: Nat, denominator: Nat) -> Fraction {
