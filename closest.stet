@@ -1,8 +1,11 @@
 // Finds the closest fraction within a limit on its denominator, from the continued fraction.
 import big { Nat }
+import u128 { U128, mul_wide }
 import ./arithmetic/product { product }
 import ./arithmetic/quotient { divide }
+import ./closest_short { closest_short }
 import ./euclid/run { Run }
+import ./word_ratio { nat_of }
 
 // Returns the numerator and denominator, in lowest terms, of the closest fraction to n/d whose
 // denominator is at most `limit`. n/d has to be in lowest terms itself.
@@ -14,6 +17,12 @@ pub fn closest_ratio(n: Nat, d: Nat, limit: Nat) -> (Nat, Nat) {
   require not limit.is_zero(), limit.compare(d) < 0
 
   whole = divide(n, d)
+  if limit.to_u64() is some(word)
+      and word < 1 << 62
+      and closest_short(whole.remainder, d, Int(word)) is some((above, below)) {
+    return (scaled(whole.quotient, u64(below), u64(above)), Nat.from_u64(u64(below)))
+  }
+
   state = last_convergent(whole.remainder, d, limit)
 
   count = divide(minus(limit, state.v0), state.v1).quotient
@@ -43,6 +52,12 @@ fn last_convergent(n: Nat, d: Nat, limit: Nat) -> Run {
     if state.v0.add(product(division.quotient, state.v1)).compare(limit) > 0 { return state }
     state.take_step(division)
   }
+}
+
+// Returns n factor + extra.
+fn scaled(n: Nat, factor: u64, extra: u64) -> Nat {
+  word = n.to_u64() else return n.mul(Nat.from_u64(factor)).add(Nat.from_u64(extra))
+  nat_of(mul_wide(word, factor).wrapping_add(U128 { low: extra }))
 }
 
 fn minus(a: Nat, b: Nat) -> Nat { a.checked_sub(b) else panic("a run went past its limit") }

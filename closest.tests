@@ -1,5 +1,5 @@
 import random
-import ./euclid/plain { any_nat, coprime_pair, nat }
+import ./euclid/plain { PlainEuclid, any_nat, coprime_pair, nat }
 import ./fractions { Fraction, LimitBelowOne }
 
 test "the well-known approximations of pi" {
@@ -87,5 +87,46 @@ test "it agrees with a walk down the tree for long fractions and limits" (seed: 
     expect x.neg().closest_big(limit) == found.neg()
     if found.denominator == nat(1) { break }
     limit = found.denominator.to_integer().sub_int(min(round, 1)).magnitude
+  }
+}
+
+// The next fraction within the limit. Its parts p and q have p d - n q = 1, with the largest such
+// q.
+fn neighbor_above(fraction: (Nat, Nat), limit: Nat) -> (Nat, Nat) {
+  (n, d) = fraction
+  var plain = PlainEuclid(d, n)
+  while not plain.smaller.is_zero() { plain.step() }
+
+  start = if plain.count % 2 == 0 {
+    (plain.u0, plain.v0)
+  } else {
+    (n.checked_sub(plain.u0) else panic("u0 <= n"), d.checked_sub(plain.v0) else panic("v0 <= d"))
+  }
+
+  stride(start, fraction, (_, q) => q.compare(limit) <= 0)
+}
+
+// The leading bits of these can't always tell which neighbor is closer, or which side of one
+// they're on.
+test "it agrees with the walk next to a fraction, and next to the middle of two" (seed: u64) {
+  var rng = random.new(seed)
+  limit = nat(1 + (rng.next() >> [1, 2, 2, 3, 1 + rng.below(63)][rng.below(5)]))
+  (d, n) = coprime_pair(edit rng, 150)
+  one = closest_by_walk(n, d, limit)
+  other = neighbor_above(one, limit)
+  expect other.0.mul(one.1) == one.0.mul(other.1).add(nat(1))
+
+  middle = (one.0.mul(other.1).add(other.0.mul(one.1)), one.1.mul(other.1).shl(1))
+  for (above, below) in [one, middle] {
+    scale = nat(1).shl(max(0, 115 + rng.below(25) - below.bit_length()))
+    for nudge in [-1, 0, 1] {
+      x = Fraction.from_integers(
+        above.mul(scale).to_integer().add_int(nudge).abs(),
+        below.mul(scale).to_integer(),
+      )
+      found = x.closest_big(limit)
+      expect (found.numerator.magnitude, found.denominator)
+        == closest_by_walk(x.numerator.magnitude, x.denominator, limit)
+    }
   }
 }
