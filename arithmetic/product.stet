@@ -19,7 +19,7 @@ const max_transform_words = 10_500
 const max_pieced_words = 8000
 
 // From this many words in each factor, a product is worth a core of its own.
-const min_threaded_words = 64
+pub const min_threaded_words = 64
 
 pub fn product(a: Nat, b: Nat) -> Nat {
   tested claim result.value() == a.value() * b.value()

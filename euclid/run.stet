@@ -1,11 +1,12 @@
 // Euclid's algorithm on long numbers, keeping the cofactors of all the steps that it has taken.
 import big { Nat, NatDivision }
-import ../arithmetic/product { product }
+import ../arithmetic/product { min_threaded_words, product }
 import ../arithmetic/quotient { divide }
+import ../arithmetic/threads { both }
 import ./pair { Pair }
 
 // A leading part of at least this many bits is worth a run of its own. Below it, passes are faster.
-pub const default_split_bits = 500 * 64
+pub const default_split_bits = 240 * 64
 
 // The remainders that are left of a pair (a, b), and the cofactors that give them, as in Steps.
 // u0/v0 and u1/v1 are the last two convergents of b/a.
@@ -87,17 +88,20 @@ pub fn take_leading_steps(
   if leading.v0.is_zero() { return none }
 
   (a, b) = (larger.low_bits(cut), smaller.low_bits(cut))
-  larger = corrected(
-    leading.larger.shl(cut),
-    product(leading.u0, a),
-    product(leading.v0, b),
-    leading.is_odd,
-  )
-  smaller = corrected(
-    leading.smaller.shl(cut),
-    product(leading.v1, b),
-    product(leading.u1, a),
-    leading.is_odd,
+  (larger, smaller) = both(
+    leading.is_long(),
+    () => corrected(
+      leading.larger.shl(cut),
+      product(leading.u0, a),
+      product(leading.v0, b),
+      leading.is_odd,
+    ),
+    () => corrected(
+      leading.smaller.shl(cut),
+      product(leading.v1, b),
+      product(leading.u1, a),
+      leading.is_odd,
+    ),
   )
   if larger.compare(smaller) <= 0 { panic("a guessed step didn't hold for the whole numbers") }
   leading
@@ -110,14 +114,23 @@ fn corrected(n: Nat, x: Nat, y: Nat, is_odd: Bool) -> Nat {
 }
 
 fn Run.extend_cofactors(edit self, next: Run) {
-  (@u0, @u1) = next.applied_to_cofactors(@u0, @u1)
-  (@v0, @v1) = next.applied_to_cofactors(@v0, @v1)
+  (us, vs) = both(
+    next.is_long(),
+    () => next.applied_to_cofactors(@u0, @u1),
+    () => next.applied_to_cofactors(@v0, @v1),
+  )
+
+  (@u0, @u1) = us
+  (@v0, @v1) = vs
   @is_odd = @is_odd != next.is_odd
 }
 
 fn Run.applied_to_cofactors(self, x: Nat, y: Nat) -> (Nat, Nat) {
   (product(@u0, x).add(product(@v0, y)), product(@u1, x).add(product(@v1, y)))
 }
+
+// Whether products with the cofactors take long enough to share between cores.
+fn Run.is_long(self) -> Bool { @v1.limbs.size >= min_threaded_words }
 
 // Applies steps that are guessed from two leading words, until no more are certain.
 simd fn Run.take_passes(edit self, floor_bits: Int) {
