@@ -42,8 +42,8 @@ inline fn last_convergent(n: Window, d: Window, limit: ShortLimit) -> ShortRun {
     shift = window_bits - u128.wrap(run.larger).bit_width()
     if floor_bits + shift + min_guessed_bits > window_bits { break }
 
-    steps =
-      certain_steps(run.larger <<% shift, run.smaller <<% shift, floor_bits + shift) else break
+    steps = certain_steps(run.larger <<% shift, run.smaller <<% shift, floor_bits + shift, () => {})
+      else break
     (u0, v0, u1, v1) = (steps.u0.abs(), steps.v0.abs(), steps.u1.abs(), steps.v1.abs())
 
     // These products may overflow, but their sums are remainders.

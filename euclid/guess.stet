@@ -34,13 +34,21 @@ data Remainder { value: Int, cofactors: Int }
 //
 // After the steps, the smaller number and the gap between the two are both at least 2^floor_bits.
 // That's counted from the cut, so it may be negative.
-pub inline fn certain_steps(larger: Window, smaller: Window, floor_bits: Int) -> Steps? {
+//
+// A guess mostly waits for its divisions, so it calls `meanwhile` after starting each of them.
+// There are about ten.
+pub inline fn certain_steps(
+  larger: Window,
+  smaller: Window,
+  floor_bits: Int,
+  meanwhile: fn(),
+) -> Steps? {
   require floor_bits > -(1 << 62)
 
   tested claim if result is some(steps) { steps.are_certain_for(larger, smaller) }
   tested claim if result is some(steps) { steps.v1.abs() < 1 << cofactor_bits }
 
-  (a, b) = try run_round(Int(larger >> 64), Int(smaller >> 64), floor_bits - 64)
+  (a, b) = try run_round(Int(larger >> 64), Int(smaller >> 64), floor_bits - 64, meanwhile)
   first = Steps { u0: a.u(), v0: a.v(), u1: b.u(), v1: b.v() }
   if a.value >> (62 - round_bits) != 0 { return first }
 
@@ -50,6 +58,7 @@ pub inline fn certain_steps(larger: Window, smaller: Window, floor_bits: Int) ->
     a.refilled(larger_low, smaller_low),
     b.refilled(larger_low, smaller_low),
     floor_bits - (64 - round_bits),
+    meanwhile,
   ) else return first
 
   both = Steps {
@@ -67,11 +76,17 @@ pub inline fn certain_steps(larger: Window, smaller: Window, floor_bits: Int) ->
 // Each word stands for a true value that's within 3/2 of it. The cofactors multiply that doubt, so
 // a remainder is off by less than three times its `v`. The quotients are right if the true
 // remainders are positive and in order. This is Jebelean's condition, with a wider margin.
-inline fn run_round(larger: Int, smaller: Int, floor_bits: Int) -> (Remainder, Remainder)? {
+inline fn run_round(
+  larger: Int,
+  smaller: Int,
+  floor_bits: Int,
+  meanwhile: fn(),
+) -> (Remainder, Remainder)? {
   if floor_bits >= 62 or smaller < 0 or smaller > larger { return none }
   floor = 1 << max(floor_bits, 0)
 
-  var (a, b) = as_euclids(likely_remainders(larger, smaller, max(floor, 1 << (62 - round_bits))))
+  var (a, b) =
+    as_euclids(likely_remainders(larger, smaller, max(floor, 1 << (62 - round_bits)), meanwhile))
   loop {
     (v0, v1) = (a.v().abs(), b.v().abs())
     if v0 == 0 { return none }
@@ -84,7 +99,12 @@ inline fn run_round(larger: Int, smaller: Int, floor_bits: Int) -> (Remainder, R
 
 // Reduces two words until the larger is below `stop`, or a quotient is very large. The smaller may
 // then be negative, as after any Leap.
-inline fn likely_remainders(larger: Int, smaller: Int, stop: Int) -> (Remainder, Remainder) {
+inline fn likely_remainders(
+  larger: Int,
+  smaller: Int,
+  stop: Int,
+  meanwhile: fn(),
+) -> (Remainder, Remainder) {
   require stop >= 1 << (62 - round_bits)
 
   var a = Remainder { value: larger, cofactors: 1 }
@@ -92,6 +112,7 @@ inline fn likely_remainders(larger: Int, smaller: Int, stop: Int) -> (Remainder,
   while a.value >= stop {
     index = u64(0).div_wide(u64.wrap(a.value +% b.value), u64(a.value >> ratio_bits)).0
     leap = leaps[Int(index)]
+    meanwhile()
     if leap.ab != 0 {
       (a, b) = (combined(leap.aa, a, leap.ab, b), combined(leap.ba, a, leap.bb, b))
     } else {

@@ -28,7 +28,7 @@ fn with_tail(window: Window, is_high: Bool) -> Nat {
 
 // The other bits pull a quotient furthest when they raise one number and lower the other.
 fn holds_for_any_tail(larger: Window, smaller: Window, floor_bits: Int) -> Bool {
-  steps = certain_steps(larger, smaller, floor_bits) else return true
+  steps = certain_steps(larger, smaller, floor_bits, () => {}) else return true
   [false, true].all(
     is_first_high => [false, true].all(
       is_second_high => holds_for(
@@ -68,7 +68,7 @@ test "a guess usually takes nearly as many steps as a pass has room for" {
   for _ in 0..200 {
     larger = Nat.from_limbs([rng.next(), rng.next() | (1 << 63)]).shr(128 - window_bits)
     smaller = Nat.from_limbs([rng.next(), rng.next() >> 1]).shr(128 - window_bits)
-    bits += u64(certain_steps(window_of(larger), window_of(smaller), 0)?.v1.abs() else 0)
+    bits += u64(certain_steps(window_of(larger), window_of(smaller), 0, () => {})?.v1.abs() else 0)
       .bit_width()
   }
 
@@ -77,7 +77,7 @@ test "a guess usually takes nearly as many steps as a pass has room for" {
 
 test "nothing is guessed when the other words could change the first quotient" {
   larger = i128(1) << (window_bits - 1)
-  expect certain_steps(larger, larger, 0) is none
-  expect certain_steps(larger, larger / 2, 0) is none
-  expect certain_steps(larger, 5, 0) is none
+  expect certain_steps(larger, larger, 0, () => {}) is none
+  expect certain_steps(larger, larger / 2, 0, () => {}) is none
+  expect certain_steps(larger, 5, 0, () => {}) is none
 }

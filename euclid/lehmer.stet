@@ -48,7 +48,7 @@ fn reduce(take larger: Nat, take smaller: Nat, split_bits: Int) -> Nat {
 // any.
 simd fn take_passes(edit larger: Nat, edit smaller: Nat) -> Bool {
   var pair = Pair(larger, smaller), has_moved = false
-  while not pair.is_short() and pair.take_certain_steps(0) is not none { has_moved = true }
+  pair.take_certain_steps(0, 128, _ => { has_moved = true })
   if has_moved { (larger, smaller) = pair.numbers() }
   has_moved
 }

@@ -11,6 +11,10 @@ pub type Pair { first: List<F64>, second: List<F64>, top: Size }
 // A row of sums of products, each split at the base.
 data Halves { low: Row, high: Row }
 
+// Replaces (x, y) with (xx x + xy y, yx x + yy y), from the top row down. The row that starts at
+// `at` has been multiplied, and waits for the carry from the row below.
+data Pass { xx: F64, xy: F64, yx: F64, yy: F64, at: Size, x: Halves, y: Halves }
+
 // Floats near this are a base apart, so adding it rounds a product to its high half.
 const splitter = rounder * base
 
@@ -39,27 +43,51 @@ fn positive(digits: [F64]) -> Nat {
   number_of(digits) else panic("a guessed step didn't hold for the whole numbers")
 }
 
-// Whether both numbers fit in two words, going by their count of digits.
-pub inline fn Pair.is_short(self) -> Bool { @top < lanes + 2 }
-
-// Takes as many steps of Euclid's algorithm as the leading words make certain, and returns them.
+// Takes steps of Euclid's algorithm for as long as the leading words make them certain, or until
+// the numbers have about `stop_bits` left. It calls `taken` with the steps of each pass.
+//
 // The first number has to be the larger, and stays so. If any steps are taken, the second number
 // and the gap between the two are still at least 2^floor_bits.
-pub inline fn Pair.take_certain_steps(edit self, floor_bits: Int) -> Steps? {
-  (first, second) = (@first[@top - 3..=@top], @second[@top - 3..=@top])
-  bits = Int(first[3].mul_add(base, first[2]).bits() >> 52) - 1022
-  if not (digit_bits < bits <= leading_bits) { return none }
+pub inline fn Pair.take_certain_steps(
+  edit self,
+  floor_bits: Int,
+  stop_bits: Size,
+  taken: fn(Steps),
+) {
+  var pass = Pass.finished()
+  while @top >= lanes + stop_bits / digit_bits {
+    (first, second) = (@first[@top - 3..=@top], @second[@top - 3..=@top])
+    bits = Int(first[3].mul_add(base, first[2]).bits() >> 52) - 1022
+    if not (digit_bits < bits <= leading_bits) { break }
 
-  scale = 1 << (leading_bits - bits)
-  cut = (@top - 1 - lanes) * digit_bits + bits - window_bits
-  steps = try guess.certain_steps(window(first, scale), window(second, scale), floor_bits - cut)
-  @apply(F64(steps.u0), F64(steps.v0), F64(steps.u1), F64(steps.v1))
-  steps
+    scale = 1 << (leading_bits - bits)
+    cut = (@top - 1 - lanes) * digit_bits + bits - window_bits
+    (larger, smaller) = (window(first, scale), window(second, scale))
+
+    // Most of each pass is done during the next guess.
+    share = pass.at / (8 * lanes) + 1
+    steps = guess.certain_steps(larger, smaller, floor_bits - cut, () => @go_on(edit pass, share))
+      else break
+
+    @finish(edit pass)
+    pass = @start(F64(steps.u0), F64(steps.v0), F64(steps.u1), F64(steps.v1))
+
+    // That guess needs only the top two rows. Steps shorten the larger number by less than a digit,
+    // so its window is still within them.
+    @go_on(edit pass, 2)
+    @fold_top()
+    taken(steps)
+  }
+
+  @finish(edit pass)
 }
 
 // Given a pair of cofactors, (u0, u1) or (v0, v1), makes them include some further steps.
 pub inline fn Pair.extend_cofactors(edit self, steps: Steps) {
-  @apply(F64(steps.u0).abs(), F64(steps.v0).abs(), F64(steps.u1).abs(), F64(steps.v1).abs())
+  var pass =
+    @start(F64(steps.u0).abs(), F64(steps.v0).abs(), F64(steps.u1).abs(), F64(steps.v1).abs())
+  @finish(edit pass)
+  @fold_top()
 }
 
 // Rounding the two low digits down loses less than 1 each, and the digits below them far less.
@@ -73,23 +101,37 @@ inline fn window(digits: [F64], scale: Int) -> Window {
     +% ((i128(whole(digits[0])) * scale) >> (2 * digit_bits - gap))
 }
 
-// Replaces (x, y) with (xx x + xy y, yx x + yy y), in one pass. It starts at the top, so that the
-// processor can get on with the next guess while it finishes.
-inline fn Pair.apply(edit self, xx: F64, xy: F64, yx: F64, yy: F64) {
+inline fn Pair.start(edit self, xx: F64, xy: F64, yx: F64, yy: F64) -> Pass {
   @top += 1
-  var at = @top / lanes * lanes
-  edit xs = @first[..at + lanes]
-  edit ys = @second[..at + lanes]
-  var x = products(xx, row(xs, at), xy, row(ys, at)), y = products(yx, row(xs, at), yy, row(ys, at))
-  while at >= lanes {
-    (x_below, y_below) = (row(xs, at - lanes), row(ys, at - lanes))
-    (next_x, next_y) = (products(xx, x_below, xy, y_below), products(yx, x_below, yy, y_below))
-    store_carried(edit xs[at..at + lanes], x, next_x.high)
-    store_carried(edit ys[at..at + lanes], y, next_y.high)
-    (x, y, at) = (next_x, next_y, at - lanes)
+  at = @top / lanes * lanes
+  (x, y) = (row(@first, at), row(@second, at))
+  Pass { xx, xy, yx, yy, at, x: products(xx, x, xy, y), y: products(yx, x, yy, y) }
+}
+
+// Stores up to `count` more rows.
+inline fn Pair.go_on(edit self, edit pass: Pass, count: Size) {
+  if pass.at < lanes { return }
+
+  edit xs = @first[..pass.at + lanes]
+  edit ys = @second[..pass.at + lanes]
+  end = max(pass.at - count * lanes, 0)
+  var at = pass.at
+  while at >= end + lanes {
+    (x, y) = (row(xs, at - lanes), row(ys, at - lanes))
+    (next_x, next_y) = (products(pass.xx, x, pass.xy, y), products(pass.yx, x, pass.yy, y))
+    store_carried(edit xs[at..at + lanes], pass.x, next_x.high)
+    store_carried(edit ys[at..at + lanes], pass.y, next_y.high)
+    (pass.x, pass.y, at) = (next_x, next_y, at - lanes)
   }
 
-  @fold_top()
+  pass.at = at
+}
+
+inline fn Pair.finish(edit self, edit pass: Pass) { @go_on(edit pass, pass.at / lanes) }
+
+inline fn Pass.finished() -> Pass {
+  zeros = Halves { low: [0.0; lanes], high: [0.0; lanes] }
+  Pass { xx: 1.0, xy: 0.0, yx: 0.0, yy: 1.0, at: 0, x: zeros, y: zeros }
 }
 
 // Works out u a + v b exactly. With cofactors below a quarter of the base, each half is at most

@@ -1,25 +1,35 @@
 import random
 import ./plain { PlainEuclid, any_nat, coprime_pair, nat }
 
+// Follows each pass with the plain algorithm, which has to take just the same steps. Returns the
+// remainders that are left.
+fn expect_plain_passes(larger: Nat, smaller: Nat, floor_bits: Int) -> PlainEuclid {
+  var plain = PlainEuclid(larger, smaller), remainders = Pair(larger, smaller)
+  var passes = List<Steps>()
+  remainders.take_certain_steps(floor_bits, 0, steps => passes.push(steps))
+
+  for steps in passes {
+    plain = PlainEuclid(plain.larger, plain.smaller)
+    while plain.v0 != nat(u64(steps.v0.abs())) or plain.v1 != nat(u64(steps.v1.abs())) {
+      plain.step()
+    }
+
+    expect plain.is_above(floor_bits)
+  }
+
+  expect remainders.numbers() == (plain.larger, plain.smaller)
+  plain
+}
+
 test "each pass lands where the plain algorithm does" (seed: u64) {
   var rng = random.new(seed)
   (a, b) = coprime_pair(edit rng, 1 + rng.below(500))
-  factor = any_nat(edit rng, rng.below(3)).add(nat(1))
+  factor = any_nat(edit rng, rng.below(3) * rng.below(15)).add(nat(1))
   floor_bits = rng.below(200)
 
   var plain = PlainEuclid(a.mul(factor), b.mul(factor))
   while not plain.smaller.is_zero() {
-    var words = Pair(plain.larger, plain.smaller)
-    plain = PlainEuclid(plain.larger, plain.smaller)
-    if words.take_certain_steps(floor_bits) is some(steps) {
-      while plain.v0 != nat(u64(steps.v0.abs())) or plain.v1 != nat(u64(steps.v1.abs())) {
-        plain.step()
-      }
-
-      expect plain.is_above(floor_bits)
-    }
-
-    expect words.numbers() == (plain.larger, plain.smaller)
+    plain = expect_plain_passes(plain.larger, plain.smaller, floor_bits)
     plain.step()
   }
 }
@@ -29,7 +39,7 @@ test "many passes in a row leave the plain remainders and cofactors" (seed: u64)
   smaller = any_nat(edit rng, rng.below(24))
   var plain = PlainEuclid(smaller.add(any_nat(edit rng, smaller.limbs.size)), smaller)
   var words = Pair(plain.larger, plain.smaller), vs = Pair(nat(0), nat(1), 64 * 25)
-  while words.take_certain_steps(0) is some(steps) { vs.extend_cofactors(steps) }
+  words.take_certain_steps(0, 0, steps => vs.extend_cofactors(steps))
 
   remainders = words.numbers()
   while plain.smaller != remainders.1 { plain.step() }

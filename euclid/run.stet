@@ -136,11 +136,11 @@ fn Run.is_long(self) -> Bool { @v1.limbs.size >= min_threaded_words }
 simd fn Run.take_passes(edit self, floor_bits: Int) {
   growth = max(@larger.bit_length() - floor_bits, 0) + 1
   var remainders = Pair(@larger, @smaller), us = Pair(@u0, @u1, growth), vs = Pair(@v0, @v1, growth)
-  while remainders.take_certain_steps(floor_bits) is some(steps) {
+  remainders.take_certain_steps(floor_bits, 0, steps => {
     us.extend_cofactors(steps)
     vs.extend_cofactors(steps)
     @is_odd = @is_odd != (steps.v1 < 0)
-  }
+  })
 
   (@larger, @smaller) = remainders.numbers()
   (@u0, @u1) = us.numbers()
