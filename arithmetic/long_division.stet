@@ -3,7 +3,7 @@
 // Each digit of the quotient is rounded to the nearest, so it and the remainder may be negative.
 // That needs no correction until the end, and carries are only moved on now and then.
 import big { Nat, NatDivision }
-import ./rows { Row, lanes, moved_up, rounder, whole }
+import ./rows { Row, bits_from, lanes, low_digit, moved_up, rounder, whole }
 
 // Four digits are three words.
 const digit_bits = 48
@@ -132,8 +132,7 @@ simd fn rows_of(n: Nat, shift: Size, size: Size) -> List<Row> {
     high = [w[0], w[1], w[2], w[2], w[3], w[4], w[5], w[5]]
     var row = [0.0; lanes]
     for k in 0..lanes {
-      at = k * digit_bits % 64
-      row[k] = F64(Int(((low[k] >> at) | ((high[k] <<% 1) <<% (63 - at))) & mask))
+      row[k] = low_digit(bits_from(low[k], high[k], k * digit_bits % 64), digit_bits)
     }
 
     row

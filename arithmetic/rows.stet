@@ -27,3 +27,19 @@ pub const rounder = 1.5 * F64(1 << 52)
 
 // A digit is always a whole number that fits.
 pub inline fn whole(digit: F64) -> Int { digit.to_int() else panic("a digit is out of range") }
+
+// The 64 bits of two neighboring words that start at bit `shift` of the lower.
+pub inline fn bits_from(low: u64, high: u64, shift: Int) -> u64 {
+  require 0 <= shift < 64
+
+  (low >> shift) | ((high <<% 1) <<% (63 - shift))
+}
+
+// Returns the lowest `count` bits as a float. They're put straight into the mantissa of 2^52, since
+// most processors can't convert a row of words.
+pub inline fn low_digit(bits: u64, count: Int) -> F64 {
+  require 0 <= count <= 52
+
+  offset = F64(1 << 52)
+  F64.from_bits(offset.bits() | (bits & ((u64(1) << count) - 1))) - offset
+}

@@ -1,6 +1,7 @@
 // Divides a long number by one or two words, with multiplications alone.
 import big { Nat }
 import u128 { U128, mul_wide }
+import ./rows { bits_from }
 
 // Folds n into two words that have the same remainder, and divides only those.
 pub simd fn short_remainder(n: Nat, word: u64) -> u64 {
@@ -69,9 +70,7 @@ inline fn shifted_pairs(words: [u64], bits: Int) -> List<u64> {
   require words.size >= 1, 0 <= bits < 64
 
   var shifted = List.filled(words.size.round_up(2), u64(0))
-  for i in 0..words.size - 1 {
-    shifted[i] = (words[i] >> bits) | ((words[i + 1] <<% 1) <<% (63 - bits))
-  }
+  for i in 0..words.size - 1 { shifted[i] = bits_from(words[i], words[i + 1], bits) }
 
   shifted[words.size - 1] = words[words.size - 1] >> bits
   shifted

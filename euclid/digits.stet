@@ -1,7 +1,7 @@
 // Long numbers as digits that are held in floats. A fused multiply-add gives both halves of a
 // product exactly, for eight digits at a time, where integer instructions would manage one.
 import big { Nat }
-import ../arithmetic/rows { lanes, whole }
+import ../arithmetic/rows { bits_from, lanes, low_digit, whole }
 
 pub const digit_bits = 51
 pub const base = F64(1 << digit_bits)
@@ -11,16 +11,39 @@ pub const base = F64(1 << digit_bits)
 pub const max_digit = 2.0 * base
 
 // Returns `size` digits: a row of zeros, then the number's from the lowest, and then more zeros.
-pub fn digits_of(n: Nat, size: Size) -> List<F64> {
+pub simd fn digits_of(n: Nat, size: Size) -> List<F64> {
   var digits = List.filled(size, 0.0)
-  for i, edit digit in digits[lanes..lanes + n.bit_length().ceil_div(digit_bits)] {
-    at = i *% digit_bits
-    (word, shift) = (at >> 6, at & 63)
-    bits = (n.limbs[word] >> shift) | (((n.limbs.get(word + 1) else 0) <<% 1) <<% (63 - shift))
-    digit = F64(Int(bits & ((1 << digit_bits) - 1)))
+  for i in 0..n.bit_length().ceil_div(lanes * digit_bits) {
+    at = i * lanes * digit_bits
+    words = row_of_words(n.limbs, at / 64)
+
+    // The words are shifted so that the row starts at bit 0, and then each digit has a fixed place.
+    var lined_up = [u64(0); lanes]
+    for k in 0..lanes {
+      lined_up[k] = bits_from(words[k], words[min(k + 1, lanes - 1)], at % 64)
+    }
+
+    edit row = digits[(i + 1) * lanes..][..lanes]
+    for k in 0..lanes {
+      place = k * digit_bits
+      bits = bits_from(lined_up[place / 64], lined_up[place / 64 + 1], place % 64)
+      row[k] = low_digit(bits, digit_bits)
+    }
   }
 
   digits
+}
+
+// There are zeros after the end.
+inline fn row_of_words(words: [u64], at: Size) -> [u64; lanes] {
+  var row = [u64(0); lanes]
+  if at + lanes <= words.size {
+    for k in 0..lanes { row[k] = words[at + k] }
+  } else {
+    for k in 0..lanes { row[k] = words.get(at + k) else 0 }
+  }
+
+  row
 }
 
 // Follows the carries at last. Returns none if the digits add up to a negative number.
