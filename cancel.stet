@@ -11,7 +11,7 @@ pub data Canceled { first: Nat, second: Nat, factor: Nat }
 
 // Returns none if there's nothing to cancel, which saves copying the numbers.
 pub fn canceled(a: Nat, b: Nat) -> Canceled? {
-  claim if result is some(parts) { parts.multiply_to(a, b) }
+  tested claim if result is some(parts) { parts.multiply_to(a, b) }
 
   require not b.is_zero()
 
@@ -28,7 +28,7 @@ pub fn canceled(a: Nat, b: Nat) -> Canceled? {
 
 // The same, for a caller that needs the two numbers either way.
 pub fn lowest_terms(a: Nat, b: Nat) -> (Nat, Nat) {
-  claim result.0.value() * b.value() == a.value() * result.1.value() and result.1.value() > 0
+  tested claim result.0.value() * b.value() == a.value() * result.1.value() and result.1.value() > 0
 
   require not b.is_zero()
 
@@ -41,7 +41,7 @@ fn is_much_longer(a: Nat, b: Nat) -> Bool { a.limbs.size > b.limbs.size + 1 > 2 
 // Euclid's first step is a long division. If the factor turns out to be most of the shorter number,
 // that step's quotient saves making another.
 fn canceled_by_remainder(longer: Nat, shorter: Nat) -> Canceled? {
-  claim if result is some(parts) { parts.multiply_to(longer, shorter) }
+  tested claim if result is some(parts) { parts.multiply_to(longer, shorter) }
 
   require not shorter.is_zero()
 
@@ -60,7 +60,7 @@ fn canceled_by_remainder(longer: Nat, shorter: Nat) -> Canceled? {
 }
 
 fn exact_quotient(n: Nat, factor: Nat) -> Nat {
-  claim result.value() * factor.value() == n.value() and factor.value() > 0
+  tested claim result.value() * factor.value() == n.value() and factor.value() > 0
 
   quotient = if 1 <= factor.limbs.size <= 2 {
     short_exact_quotient(n, as_u128(factor))

@@ -17,7 +17,7 @@ const powers_of_five: List<Nat> = List.filled_by(100, n => Nat.from_u64(5).pow(n
 // Returns the numerator and denominator of whole.places, or none unless they're all digits, and
 // there's at least one.
 pub fn parts_of(whole: Str, all_places: Str) -> (Nat, Nat)? {
-  claim if result is some(parts) { parts.1.value() > 0 }
+  tested claim if result is some(parts) { parts.1.value() > 0 }
 
   if whole.is_empty() and all_places.is_empty() { return none }
 

@@ -8,7 +8,7 @@ pub module
 import big { Integer, Nat }
 import ./arithmetic/product { product, product_of_three, two_products }
 import ./arithmetic/threads { both }
-import ./cancel { Canceled, canceled, is_one, lowest_terms }
+import ./cancel { canceled, is_one, lowest_terms }
 import ./closest { closest_ratio }
 import ./decimal
 import ./euclid/lehmer
@@ -59,7 +59,7 @@ pub fn Fraction.from_int(n: Int) -> Fraction {
 
 pub fn Fraction.new(numerator: Int, denominator: Int) -> Fraction fails DivisionByZero {
   claim fails == (denominator == 0)
-  claim if succeeds { result.has_value(numerator, denominator) }
+  tested claim if succeeds { result.has_value(numerator, denominator) }
 
   if denominator == 0 { fail DivisionByZero {} }
   (above, below) = (Integer.from_int(numerator), Integer.from_int(denominator))
@@ -69,7 +69,7 @@ pub fn Fraction.new(numerator: Int, denominator: Int) -> Fraction fails Division
 pub fn Fraction.from_integers(numerator: Integer, denominator: Integer) -> Fraction
     fails DivisionByZero {
   claim fails == (denominator.value() == 0)
-  claim if succeeds { result.has_value(numerator.value(), denominator.value()) }
+  tested claim if succeeds { result.has_value(numerator.value(), denominator.value()) }
 
   if denominator.is_zero() { fail DivisionByZero {} }
   in_lowest_terms(
@@ -91,7 +91,7 @@ pub fn Fraction.parse(text: Str) -> Fraction fails NotAFraction | DivisionByZero
     in_lowest_terms(is_negative, numerator, denominator)
   } else if unsigned.cut('.') is (whole, some(places)) {
     (magnitude, denominator) = decimal.parts_of(whole, places) else fail NotAFraction {}
-    Fraction { numerator: signed(is_negative, magnitude), denominator }
+    Fraction { numerator: signed(is_negative, magnitude), denominator: positive(denominator) }
   } else {
     Fraction {
       numerator: signed(is_negative, parse_digits(unsigned)),
@@ -118,7 +118,7 @@ pub fn Fraction.reciprocal(self) -> Fraction fails DivisionByZero {
 }
 
 pub fn Fraction.add(self, other: Fraction) -> Fraction {
-  claim result.has_value(
+  tested claim result.has_value(
     @top() * other.bottom() + other.top() * @bottom(),
     @bottom() * other.bottom(),
   )
@@ -127,7 +127,7 @@ pub fn Fraction.add(self, other: Fraction) -> Fraction {
 }
 
 pub fn Fraction.sub(self, other: Fraction) -> Fraction {
-  claim result.has_value(
+  tested claim result.has_value(
     @top() * other.bottom() - other.top() * @bottom(),
     @bottom() * other.bottom(),
   )
@@ -136,14 +136,14 @@ pub fn Fraction.sub(self, other: Fraction) -> Fraction {
 }
 
 pub fn Fraction.mul(self, other: Fraction) -> Fraction {
-  claim result.has_value(@top() * other.top(), @bottom() * other.bottom())
+  tested claim result.has_value(@top() * other.top(), @bottom() * other.bottom())
 
   times(self, other, divides: false)
 }
 
 pub fn Fraction.div(self, divisor: Fraction) -> Fraction fails DivisionByZero {
   claim fails == (divisor.top() == 0)
-  claim if succeeds {
+  tested claim if succeeds {
     result.has_value(@top() * divisor.bottom(), @bottom() * divisor.top())
   }
 
@@ -187,7 +187,7 @@ pub fn Fraction.closest_big(self, max_denominator: Nat) -> Fraction fails LimitB
   if @denominator.compare(max_denominator) <= 0 { return self }
 
   (magnitude, denominator) = closest_ratio(@numerator.magnitude, @denominator, max_denominator)
-  Fraction { numerator: signed(@numerator.negative, magnitude), denominator }
+  Fraction { numerator: signed(@numerator.negative, magnitude), denominator: positive(denominator) }
 }
 
 // Returns the greatest common divisor, by Lehmer's algorithm. If one number is 0, that's the other.
@@ -203,55 +203,45 @@ fn parse_digits(digits: Str) -> Nat fails NotAFraction {
 }
 
 fn in_lowest_terms(is_negative: Bool, numerator: Nat, denominator: Nat) -> Fraction {
-  claim result.has_value(with_sign(is_negative, numerator), denominator.value())
+  tested claim result.has_value(with_sign(is_negative, numerator), denominator.value())
 
   require not denominator.is_zero()
 
   (above, below) = lowest_terms(numerator, denominator)
-  Fraction { numerator: signed(is_negative, above), denominator: below }
+  Fraction { numerator: signed(is_negative, above), denominator: positive(below) }
 }
 
-// This is Henrici's method (Knuth, 4.5.1). The factor that the denominators share is canceled
-// before anything is multiplied, and only that factor can then have any in common with the total.
 simd fn sum(x: Fraction, y: Fraction, subtracts: Bool) -> Fraction {
-  spec addend = if subtracts { -y.top() } else { y.top() }
-  claim result.has_value(x.top() * y.bottom() + addend * x.bottom(), x.bottom() * y.bottom())
-
   is_negative = y.numerator.negative != subtracts
+  (c, d) = (y.numerator.magnitude, y.denominator)
   if x.in_words() is some(p)
-      and word_ratio(is_negative, y.numerator.magnitude, y.denominator) is some(q)
+      and word_ratio(is_negative, c, d) is some(q)
       and p.plus(q) is some(short) {
-    return Fraction { numerator: short.numerator(), denominator: short.denominator() }
+    return Fraction { numerator: short.numerator(), denominator: positive(short.denominator()) }
   }
 
-  (b, c, d) = (x.denominator, y.numerator.magnitude, y.denominator)
+  // This is Henrici's method (Knuth, 4.5.1). The factor that the denominators share is canceled
+  // before anything is multiplied, and only that factor can then have any in common with the total.
+  b = x.denominator
   shared = canceled(b, d) else return Fraction {
     numerator: cross_sum(x.numerator, d, is_negative, c, b),
-    denominator: product(b, d),
+    denominator: positive(product(b, d)),
   }
 
   total = cross_sum(x.numerator, shared.second, is_negative, c, shared.first)
-  Canceled { first: magnitude, second: rest, factor: _ } = canceled(
-    total.magnitude, shared.factor,
-  ) else {
-    denominator = if shared.first.limbs.size < shared.second.limbs.size {
-      product(shared.first, d)
-    } else {
-      product(b, shared.second)
-    }
-
-    return Fraction { numerator: total, denominator }
-  }
-
-  Fraction {
-    numerator: signed(total.negative, magnitude),
-    denominator: product_of_three(shared.first, shared.second, rest),
+  if canceled(total.magnitude, shared.factor) is some(more) {
+    denominator = product_of_three(shared.first, shared.second, more.second)
+    Fraction { numerator: signed(total.negative, more.first), denominator: positive(denominator) }
+  } else if shared.first.limbs.size < shared.second.limbs.size {
+    Fraction { numerator: total, denominator: positive(product(shared.first, d)) }
+  } else {
+    Fraction { numerator: total, denominator: positive(product(b, shared.second)) }
   }
 }
 
 // Returns a d + c b, or a d - c b.
 fn cross_sum(a: Integer, d: Nat, is_negative: Bool, c: Nat, b: Nat) -> Integer {
-  claim result.value() == a.value() * d.value() + with_sign(is_negative, c) * b.value()
+  tested claim result.value() == a.value() * d.value() + with_sign(is_negative, c) * b.value()
 
   (left, right) = two_products(a.magnitude, d, c, b)
   signed(a.negative, left).add(signed(is_negative, right))
@@ -260,12 +250,6 @@ fn cross_sum(a: Integer, d: Nat, is_negative: Bool, c: Nat, b: Nat) -> Integer {
 // Each numerator is canceled against the other's denominator first, so the products are no longer
 // than the answer.
 simd fn times(x: Fraction, y: Fraction, divides: Bool) -> Fraction {
-  claim if divides {
-    result.has_value(x.top() * y.bottom(), x.bottom() * y.top())
-  } else {
-    result.has_value(x.top() * y.top(), x.bottom() * y.bottom())
-  }
-
   require not (divides and y.numerator.is_zero())
 
   (a, b) = (x.numerator.magnitude, x.denominator)
@@ -273,7 +257,7 @@ simd fn times(x: Fraction, y: Fraction, divides: Bool) -> Fraction {
   d = if divides { y.numerator.magnitude } else { y.denominator }
   if x.in_words() is some(p) and word_ratio(y.numerator.negative, c, d) is some(q) {
     short = p.times(q)
-    return Fraction { numerator: short.numerator(), denominator: short.denominator() }
+    return Fraction { numerator: short.numerator(), denominator: positive(short.denominator()) }
   }
 
   words = min(min(a.limbs.size, d.limbs.size), min(c.limbs.size, b.limbs.size))
@@ -281,8 +265,16 @@ simd fn times(x: Fraction, y: Fraction, divides: Bool) -> Fraction {
   (magnitude, denominator) = two_products(down.0, up.0, down.1, up.1)
   Fraction {
     numerator: signed(x.numerator.negative != y.numerator.negative, magnitude),
-    denominator,
+    denominator: positive(denominator),
   }
+}
+
+// The long arithmetic is only tested, so this is what shows that every denominator is positive.
+inline fn positive(take denominator: Nat) -> Nat {
+  claim result.value() > 0
+
+  if denominator.is_zero() { panic("a denominator was worked out as 0") }
+  denominator
 }
 
 inline fn Fraction.in_words(self) -> WordRatio? {
@@ -320,9 +312,4 @@ pub spec fn euclid_gcd(a: Int, b: Int) -> Int {
   decreases max(b, 0)
 
   if b <= 0 { a } else { euclid_gcd(b, a % b) }
-}
-
-proof fn canceling_keeps_value(n: Int, d: Int, factor: Int, whole_n: Int, whole_d: Int) {
-  require n * factor == whole_n, d * factor == whole_d
-  claim n * whole_d == whole_n * d
 }

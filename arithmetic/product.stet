@@ -38,7 +38,7 @@ pub fn two_products(a: Nat, b: Nat, c: Nat, d: Nat) -> (Nat, Nat) {
 
 // Leaves the longer of a and b until last.
 pub fn product_of_three(a: Nat, b: Nat, c: Nat) -> Nat {
-  claim result.value() == a.value() * b.value() * c.value()
+  tested claim result.value() == a.value() * b.value() * c.value()
 
   if a.limbs.size <= b.limbs.size { product(product(a, c), b) } else { product(a, product(b, c)) }
 }

@@ -46,7 +46,7 @@ pub inline fn certain_steps(
   require floor_bits > -(1 << 62)
 
   tested claim if result is some(steps) { steps.are_certain_for(larger, smaller) }
-  tested claim if result is some(steps) { steps.v1.abs() < 1 << cofactor_bits }
+  claim if result is some(steps) { steps.v1.abs() < 1 << cofactor_bits }
 
   (a, b) = try run_round(Int(larger >> 64), Int(smaller >> 64), floor_bits - 64, meanwhile)
   first = Steps { u0: a.u(), v0: a.v(), u1: b.u(), v1: b.v() }
@@ -197,4 +197,17 @@ pub proof fn certain_steps_hold(steps: Steps, x: Int, y: Int, unit: Int, x_tail:
   spec a = x * unit + x_tail
   spec b = y * unit + y_tail
   claim 0 < steps.smaller_left(a, b) < steps.larger_left(a, b)
+
+  proof margin_covers_tails(steps.u1, steps.v1, x, y, unit, x_tail, y_tail)
+  proof margin_covers_tails(steps.u0 - steps.u1, steps.v0 - steps.v1, x, y, unit, x_tail, y_tail)
+}
+
+proof fn margin_covers_tails(u: Int, v: Int, x: Int, y: Int, unit: Int, x_tail: Int, y_tail: Int) {
+  require u.abs() <= v.abs(), u * x + v * y > 2 * window_doubt * v.abs()
+  require max(x_tail.abs(), y_tail.abs()) < window_doubt * unit
+  claim u * (x * unit + x_tail) + v * (y * unit + y_tail) > 0
+
+  prove u * x_tail >= -v.abs() * window_doubt * unit
+  prove v * y_tail >= -v.abs() * window_doubt * unit
+  prove (u * x + v * y) * unit > 2 * window_doubt * v.abs() * unit
 }
