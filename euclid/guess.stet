@@ -48,7 +48,8 @@ pub inline fn certain_steps(
   tested claim if result is some(steps) { steps.are_certain_for(larger, smaller) }
   claim if result is some(steps) { steps.v1.abs() < 1 << cofactor_bits }
 
-  (a, b) = try run_round(Int(larger >> 64), Int(smaller >> 64), floor_bits - 64, meanwhile)
+  (a, b) = run_round(Int(larger >> 64), Int(smaller >> 64), floor_bits - 64, meanwhile)
+    else return single_step(larger, smaller, floor_bits)
   first = Steps { u0: a.u(), v0: a.v(), u1: b.u(), v1: b.v() }
   if a.value >> (62 - round_bits) != 0 { return first }
 
@@ -69,6 +70,23 @@ pub inline fn certain_steps(
   }
 
   if both.v1.abs() < 1 << cofactor_bits { both } else { first }
+}
+
+// Takes one step from the whole windows, for a quotient that the high words couldn't decide.
+fn single_step(larger: Window, smaller: Window, floor_bits: Int) -> Steps? {
+  claim if result is some(steps) { steps.are_certain_for(larger, smaller) }
+  claim if result is some(steps) { steps.v1.abs() < 1 << cofactor_bits }
+
+  hint.no_inline()
+  if floor_bits >= window_bits or not (0 < smaller < larger) { return none }
+
+  quotient = larger / smaller
+  if quotient >= 1 << cofactor_bits { return none }
+
+  margin = (i128(1) << max(floor_bits, 0)) + 2 * window_doubt * (quotient + 1)
+  remainder = larger - quotient * smaller
+  if remainder <= margin or smaller - remainder <= margin { return none }
+  Steps { u0: 0, v0: 1, u1: 1, v1: -Int(quotient) }
 }
 
 // Runs Euclid's algorithm on two words, and returns the last two remainders that are certain.

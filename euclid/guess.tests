@@ -81,3 +81,14 @@ test "nothing is guessed when the other words could change the first quotient" {
   expect certain_steps(larger, larger / 2, 0, () => {}) is none
   expect certain_steps(larger, 5, 0, () => {}) is none
 }
+
+test "a large quotient is guessed, if a pass has room for it" {
+  smaller = (i128(1) << 76) + 12_345
+  for quotient in [1 << 30, (1 << cofactor_bits) - 1] {
+    larger = smaller * quotient + smaller / 3
+    expect certain_steps(larger, smaller, 0, () => {})
+      == Steps { u0: 0, v0: 1, u1: 1, v1: -quotient }
+  }
+
+  expect certain_steps((smaller << cofactor_bits) + smaller / 3, smaller, 0, () => {}) is none
+}

@@ -1,7 +1,7 @@
 // Lehmer's algorithm for the greatest common divisor.
 import big { Nat }
 import ../arithmetic/quotient { divide }
-import ./pair { Pair }
+import ./pair { Pair, may_take_pass }
 import ./run { default_split_bits, take_leading_steps }
 import ./short { gcd_of_short, gcd_with_word }
 
@@ -28,27 +28,26 @@ fn reduce(take larger: Nat, take smaller: Nat, split_bits: Int) -> Nat {
   while larger.limbs.size > 2 and not smaller.is_zero() {
     // With no cofactors to keep, passes stay ahead for longer than they do in a Run.
     leading_bits = larger.bit_length() / 3
-    has_moved = if leading_bits < 2 * split_bits {
+    if leading_bits < 2 * split_bits {
       take_passes(edit larger, edit smaller)
-    } else {
-      take_leading_steps(edit larger, edit smaller, leading_bits, split_bits) is not none
+      if larger.limbs.size <= 2 { break }
+    } else if take_leading_steps(edit larger, edit smaller, leading_bits, split_bits) is not none {
+      continue
     }
 
     // The next quotient is too large, or too near a whole number, for the leading words to decide.
-    if not has_moved {
-      larger = divide(larger, smaller).remainder
-      swap(edit larger, edit smaller)
-    }
+    larger = divide(larger, smaller).remainder
+    swap(edit larger, edit smaller)
   }
 
   if smaller.is_zero() { larger } else { gcd_of_short(larger, smaller) }
 }
 
-// Applies guessed steps until two words are left, or none is certain. Returns whether there were
-// any.
-simd fn take_passes(edit larger: Nat, edit smaller: Nat) -> Bool {
+// Applies guessed steps until two words are left, or none is certain.
+simd fn take_passes(edit larger: Nat, edit smaller: Nat) {
+  if not may_take_pass(larger, smaller) { return }
+
   var pair = Pair(larger, smaller), has_moved = false
   pair.take_certain_steps(0, 128, _ => { has_moved = true })
   if has_moved { (larger, smaller) = pair.numbers() }
-  has_moved
 }

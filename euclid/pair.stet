@@ -2,7 +2,7 @@
 import big { Nat }
 import ../arithmetic/rows { Row, lanes, moved_up, rounder, row, whole }
 import ./digits { base, digit_bits, digits_of, max_digit, number_of }
-import ./guess { Steps, Window, window_bits }
+import ./guess { Steps, Window, cofactor_bits, window_bits }
 
 // Both lists are whole rows of digits, as `digits_of` lays them out. Those above `top` are 0, and
 // the ones at `top` can't both be folded into the digits below.
@@ -33,6 +33,11 @@ pub fn Pair.new(first: Nat, second: Nat, extra_bits: Size = 0) -> Pair {
 
   pair.fold_top()
   pair
+}
+
+// Whether a pass may have room for the next quotient. If not, a Pair isn't worth making.
+pub fn may_take_pass(larger: Nat, smaller: Nat) -> Bool {
+  larger.bit_length() - smaller.bit_length() <= cofactor_bits
 }
 
 pub fn Pair.numbers(self) -> (Nat, Nat) {

@@ -44,6 +44,8 @@ pub fn any_nat(edit rng: Rng, words: Int) -> Nat {
   }))
 }
 
+const awkward_widths = [7, 16, 21, 28, 30, 31, 32, 33, 48, 49, 50, 62, 63, 64, 65, 128]
+
 // Two numbers with no common factor, the larger first and of at least this many bits. They're built
 // from their quotients, which lean to the sizes where a guess is most likely to go wrong.
 pub fn coprime_pair(edit rng: Rng, bits: Int) -> (Nat, Nat) {
@@ -52,7 +54,7 @@ pub fn coprime_pair(edit rng: Rng, bits: Int) -> (Nat, Nat) {
   small_limit = [1, 2, 8][rng.below(3)]
   while larger.bit_length() < bits {
     quotient = if rng.chance(chance_of_large) {
-      width = [16, 30, 31, 32, 33, 62, 63, 64, 65, 128, rng.below(bits)][rng.below(11)]
+      width = awkward_widths.get(rng.below(awkward_widths.size + 2)) else rng.below(bits)
       nat(1).shl(width).add(nat(u64(rng.below(3)))).checked_sub(nat(1)) else nat(1)
     } else {
       nat(u64(1 + rng.below(small_limit)))

@@ -3,7 +3,7 @@ import big { Nat, NatDivision }
 import ../arithmetic/product { min_threaded_words, product }
 import ../arithmetic/quotient { divide }
 import ../arithmetic/threads { both }
-import ./pair { Pair }
+import ./pair { Pair, may_take_pass }
 
 // A leading part of at least this many bits is worth a run of its own. Below it, passes are faster.
 pub const default_split_bits = 240 * 64
@@ -134,6 +134,8 @@ fn Run.is_long(self) -> Bool { @v1.limbs.size >= min_threaded_words }
 
 // Applies steps that are guessed from two leading words, until no more are certain.
 simd fn Run.take_passes(edit self, floor_bits: Int) {
+  if not may_take_pass(@larger, @smaller) { return }
+
   growth = max(@larger.bit_length() - floor_bits, 0) + 1
   var remainders = Pair(@larger, @smaller), us = Pair(@u0, @u1, growth), vs = Pair(@v0, @v1, growth)
   remainders.take_certain_steps(floor_bits, 0, steps => {
