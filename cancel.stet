@@ -4,7 +4,7 @@ import ./arithmetic/product { product }
 import ./arithmetic/quotient { divide }
 import ./arithmetic/short_division { short_exact_quotient }
 import ./euclid/lehmer { gcd }
-import ./euclid/short { as_u128 }
+import ./euclid/short { as_u128, word_gcd }
 
 // What's left of two numbers, and the factor that was canceled.
 pub data Canceled { first: Nat, second: Nat, factor: Nat }
@@ -31,6 +31,11 @@ pub fn lowest_terms(a: Nat, b: Nat) -> (Nat, Nat) {
   tested claim result.0.value() * b.value() == a.value() * result.1.value() and result.1.value() > 0
 
   require not b.is_zero()
+
+  if a.to_u64() is some(above) and b.to_u64() is some(below) {
+    common = word_gcd(above, below)
+    return (Nat.from_u64(above / common), Nat.from_u64(below / common))
+  }
 
   Canceled { first, second, factor: _ } = canceled(a, b) else return (copy a, copy b)
   (first, second)

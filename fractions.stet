@@ -243,6 +243,9 @@ simd fn sum(x: Fraction, y: Fraction, subtracts: Bool) -> Fraction {
 fn cross_sum(a: Integer, d: Nat, is_negative: Bool, c: Nat, b: Nat) -> Integer {
   tested claim result.value() == a.value() * d.value() + with_sign(is_negative, c) * b.value()
 
+  // One denominator often divides the other, as in a running total, and then a needn't be copied.
+  if is_one(d) { return a.add(signed(is_negative, product(c, b))) }
+
   (left, right) = two_products(a.magnitude, d, c, b)
   signed(a.negative, left).add(signed(is_negative, right))
 }

@@ -3,18 +3,65 @@ import big { Nat }
 import u128 { U128, mul_wide }
 import ./rows { bits_from }
 
-// Folds n into two words that have the same remainder, and divides only those.
-pub simd fn short_remainder(n: Nat, word: u64) -> u64 {
+// Two vectors' worth, so that one is multiplied while the other waits.
+const lanes = 16
+
+// With fewer words, setting up the lanes costs more than it saves.
+const min_lane_words = 64
+
+pub fn short_remainder(words: [u64], word: u64) -> u64 {
+  require word > 1
+
+  if word >> 30 == 0 and words.size >= min_lane_words {
+    folded_remainder(folded_to_row(words, u32(word)), word)
+  } else {
+    folded_remainder(words, word)
+  }
+}
+
+// Returns a row of words that have the same remainder. Each is folded by halves, in a lane of its
+// own.
+simd fn folded_to_row(words: [u64], divisor: u32) -> [u64; lanes] {
+  require 1 < divisor < 1 << 30
+
+  // These are 2^32, 2^1024 and 2^1056 modulo the divisor, so four terms add up to less than 2^64.
+  half_weight = u32((u64(1) << 32) % divisor)
+  var low_weight = half_weight
+  for _ in 0..5 { low_weight = u32(u64(low_weight) * low_weight % divisor) }
+  high_weight = u32(u64(low_weight) * half_weight % divisor)
+
+  weights = [[u64(half_weight); lanes], [u64(low_weight); lanes], [u64(high_weight); lanes]]
+
+  whole_rows = words.size / lanes
+  var folded = [u64(0); lanes]
+  for k in 0..lanes { folded[k] = words.get(whole_rows * lanes + k) else 0 }
+  for i in reverse 0..whole_rows {
+    next = words[i * lanes..][..lanes]
+    for k in 0..lanes {
+      folded[k] = low_half(next[k])
+        +% (next[k] >> 32) * low_half(weights[0][k])
+        +% low_half(folded[k]) * low_half(weights[1][k])
+        +% (folded[k] >> 32) * low_half(weights[2][k])
+    }
+  }
+
+  folded
+}
+
+inline fn low_half(word: u64) -> u64 { u64(u32.wrap(word)) }
+
+// Folds the words into two that have the same remainder, and divides only those.
+simd fn folded_remainder(words: [u64], word: u64) -> u64 {
   require word > 1
 
   // These are the powers of 2^64, modulo the word. The sum of the first two is below 2^64, so a
   // fold of one word can't overflow. A fold of four can't if the word is below 2^61.
   w1 = next_weight(1, word)
   w2 = next_weight(w1, word)
-  in_fours = if n.limbs.size >= 16 and word >> 61 == 0 { n.limbs.size / 4 } else { 0 }
+  in_fours = if words.size >= 16 and word >> 61 == 0 { words.size / 4 } else { 0 }
 
   var folded = U128 {}
-  for next in reverse n.limbs[4 * in_fours..] {
+  for next in reverse words[4 * in_fours..] {
     folded = mul_add(folded.high, w2, mul_add(folded.low, w1, U128 { low: next }))
   }
 
@@ -23,7 +70,7 @@ pub simd fn short_remainder(n: Nat, word: u64) -> u64 {
     w4 = next_weight(w3, word)
     w5 = next_weight(w4, word)
     for i in reverse 0..in_fours {
-      four = n.limbs[4 * i..][..4]
+      four = words[4 * i..][..4]
       fresh =
         mul_add(four[3], w3, mul_add(four[2], w2, mul_add(four[1], w1, U128 { low: four[0] })))
       folded = mul_add(folded.high, w5, mul_add(folded.low, w4, fresh))
@@ -53,9 +100,8 @@ pub simd fn short_exact_quotient(n: Nat, divisor: U128) -> Nat? {
   odd = divisor.shr(twos)
   var words = shifted_pairs(n.limbs[twos / 64..], twos % 64)
 
-  // The first call is compiled for a divisor of one word.
   is_exact = if odd.high == 0 {
-    divide_by_odd(edit words, U128 { low: odd.low })
+    divide_by_odd_word(edit words, odd.low)
   } else {
     divide_by_odd(edit words, odd)
   }
@@ -89,6 +135,42 @@ inline fn divide_by_odd(edit words: [u64], odd: U128) -> Bool {
   }
 
   owed == U128 {}
+}
+
+// The same, for one word. Each pair of words waits for the last, so a long number's two halves go
+// side by side. What the lower half will owe the upper is the upper's remainder.
+inline fn divide_by_odd_word(edit words: [u64], odd: u64) -> Bool {
+  if odd <= 1 { return true }
+
+  inverse = inverse_of(U128 { low: odd })
+  middle = if words.size >= 2 * min_lane_words { words.size / 4 * 2 } else { 0 }
+  expected = if middle == 0 { 0 } else { short_remainder(words[middle..], odd) }
+
+  var lower: u64 = 0, upper = expected
+  for i in 0..middle by 2 {
+    divide_pair(edit words[i..][..2], odd, inverse, edit lower)
+    divide_pair(edit words[middle + i..][..2], odd, inverse, edit upper)
+  }
+
+  for i in 2 * middle..words.size by 2 {
+    divide_pair(edit words[i..][..2], odd, inverse, edit upper)
+  }
+
+  lower == expected and upper == 0
+}
+
+// The product's second word has to equal the dividend's, which shows its carry without multiplying
+// the first.
+inline fn divide_pair(edit pair: [u64], odd: u64, inverse: U128, edit owed: u64) {
+  require pair.size == 2
+
+  both = U128 { high: pair[1], low: pair[0] }
+  rest = both.wrapping_sub(U128 { low: owed })
+  quotient = rest.wrapping_mul(inverse)
+  (pair[0], pair[1]) = (quotient.low, quotient.high)
+
+  top = mul_wide(quotient.high, odd)
+  owed = top.high +% u64(Int(rest.high > both.high)) +% u64(Int(rest.high < top.low))
 }
 
 // The inverse modulo 2^128. The first guess is right to five bits, and each of Newton's steps

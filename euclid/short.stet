@@ -55,7 +55,7 @@ pub fn gcd_of_short(a: Nat, b: Nat) -> Nat {
 pub fn gcd_with_word(n: Nat, word: u64) -> Nat {
   require word > 1
 
-  Nat.from_u64(word.gcd(short_remainder(n, word)))
+  Nat.from_u64(word.gcd(short_remainder(n.limbs, word)))
 }
 
 pub fn as_u128(n: Nat) -> U128 { U128 { high: n.limbs.get(1) else 0, low: n.limbs[0] } }
