@@ -37,49 +37,57 @@ size, so limit input from outside yourself. The time depends on the values, so d
 secrets.
 
 ## How it works
-Numbers are arrays of 64-bit words, in the `big` library's types. That library adds, multiplies and
-divides them, and this package does the rest.
+Numbers are arrays of 64-bit words, in the `big` library's types. The long loops turn them into
+digits that are held in floats, and work on eight at a time with fused multiply-adds.
 
-- euclid/guess.stet finds about 57 bits' worth of certain steps from the leading 128 bits.
-- euclid/pair.stet applies those steps to both numbers in place, in one pass.
+- euclid/guess.stet finds about 45 bits' worth of certain steps from the leading 126 bits.
+- euclid/pair.stet applies those steps to both numbers in one pass, during the next guess.
 - euclid/run.stet keeps the cofactors of all the steps. For hundreds of words or more, it guesses
   from long leading parts in the same way (the half-gcd), so the time isn't quadratic.
-- euclid/lehmer.stet is the common divisor, and euclid/short.stet finishes it in registers.
+- euclid/lehmer.stet is the common divisor, and cancel.stet divides by it.
+- arithmetic/ multiplies and divides, and leaves some lengths to the `big` library.
 - closest.stet reads the closest fraction from the cofactors, and order.stet compares.
+- word_ratio.stet, closest_short.stet and euclid/short.stet do short numbers in registers.
 
-bench/main.stet times random numbers. These are rough figures from one core of a shared x86-64
-server. For `closest`, the limit is half as long as the denominator.
+From ten words up, a call may use other cores, and `STET_CORES=1` prevents that. The speed on long
+numbers needs an optimized build and a processor with fused multiply-adds. A development build is
+many times slower, and JavaScript and Wasm, which haven't been timed, are likely to be too.
+
+bench/load.stet times a caller's mix of work, and bench/main.stet times random numbers. These are
+rough figures from a shared x86-64 server with four cores and AVX-512. For `closest`, the limit is
+half as long as the denominator.
 
 | Words in each part | `big`'s gcd | `gcd` | `add` | `mul` | `closest` |
 |-:|-:|-:|-:|-:|-:|
-| 1 | 0.11 µs | 0.13 µs | 0.3 µs | 0.4 µs | 0.9 µs |
-| 16 | 8 µs | 6 µs | 8 µs | 14 µs | 5 µs |
-| 1,000 | 3.2 ms | 1.8 ms | 2.2 ms | 4.1 ms | 1.7 ms |
-| 10,000 | 340 ms | 56 ms | 73 ms | 120 ms | 43 ms |
-| 100,000 | | 1.2 s | 1.4 s | 3.1 s | 1.1 s |
+| 1 | 0.12 µs | 0.12 µs | 0.18 µs | 0.28 µs | 0.42 µs |
+| 16 | 7 µs | 5 µs | 6 µs | 11 µs | 4.5 µs |
+| 1,000 | 3.9 ms | 0.63 ms | 0.77 ms | 1.0 ms | 0.65 ms |
+| 10,000 | 300 ms | 19 ms | 27 ms | 28 ms | 15 ms |
+| 100,000 | | 0.49 s | 0.56 s | 0.56 s | 0.40 s |
 
 ## What's proved
 These rest on the `big` library's own claims, and are about calls that return.
-- Every fraction has a positive denominator.
-- `new`, `from_int` and `from_integers` give the value that was asked for, and `add`, `sub`, `mul`,
-  `div`, `neg` and `reciprocal` give the exact answer. They fail just when they would divide by
-  zero. That a factor really divides a number is checked each time one is canceled.
-- Steps that are guessed from two leading words can be undone in whole numbers (their determinant is
-  1 or -1), and leave two positive numbers with the larger first, whatever the other words are.
-  Reading those two words, applying the steps, and that any steps are found at all are only tested.
+- `from_int` gives the value that was asked for, and `neg` and `reciprocal` give the exact answer.
+- `new`, `from_integers`, `div` and `reciprocal` fail just when they would divide by zero.
+- Guessed steps that meet the test for certainty leave two positive numbers with the larger first,
+  whatever the other words are. That every guess meets that test is only tested.
 
 ## What's checked at run time
-A pass panics if a result would be negative or too long. So do steps from a long leading part, if a
-result is negative or the two are out of order. Only a bug in this package could cause either.
+Every denominator is positive, and a factor divides each long number that it's canceled from. A
+long product's coefficients have to round cleanly, and guessed steps may not leave a negative
+number. A call panics otherwise, which only a bug in this package could cause.
 
 ## What's only tested
+- `new`, `from_integers`, `add`, `sub`, `mul` and `div` give the exact value. They're compared with
+  the schoolbook formulas, and the products and quotients under them with the `big` library's.
 - Results are in lowest terms, and `gcd` finds the greatest divisor. Both are compared with the plain
   form of Euclid's algorithm.
-- Passes, and steps from long leading parts, are just the steps that the plain algorithm takes.
+- Guesses, passes, and steps from long leading parts are just the plain algorithm's steps.
 - `compare` agrees with cross-multiplying, even for fractions that differ only in their last bit.
 - No fraction within the limit is closer than `closest`'s, and its own denominator is within the
   limit. It's compared with a search of every denominator for small limits, and with a walk down the
   Stern-Brocot tree for long ones.
 - Parsing and printing, and that every call ends without a panic.
 
-test/long.stet checks known identities on numbers of up to two million bits.
+test/long.sh builds checks/long.stet, which checks known identities on numbers of up to two million
+bits.
