@@ -1,6 +1,5 @@
 // Compares two fractions, by their leading bits wherever those decide it.
 import big { Nat }
-import hint
 import ./arithmetic/product { two_products }
 
 const word_base = F64(1 << 32) * F64(1 << 32)
@@ -24,7 +23,6 @@ pub inline fn compare_ratios(a: Nat, b: Nat, c: Nat, d: Nat) -> Int {
 }
 
 fn compare_in_full(a: Nat, b: Nat, c: Nat, d: Nat) -> Int {
-  hint.no_inline()
   if b == d { return a.compare(c) }
 
   (left, right) = two_products(a, d, c, b)

@@ -1,6 +1,5 @@
 // Guesses steps of Euclid's algorithm from the two leading words of a pair of long numbers, and
 // keeps only those that are certain to hold whatever the other words are.
-import hint
 import ./leaps { leaps, ratio_bits }
 
 // A guess starts from about this many bits of the larger number.
@@ -77,7 +76,6 @@ fn single_step(larger: Window, smaller: Window, floor_bits: Int) -> Steps? {
   claim if result is some(steps) { steps.are_certain_for(larger, smaller) }
   claim if result is some(steps) { steps.v1.abs() < 1 << cofactor_bits }
 
-  hint.no_inline()
   if floor_bits >= window_bits or not (0 < smaller < larger) { return none }
 
   quotient = larger / smaller
@@ -110,7 +108,6 @@ inline fn run_round(
     if v0 == 0 { return none }
     if b.value >= floor + 3 * v1 and a.value - b.value >= floor + 3 * (v0 + v1) { return (a, b) }
 
-    hint.cold_path()
     (a, b) = (remainder_before(a, b), a)
   }
 }
