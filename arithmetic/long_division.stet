@@ -3,6 +3,7 @@
 // Each digit of the quotient is rounded to the nearest, so it and the remainder may be negative.
 // That needs no correction until the end, and carries are only moved on now and then.
 import big { Nat, NatDivision }
+import ../floats { is_division }
 import ./rows { Row, bits_from, lanes, low_digit, moved_up, rounder, whole }
 
 // Four digits are three words.
@@ -18,6 +19,8 @@ const rows_between_carries = 3
 data Difference { lower: Row, upper: Row }
 
 pub simd fn long_divide(dividend: Nat, divisor: Nat) -> NatDivision {
+  tested claim is_division(result, dividend.value(), divisor.value())
+
   require not divisor.is_zero(), dividend.limbs.size >= divisor.limbs.size
 
   // The divisor is shifted to fill its rows, so that its top digit is at least half the base.

@@ -1,5 +1,6 @@
 // Multiplies by the method that's fastest for the numbers' lengths.
 import big { Nat }
+import ../floats { floats_are_exact }
 import ./fourier { ComplexRow, min_rows, multiply_rows, transform, transform_back }
 import ./rows { Row, lanes, moved_up, rounder }
 import ./threads { both }
@@ -12,7 +13,8 @@ const base = F64(1 << digit_bits)
 const min_transform_words = 40
 
 // For factors with this many words between them, even the worst case of a transform's rounding
-// errors stays below 1/2 (Percival, 2003). In practice they stay below 1/16.
+// errors stays below 1/2 (Percival, 2003). In practice they stay below 1/16. One from 1/4 to 3/4 is
+// noticed, and only costs time.
 const max_transform_words = 10_500
 
 // Up to this many words in the shorter factor, it pays to cut a longer product into pieces.
@@ -22,15 +24,17 @@ const max_pieced_words = 8000
 pub const min_threaded_words = 64
 
 pub fn product(a: Nat, b: Nat) -> Nat {
-  tested claim result.value() == a.value() * b.value()
+  claim if floats_are_exact() { result.value() == a.value() * b.value() }
+  claim (result.value() == 0) == (a.value() == 0 or b.value() == 0)
 
   if a.limbs.size >= b.limbs.size { product_in_order(a, b) } else { product_in_order(b, a) }
 }
 
 // Returns a b and c d.
 pub fn two_products(a: Nat, b: Nat, c: Nat, d: Nat) -> (Nat, Nat) {
-  tested claim result.0.value() == a.value() * b.value()
-  tested claim result.1.value() == c.value() * d.value()
+  claim if floats_are_exact() { result.0.value() == a.value() * b.value() }
+  claim if floats_are_exact() { result.1.value() == c.value() * d.value() }
+  claim if c.value() > 0 and d.value() > 0 { result.1.value() > 0 }
 
   words = min(min(a.limbs.size, b.limbs.size), min(c.limbs.size, d.limbs.size))
   both(words >= min_threaded_words, () => product(a, b), () => product(c, d))
@@ -38,27 +42,42 @@ pub fn two_products(a: Nat, b: Nat, c: Nat, d: Nat) -> (Nat, Nat) {
 
 // Leaves the longer of a and b until last.
 pub fn product_of_three(a: Nat, b: Nat, c: Nat) -> Nat {
-  tested claim result.value() == a.value() * b.value() * c.value()
+  claim if floats_are_exact() { result.value() == a.value() * b.value() * c.value() }
+  claim if a.value() > 0 and b.value() > 0 and c.value() > 0 { result.value() > 0 }
 
   if a.limbs.size <= b.limbs.size { product(product(a, c), b) } else { product(a, product(b, c)) }
 }
 
 fn product_in_order(longer: Nat, shorter: Nat) -> Nat {
+  claim if floats_are_exact() { result.value() == longer.value() * shorter.value() }
+  claim (result.value() == 0) == (longer.value() == 0 or shorter.value() == 0)
+
+  require longer.limbs.size >= shorter.limbs.size
+
   (long_size, short_size) = (longer.limbs.size, shorter.limbs.size)
   if short_size == 1 and shorter.limbs[0] == 1 { return copy longer }
   if not (min_transform_words <= short_size <= max_pieced_words) { return longer.mul(shorter) }
 
-  if long_size + short_size > max_transform_words {
+  if not fits_transform(longer, shorter) {
     cut = long_size / 2 * 64
     return product(longer.shr(cut), shorter).shl(cut).add(product(longer.low_bits(cut), shorter))
   }
 
-  transformed_product(longer, shorter) else panic("a transform's rounding errors are bounded")
+  // The library takes over if a coefficient is in doubt. Refusing a 0 as well is what shows that a
+  // denominator stays positive, whatever the floats do.
+  if transformed_product(longer, shorter) is some(found) and not found.is_zero() { return found }
+  longer.mul(shorter)
 }
 
-// Returns none if a coefficient of the product isn't plainly a whole number.
-fn transformed_product(a: Nat, b: Nat) -> Nat? {
-  require a.limbs.size + b.limbs.size <= max_transform_words
+pub inline fn fits_transform(a: Nat, b: Nat) -> Bool {
+  a.limbs.size + b.limbs.size <= max_transform_words
+}
+
+// Returns none if a coefficient of the product isn't within 1/4 of a whole number.
+pub fn transformed_product(a: Nat, b: Nat) -> Nat? {
+  tested claim if result is some(found) { found.value() == a.value() * b.value() }
+
+  require fits_transform(a, b)
 
   // The first half of the digits are the real parts, and the rest are the imaginary parts.
   digits = a.bit_length() / digit_bits + b.bit_length() / digit_bits + 3

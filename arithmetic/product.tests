@@ -20,3 +20,11 @@ test "long factors are multiplied in either order" {
   (a, b) = (any_nat(edit rng, each(39, 45, 300)), any_nat(edit rng, 130))
   expect product(a, b) == a.mul(b)
 }
+
+test "a coefficient that's off by between 1/4 and 3/4 is never rounded" {
+  var rows = List.filled(min_rows, ComplexRow { re: [0.0; lanes], im: [0.0; lanes] })
+  (at, k, error) = (each(0..min_rows), each(0, lanes - 1), each(-0.74, -0.26, 0.26, 0.5, 0.74))
+  coefficient = (5.0 + error) * F64(min_rows)
+  if each(false, true) { rows[at].re[k] = coefficient } else { rows[at].im[k] = coefficient }
+  expect number_of(rows, 4 * min_rows) is none
+}

@@ -1,5 +1,6 @@
 // Divides by the method that's fastest for the numbers' lengths.
 import big { Nat, NatDivision }
+import ../floats { floats_are_exact, is_division }
 import ./long_division { long_divide }
 import ./product { product }
 
@@ -12,9 +13,7 @@ const default_split_words = 250
 // The divisor may not be 0. Tests lower `split_words`, to take short numbers down the path for long
 // ones.
 pub fn divide(dividend: Nat, divisor: Nat, split_words: Int = default_split_words) -> NatDivision {
-  tested claim result.quotient.value() * divisor.value() + result.remainder.value()
-    == dividend.value()
-  tested claim result.remainder.value() < divisor.value()
+  claim if floats_are_exact() { is_division(result, dividend.value(), divisor.value()) }
 
   require not divisor.is_zero(), split_words >= 4
 
@@ -38,6 +37,8 @@ pub fn divide(dividend: Nat, divisor: Nat, split_words: Int = default_split_word
 
 // Finds the quotient's bits above the cut, and then those below it.
 fn divide_in_halves(dividend: Nat, divisor: Nat, cut: Size, split_words: Int) -> NatDivision {
+  claim if floats_are_exact() { is_division(result, dividend.value(), divisor.value()) }
+
   require not divisor.is_zero(), split_words >= 4
 
   high = divide(dividend.shr(cut), divisor, split_words)
@@ -48,6 +49,8 @@ fn divide_in_halves(dividend: Nat, divisor: Nat, cut: Size, split_words: Int) ->
 // If what's left of the divisor above the cut is longer than the quotient, leaving out the bits
 // below makes the quotient at most 1 too large (Burnikel and Ziegler, 1998).
 fn divide_by_leading(dividend: Nat, divisor: Nat, cut: Size, split_words: Int) -> NatDivision {
+  claim if floats_are_exact() { is_division(result, dividend.value(), divisor.value()) }
+
   require cut < divisor.bit_length(), split_words >= 4
 
   NatDivision { quotient, remainder } = divide(dividend.shr(cut), divisor.shr(cut), split_words)
