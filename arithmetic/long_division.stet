@@ -4,7 +4,7 @@
 // That needs no correction until the end, and carries are only moved on now and then.
 import big { Nat, NatDivision }
 import ../floats { is_division }
-import ./rows { Row, bits_from, lanes, low_digit, moved_up, rounder, whole }
+import ./rows { Row, are_whole, bits_from, is_whole, lanes, low_digit, moved_up, rounder, whole }
 
 // Four digits are three words.
 const digit_bits = 48
@@ -12,14 +12,29 @@ const base = F64(1 << digit_bits)
 const mask = (1 << digit_bits) - 1
 const row_bits = lanes * digit_bits
 
-// A step adds little more than the base to a digit, and a float is exact up to 32 times the base.
 const rows_between_carries = 3
+
+// A digit of the quotient is at most half the base, apart from the rounding in its estimate.
+const max_multiple = 9 << (digit_bits - 4)
+
+// A step adds one product's lower half to a digit, and the upper half of another.
+const step_growth = (1 << (digit_bits - 1)) + max_multiple
+
+// A digit starts below the base, and is no larger after its carry has been moved.
+const max_digit = (1 << digit_bits) + rows_between_carries * lanes * step_growth
+
+// Floats hold every whole number up to 2^53. That has to include the divisor's digit, which may be
+// added back at the end.
+claim max_digit + (1 << digit_bits) <= 1 << 53
 
 // A row of the remainder, less a multiple of the divisor's. `upper` belongs one place higher.
 data Difference { lower: Row, upper: Row }
 
 pub simd fn long_divide(dividend: Nat, divisor: Nat) -> NatDivision {
   tested claim is_division(result, dividend.value(), divisor.value())
+  tested claim before difference(digits, multiple, _) {
+    multiple.abs() <= F64(max_multiple) and are_whole(digits, max_digit)
+  }
 
   require not divisor.is_zero(), dividend.limbs.size >= divisor.limbs.size
 
@@ -87,6 +102,15 @@ inline fn take_step(edit remainder: [Row], divisor: [Row], multiple: F64, next: 
 }
 
 inline fn difference(remainder: Row, multiple: F64, divisor: Row) -> Difference {
+  tested claim if is_whole(multiple, max_multiple)
+      and are_whole(remainder, max_digit)
+      and are_whole(divisor, mask) {
+    are_whole(result.lower, 1 << (digit_bits - 1)) and every k in 0..lanes {
+      (whole(result.upper[k]) - whole(remainder[k])) * (1 << digit_bits) + whole(result.lower[k])
+        == -whole(multiple) * whole(divisor[k])
+    }
+  }
+
   var lower = [0.0; lanes], upper = [0.0; lanes]
   for k in 0..lanes {
     high = multiple.mul_add(divisor[k], rounder * base) - rounder * base

@@ -1,8 +1,8 @@
 // Multiplies by the method that's fastest for the numbers' lengths.
 import big { Nat }
 import ../floats { floats_are_exact }
-import ./fourier { ComplexRow, min_rows, multiply_rows, transform, transform_back }
-import ./rows { Row, lanes, moved_up, rounder }
+import ./fourier { ComplexRow, max_rows, min_rows, multiply_rows, transform, transform_back }
+import ./rows { Row, are_whole, lanes, moved_up, rounder }
 import ./threads { both }
 
 // A transform treats a number as a polynomial in 2^16, with coefficients from -2^15 to 2^15.
@@ -16,6 +16,20 @@ const min_transform_words = 40
 // errors stays below 1/2 (Percival, 2003). In practice they stay below 1/16. One from 1/4 to 3/4 is
 // noticed, and only costs time.
 const max_transform_words = 10_500
+
+// A digit may have been given a carry, and the shorter factor has at most half of them.
+const max_coefficient =
+  (max_transform_words * 64 / digit_bits / 2 + 1) * ((1 << (digit_bits - 1)) + 1).pow(2)
+
+// Percival's bound, to first order. Each level of the three transforms rounds a sum, a complex
+// product and a root, which is under 4.5 units of 2^-53, and a row's product adds `lanes` terms.
+const worst_error = F64(max_coefficient)
+  * (3.0 * 4.5 * F64(max_rows.trailing_zeros()) + 2.0 * F64(lanes)) / F64(1 << 53)
+
+claim worst_error < 0.5
+
+// Two coefficients are added up in one Int, which also has to take a carry.
+claim max_coefficient * ((1 << digit_bits) + 1) < 1 << 62
 
 // Up to this many words in the shorter factor, it pays to cut a longer product into pieces.
 const max_pieced_words = 8000
@@ -104,6 +118,8 @@ simd fn transformed(n: Nat, size: Size) -> List<ComplexRow> {
 
 // The digits of two words. One that's over half the base is made negative, and carries 1.
 inline fn digits_at(words: [u64], at: Size, edit carries: Row) -> Row {
+  tested claim if are_whole(old carries, 1) { are_whole(result, (1 << (digit_bits - 1)) + 1) }
+
   if at > words.size { return [0.0; lanes] }
 
   (low, high) = (words.get(at) else 0, words.get(at + 1) else 0)
@@ -144,7 +160,7 @@ simd fn number_of(rows: [ComplexRow], word_count: Size) -> Nat? {
   Nat { limbs: words }
 }
 
-// Adds up a row's coefficients in pairs. Each is below 2^45, so a pair fits in an Int.
+// Adds up a row's coefficients in pairs, which fit if none is over `max_coefficient`.
 inline fn half_words(row: Row, scale: F64, edit errors: Row) -> [Int; 4] {
   var values = [0; lanes], pairs = [0; 4]
   for k in 0..lanes {

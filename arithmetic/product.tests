@@ -1,5 +1,6 @@
+import arrays
 import random
-import ../euclid/plain { any_nat, nat }
+import ../euclid/plain { any_nat, extreme_nat, nat }
 
 test "a transform gives the big library's product" (seed: u64) {
   var rng = random.new(seed)
@@ -27,4 +28,19 @@ test "a coefficient that's off by between 1/4 and 3/4 is never rounded" {
   coefficient = (5.0 + error) * F64(min_rows)
   if each(false, true) { rows[at].re[k] = coefficient } else { rows[at].im[k] = coefficient }
   expect number_of(rows, 4 * min_rows) is none
+}
+
+test "a pair of the largest coefficients doesn't wrap" {
+  (low, high) = (each(-1, 1) * max_coefficient, each(-1, 1) * max_coefficient)
+  row = arrays.map([low, high, low, high, low, high, low, high], n => F64(n * max_rows))
+  var errors = [0.0; lanes]
+  expect half_words(row, 1.0 / F64(max_rows), edit errors) == [low + high * (1 << digit_bits); 4]
+  expect errors == [0.0; lanes]
+}
+
+test "a transform is exact for long runs of extreme digits" (seed: u64) {
+  var rng = random.new(seed)
+  a = extreme_nat(edit rng, digit_bits, rng.below(200))
+  b = extreme_nat(edit rng, digit_bits, rng.below(200))
+  expect transformed_product(a, b) == a.mul(b)
 }

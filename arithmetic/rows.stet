@@ -43,3 +43,13 @@ pub inline fn low_digit(bits: u64, count: Int) -> F64 {
   offset = F64(1 << 52)
   F64.from_bits(offset.bits() | (bits & ((u64(1) << count) - 1))) - offset
 }
+
+// The claims about digits are written in terms of these definitions, which are never compiled.
+
+pub spec fn is_whole(digit: F64, limit: Int) -> Bool {
+  digit == digit.floor() and digit.to_int() is some(n) and n.abs() <= limit
+}
+
+pub spec fn are_whole(digits: [F64], limit: Int) -> Bool {
+  every digit in digits { is_whole(digit, limit) }
+}

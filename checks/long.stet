@@ -2,7 +2,7 @@
 // identities whose answers are known without computing a common divisor.
 import big { Nat }
 import fractions { Fraction }
-import random
+import random { Rng }
 
 data Wrong { what: Text }
 
@@ -113,10 +113,50 @@ fn check_products() {
   check("products agree with the big library's", agrees)
 }
 
+// A number with this many digits, in long runs of those that push a float's bounds furthest.
+fn extreme_number(edit rng: Rng, digit_bits: Size, count: Int) -> Nat {
+  half = u64(1) << (digit_bits - 1)
+  var n = Nat.zero(), left = count
+  while left > 0 {
+    digit = [0, 1, half - 1, half, half + 1, 2 * half - 2, 2 * half - 1][rng.below(7)]
+    for _ in 0..min(1 + rng.below(count), left) {
+      n = n.shl(digit_bits).add(Nat.from_u64(digit))
+      left -= 1
+    }
+  }
+
+  n.add(one())
+}
+
+// A transform's digits have 16 bits, a long division's 48 and a pass's 51.
+fn check_extreme_digits() {
+  var rng = random.new(3), agrees = true
+  for round in 0..1500 {
+    digit_bits = [16, 48, 48, 48, 51][round % 5]
+    [a, b, factor] = [0; 3].map(_ => {
+      extreme_number(edit rng, digit_bits, (1 + rng.below(60)) * 384 / digit_bits)
+    }) else panic("there are three")
+
+    agrees = agrees
+      and is_reduced_by_library(a.mul(factor), b.mul(factor))
+      and is_reduced_by_library(a.mul(factor), factor)
+      and is_reduced_by_library(a.shl(b.bit_length()), b)
+      and ratio(a, one()).mul(ratio(b, one())).numerator.magnitude == a.mul(b)
+  }
+
+  check("runs of extreme digits are canceled and multiplied as by the big library", agrees)
+}
+
+fn is_reduced_by_library(n: Nat, d: Nat) -> Bool {
+  (x, common) = (ratio(n, d), n.gcd(d))
+  x.numerator.magnitude.mul(common) == n and x.denominator.mul(common) == d
+}
+
 fn main() {
   check_fibonacci()
   check_all_ones()
   check_powers()
   check_against_library()
   check_products()
+  check_extreme_digits()
 }

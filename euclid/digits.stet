@@ -8,7 +8,8 @@ pub const base = F64(1 << digit_bits)
 
 // A digit may be negative, and up to twice the base. So a pass never has to follow a carry further
 // than the next digit.
-pub const max_digit = 2.0 * base
+pub const max_whole_digit = 2 << digit_bits
+pub const max_digit = F64(max_whole_digit)
 
 // Returns `size` digits: a row of zeros, then the number's from the lowest, and then more zeros.
 pub simd fn digits_of(n: Nat, size: Size) -> List<F64> {
@@ -51,7 +52,7 @@ pub fn number_of(digits: [F64]) -> Nat? {
   var words = List.filled((digits.size + 1) * digit_bits / 64 + 2, u64(0))
   var carry = 0, word: u64 = 0, filled = 0, size = 0
   for i in 0..=digits.size {
-    total = carry +% whole(digits.get(i) else 0.0)
+    total = carry + whole(digits.get(i) else 0.0)
     bits = u64(total & ((1 << digit_bits) - 1))
     carry = total >> digit_bits
 

@@ -1,7 +1,7 @@
 // Two long numbers, and the passes that apply guessed steps to them.
 import big { Nat }
-import ../arithmetic/rows { Row, lanes, moved_up, rounder, row, whole }
-import ./digits { base, digit_bits, digits_of, max_digit, number_of }
+import ../arithmetic/rows { Row, are_whole, is_whole, lanes, moved_up, rounder, row, whole }
+import ./digits { base, digit_bits, digits_of, max_digit, max_whole_digit, number_of }
 import ./guess { Steps, Window, cofactor_bits, window_bits }
 
 // Both lists are whole rows of digits, as `digits_of` lays them out. Those above `top` are 0, and
@@ -17,6 +17,11 @@ data Pass { xx: F64, xy: F64, yx: F64, yy: F64, at: Size, x: Halves, y: Halves }
 
 // Floats near this are a base apart, so adding it rounds a product to its high half.
 const splitter = rounder * base
+
+// A sum of two products is below the base squared, so its high half leaves a digit room for a low
+// half. It also keeps a sum with the splitter among the floats that are a base apart.
+claim 2 * (1 << cofactor_bits) * max_whole_digit <= 1 << (2 * digit_bits)
+claim 2 << digit_bits <= max_whole_digit and digit_bits <= 51
 
 // The two leading digits of a window are scaled to this many bits.
 const leading_bits = 104
@@ -142,6 +147,14 @@ inline fn Pass.finished() -> Pass {
 // Works out u a + v b exactly. With cofactors below a quarter of the base, each half is at most
 // the base.
 inline fn products(u: F64, a: Row, v: F64, b: Row) -> Halves {
+  tested claim if are_whole([u, v], (1 << cofactor_bits) - 1)
+      and are_whole(a + b, max_whole_digit) {
+    are_whole(result.low + result.high, 1 << digit_bits) and every k in 0..lanes {
+      whole(result.high[k]) * (1 << digit_bits) + whole(result.low[k])
+        == whole(u) * whole(a[k]) + whole(v) * whole(b[k])
+    }
+  }
+
   var low = [0.0; lanes], high = [0.0; lanes]
   for k in 0..lanes {
     one = u.mul_add(a[k], splitter)

@@ -1,3 +1,4 @@
+import arrays
 import random
 import ./plain { PlainEuclid, any_nat, coprime_pair, nat }
 
@@ -44,4 +45,25 @@ test "many passes in a row leave the plain remainders and cofactors" (seed: u64)
   remainders = words.numbers()
   while plain.smaller != remainders.1 { plain.step() }
   expect remainders.0 == plain.larger and vs.numbers() == (plain.v0, plain.v1)
+}
+
+// A whole number up to the limit, which is often at it or just inside.
+fn any_digit(edit rng: random.Rng, limit: Int) -> Int {
+  size = [limit - rng.below(3), limit / 2 + rng.below(3) - 1, rng.below(limit)][rng.below(3)]
+  if rng.chance(0.5) { size } else { -size }
+}
+
+test "products of the largest cofactors and digits are exact, and leave room for a carry" (
+  seed: u64,
+) {
+  var rng = random.new(seed)
+  [u, v] = arrays.map([0; 2], _ => any_digit(edit rng, (1 << cofactor_bits) - 1))
+  a = arrays.map([0; lanes], _ => any_digit(edit rng, max_whole_digit))
+  b = arrays.map([0; lanes], _ => any_digit(edit rng, max_whole_digit))
+  halves = products(F64(u), arrays.map(a, n => F64(n)), F64(v), arrays.map(b, n => F64(n)))
+  for k in 0..lanes {
+    expect (i128(whole(halves.high[k])) << digit_bits) + whole(halves.low[k])
+      == i128(u) * a[k] + i128(v) * b[k]
+    expect max(halves.high[k].abs(), halves.low[k].abs()) <= max_digit / 2.0
+  }
 }

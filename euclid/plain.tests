@@ -44,6 +44,21 @@ pub fn any_nat(edit rng: Rng, words: Int) -> Nat {
   }))
 }
 
+// A number with this many digits, in long runs of those that push a float's bounds furthest.
+pub fn extreme_nat(edit rng: Rng, digit_bits: Size, count: Int) -> Nat {
+  half = u64(1) << (digit_bits - 1)
+  var n = nat(0), digit = half
+  for i in 0..count {
+    if i == 0 or rng.chance(0.03) {
+      digit = [0, 1, half - 1, half, half + 1, 2 * half - 2, 2 * half - 1][rng.below(7)]
+    }
+
+    n = n.shl(digit_bits).add(nat(digit))
+  }
+
+  n
+}
+
 const awkward_widths = [7, 16, 21, 28, 30, 31, 32, 33, 48, 49, 50, 62, 63, 64, 65, 128]
 
 // Two numbers with no common factor, the larger first and of at least this many bits. They're built
