@@ -1,7 +1,10 @@
 // Divides a long number by one or two words, with multiplications alone.
-import big { Nat }
+part proofs/short_division
+
+import big { Nat, limbs_value, place_value }
 import u128 { U128, mul_wide }
 import ./rows { bits_from }
+import ./words { value_of_padded, value_splits, weight }
 
 // Two vectors' worth, so that one is multiplied while the other waits.
 const lanes = 16
@@ -10,6 +13,8 @@ const lanes = 16
 const min_lane_words = 64
 
 pub fn short_remainder(words: [u64], word: u64) -> u64 {
+  claim result == limbs_value(words) % word
+
   require word > 1
 
   if word >> 30 == 0 and words.size >= min_lane_words {
@@ -22,46 +27,94 @@ pub fn short_remainder(words: [u64], word: u64) -> u64 {
 // Returns a row of words that have the same remainder. Each is folded by halves, in a lane of its
 // own.
 simd fn folded_to_row(words: [u64], divisor: u32) -> [u64; lanes] {
+  claim limbs_value(result) % divisor == limbs_value(words) % divisor
+
   require 1 < divisor < 1 << 30
 
   // These are 2^32, 2^1024 and 2^1056 modulo the divisor, so four terms add up to less than 2^64.
   half_weight = u32((u64(1) << 32) % divisor)
+  proof congruent_by(half_weight, 1 << 32, divisor, -((1 << 32) / divisor))
   var low_weight = half_weight
-  for _ in 0..5 { low_weight = u32(u64(low_weight) * low_weight % divisor) }
+  for i in 0..5 {
+    invariant low_weight < divisor and congruent(low_weight, place_value(1 << i), divisor)
+
+    proof weights_multiply(
+      low_weight,
+      low_weight,
+      place_value(1 << i),
+      place_value(1 << i),
+      divisor,
+    )
+    proof big.place_value_of_sum(1 << i, 1 << i)
+    low_weight = u32(u64(low_weight) * low_weight % divisor)
+  }
+
   high_weight = u32(u64(low_weight) * half_weight % divisor)
+  proof weights_multiply(low_weight, half_weight, weight(lanes), 1 << 32, divisor)
 
   weights = [[u64(half_weight); lanes], [u64(low_weight); lanes], [u64(high_weight); lanes]]
 
   whole_rows = words.size / lanes
   var folded = [u64(0); lanes]
   for k in 0..lanes { folded[k] = words.get(whole_rows * lanes + k) else 0 }
+  proof value_of_padded(words[whole_rows * lanes..], folded)
+  proof congruent_by(limbs_value(folded), limbs_value(folded), divisor, 0)
   for i in reverse 0..whole_rows {
+    invariant congruent(limbs_value(folded), limbs_value(words[i * lanes..]), divisor)
+
     next = words[i * lanes..][..lanes]
+    spec before = folded
     for k in 0..lanes {
-      folded[k] = low_half(next[k])
-        +% (next[k] >> 32) * low_half(weights[0][k])
-        +% low_half(folded[k]) * low_half(weights[1][k])
-        +% (folded[k] >> 32) * low_half(weights[2][k])
+      invariant every j in k..lanes { folded[j] == before[j] }
+      invariant every j in 0..k {
+        congruent(folded[j], next[j] + weight(lanes) * before[j], divisor)
+      }
+
+      proof lane_holds(next[k], folded[k], half_weight, low_weight, high_weight, divisor)
+      folded[k] = folded_word(next[k], folded[k], weights[0][k], weights[1][k], weights[2][k])
     }
+
+    proof row_holds(folded, words[i * lanes..], before, divisor)
+    prove words[i * lanes..][lanes..] == words[(i + 1) * lanes..]
   }
 
+  proof same_remainder(limbs_value(folded), limbs_value(words), divisor)
   folded
+}
+
+inline fn folded_word(next: u64, folded: u64, half: u64, low: u64, high: u64) -> u64 {
+  proved require max(half, max(low, high)) < 1 << 30
+  claim result == lane_sum(next, folded, half, low, high)
+
+  proof product_grows(next >> 32, half, 1 << 32, 1 << 30)
+  proof product_grows(low_half(folded), low, 1 << 32, 1 << 30)
+  proof product_grows(folded >> 32, high, 1 << 32, 1 << 30)
+  low_half(next)
+    +% (next >> 32) * low_half(half)
+    +% low_half(folded) * low_half(low)
+    +% (folded >> 32) * low_half(high)
 }
 
 inline fn low_half(word: u64) -> u64 { u64(u32.wrap(word)) }
 
 // Folds the words into two that have the same remainder, and divides only those.
 simd fn folded_remainder(words: [u64], word: u64) -> u64 {
+  claim result == limbs_value(words) % word
+
   require word > 1
 
   // These are the powers of 2^64, modulo the word. The sum of the first two is below 2^64, so a
   // fold of one word can't overflow. A fold of four can't if the word is below 2^61.
   w1 = next_weight(1, word)
   w2 = next_weight(w1, word)
+  proof first_weights(w1, w2, word)
   in_fours = if words.size >= 16 and word >> 61 == 0 { words.size / 4 } else { 0 }
 
   var folded = U128 {}
-  for next in reverse words[4 * in_fours..] {
+  for at, next in reverse words[4 * in_fours..] {
+    invariant congruent(folded.value(), limbs_value(words[4 * in_fours + at..]), word)
+
+    proof one_word_folds(folded, words[4 * in_fours + at..], w1, w2, word)
     folded = mul_add(folded.high, w2, mul_add(folded.low, w1, U128 { low: next }))
   }
 
@@ -69,7 +122,11 @@ simd fn folded_remainder(words: [u64], word: u64) -> u64 {
     w3 = next_weight(w2, word)
     w4 = next_weight(w3, word)
     w5 = next_weight(w4, word)
+    proof later_weights(w2, w3, w4, w5, word)
     for i in reverse 0..in_fours {
+      invariant congruent(folded.value(), limbs_value(words[4 * i..]), word)
+
+      proof four_words_fold(folded, words[4 * i..], [w1, w2, w3, w4, w5], word)
       four = words[4 * i..][..4]
       fresh =
         mul_add(four[3], w3, mul_add(four[2], w2, mul_add(four[1], w1, U128 { low: four[0] })))
@@ -77,12 +134,37 @@ simd fn folded_remainder(words: [u64], word: u64) -> u64 {
     }
   }
 
-  (folded.high % word).div_wide(folded.low, word).1
+  proof same_remainder(folded.value(), limbs_value(words), word)
+  wide_remainder(folded, word)
 }
 
-inline fn next_weight(weight: u64, word: u64) -> u64 { weight.div_wide(0, word).1 }
+inline fn wide_remainder(n: U128, word: u64) -> u64 {
+  claim result == n.value() % word
 
-inline fn mul_add(a: u64, b: u64, plus: U128) -> U128 { plus.wrapping_add(mul_wide(a, b)) }
+  require word > 0
+
+  (low, remainder) = (n.high % word).div_wide(n.low, word)
+  proof division_is_unique(n.value(), word, n.high / word * (1 << 64) + low, remainder)
+  remainder
+}
+
+inline fn next_weight(last: u64, word: u64) -> u64 {
+  claim result == last * (1 << 64) % word
+
+  require last < word
+
+  (_quotient, remainder) = last.div_wide(0, word)
+  proof division_is_unique(last * (1 << 64), word, _quotient, remainder)
+  remainder
+}
+
+// No caller's sum overflows.
+inline fn mul_add(a: u64, b: u64, plus: U128) -> U128 {
+  proved require plus.value() + a * b < 1 << 128
+  claim result.value() == plus.value() + a * b
+
+  plus.wrapping_add(mul_wide(a, b))
+}
 
 // Returns n / divisor, or none if that leaves a remainder. An exact quotient can be worked out from
 // its lowest words up, by multiplying by the divisor's inverse (Jebelean, 1993).

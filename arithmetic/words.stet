@@ -1,0 +1,89 @@
+// What a number's words say about its value.
+import big { Nat, limbs_value, place_value, power }
+
+// The `big` library has this too, but claims nothing about it.
+pub inline fn trailing_zeros(n: Nat) -> Size {
+  claim n.value() % power(2, result) == 0 and n.value() / power(2, result) % 2 == 1
+
+  require not n.is_zero()
+
+  at = n.limbs.find_where(word => word != 0) else panic("the top word isn't 0")
+  zeros = n.limbs[at].trailing_zeros()
+  proof zeros_below(n.limbs, at, zeros)
+  64 * at + zeros
+}
+
+// The rest is for proofs, and is never compiled.
+
+// What a 1 in the word at this position is worth.
+pub spec fn weight(at: Int) -> Int { place_value(2 * at) }
+
+pub proof fn power_is_shift(n: Int) {
+  require n >= 0
+  claim power(2, n) == 1 << n
+
+  if n > 0 {
+    power_is_shift(n - 1)
+    shift_of_sum(n - 1, 1)
+  }
+}
+
+pub proof fn power_of_words(at: Int, bits: Int) {
+  require at >= 0, bits >= 0
+  claim power(2, 64 * at + bits) == weight(at) * (1 << bits)
+
+  big.limb_place_value(at)
+  big.exponents_add(2, 64 * at, bits)
+  power_is_shift(bits)
+}
+
+pub proof fn value_splits(words: [u64], at: Int) {
+  require 0 <= at <= words.size
+  claim limbs_value(words) == limbs_value(words[..at]) + weight(at) * limbs_value(words[at..])
+  claim limbs_value(words[..at]) < weight(at)
+
+  prove words == words[..at] + words[at..]
+
+  big.value_of_concat(words[..at], words[at..])
+  big.value_upper_bound(words[..at])
+}
+
+pub proof fn value_of_short(words: [u64]) {
+  require words.size <= 2
+  claim limbs_value(words) == (words.get(0) else 0) + (1 << 64) * (words.get(1) else 0)
+}
+
+// Zeros at the top add nothing.
+pub proof fn value_of_padded(words: [u64], padded: [u64]) {
+  require words.size <= padded.size
+  require every i in 0..padded.size { padded[i] == (words.get(i) else 0) }
+  claim limbs_value(padded) == limbs_value(words)
+
+  value_splits(padded, words.size)
+  prove padded[..words.size] == words
+  big.value_of_zeros(padded[words.size..])
+}
+
+pub proof fn power_divides_multiples(n: Int, fewer: Int, more: Int) {
+  require n >= 0, 0 <= fewer <= more, n % power(2, more) == 0
+  claim n / power(2, fewer) * power(2, fewer) == n
+
+  big.exponents_add(2, fewer, more - fewer)
+  division_is_unique(n, power(2, fewer), n / power(2, more) * power(2, more - fewer), 0)
+}
+
+proof fn zeros_below(words: [u64], at: Int, zeros: Int) {
+  require 0 <= at < words.size, every word in words[..at] { word == 0 }
+  require 0 <= zeros < 64, words[at] % (1 << zeros) == 0, words[at] / (1 << zeros) % 2 == 1
+
+  spec unit = power(2, 64 * at + zeros)
+  claim limbs_value(words) % unit == 0 and limbs_value(words) / unit % 2 == 1
+
+  big.value_split_at_limb(words, at)
+  big.value_of_zeros(words[..at])
+  power_of_words(at, zeros)
+  shift_of_sum(zeros, 63 - zeros)
+  spec odd = words[at] / (1 << zeros) + 2 * ((1 << (63 - zeros)) * limbs_value(words[at + 1..]))
+  prove limbs_value(words[at..]) == odd * (1 << zeros)
+  division_is_unique(limbs_value(words), unit, odd, 0)
+}
