@@ -1,10 +1,13 @@
 // Divides a long number by one or two words, with multiplications alone.
-part proofs/short_division
+part proofs/short_division, proofs/exact_quotient
 
-import big { Nat, limbs_value, place_value }
+import big { Nat, limbs_value, place_value, power }
 import u128 { U128, mul_wide }
 import ./rows { bits_from }
-import ./words { value_of_padded, value_splits, weight }
+import ./words {
+  odd_part_of, power_divides_multiples, power_is_shift, power_of_words, trailing_zeros, trimmed,
+  value_of_padded, value_of_short, value_splits, weight,
+}
 
 // Two vectors' worth, so that one is multiplied while the other waits.
 const lanes = 16
@@ -169,18 +172,22 @@ inline fn mul_add(a: u64, b: u64, plus: U128) -> U128 {
 // Returns n / divisor, or none if that leaves a remainder. An exact quotient can be worked out from
 // its lowest words up, by multiplying by the divisor's inverse (Jebelean, 1993).
 pub simd fn short_exact_quotient(n: Nat, divisor: U128) -> Nat? {
-  tested claim if result is some(quotient) {
-    quotient.value() * (Int(divisor.high) * (1 << 32) * (1 << 32) + Int(divisor.low)) == n.value()
-  }
+  claim if result is some(quotient) { quotient.value() * divisor.value() == n.value() }
 
   require divisor != U128 {}
 
   twos = divisor.trailing_zeros()
   if n.is_zero() { return Nat.zero() }
-  if (n.trailing_zeros() else 0) < twos { return none }
+  zeros = trailing_zeros(n)
+  if zeros < twos { return none }
 
   odd = divisor.shr(twos)
   var words = shifted_pairs(n.limbs[twos / 64..], twos % 64)
+  proof odd_part_of(divisor)
+  proof power_divides_multiples(n.value(), twos, zeros)
+  proof words_shift_down(n.limbs, twos)
+  proof power_is_shift(twos)
+  prove limbs_value(words) * (1 << twos) == n.value()
 
   is_exact = if odd.high == 0 {
     divide_by_odd_word(edit words, odd.low)
@@ -189,39 +196,77 @@ pub simd fn short_exact_quotient(n: Nat, divisor: U128) -> Nat? {
   }
 
   if not is_exact { return none }
-  while words.last() == 0 { words.pop() }
-  Nat { limbs: words }
+  trimmed(words)
 }
 
 // The words shifted down, and padded to an even number.
 inline fn shifted_pairs(words: [u64], bits: Int) -> List<u64> {
+  claim limbs_value(result) == limbs_value(words) / (1 << bits) and result.size % 2 == 0
+
   require words.size >= 1, 0 <= bits < 64
 
   var shifted = List.filled(words.size.round_up(2), u64(0))
-  for i in 0..words.size - 1 { shifted[i] = bits_from(words[i], words[i + 1], bits) }
+  for i in 0..words.size - 1 {
+    invariant every j in 0..i { shifted[j] == bits_from(words[j], words[j + 1], bits) }
+    invariant every j in i..shifted.size { shifted[j] == 0 }
+
+    shifted[i] = bits_from(words[i], words[i + 1], bits)
+  }
 
   shifted[words.size - 1] = words[words.size - 1] >> bits
+  proof bits_shift_down(words, shifted[..words.size], bits)
+  proof value_of_padded(shifted[..words.size], shifted)
   shifted
 }
 
 // Returns whether nothing is left over.
 inline fn divide_by_odd(edit words: [u64], odd: U128) -> Bool {
+  proved require odd.low % 2 == 1, words.size % 2 == 0
+  claim if result { limbs_value(words) * odd.value() == limbs_value(old words) }
+
   inverse = inverse_of(odd)
   var owed = U128 {}
   for i in 0..words.size / 2 {
-    edit pair = words[2 * i..][..2]
-    both = U128 { high: pair[1], low: pair[0] }
-    quotient = both.wrapping_sub(owed).wrapping_mul(inverse)
-    (pair[0], pair[1]) = (quotient.low, quotient.high)
-    owed = high_half(quotient, odd, u64(Int(both.less(owed))))
+    invariant is_divided((old words)[..2 * i], words[..2 * i], odd.value(), 0, owed.value())
+    invariant words[2 * i..] == (old words)[2 * i..]
+
+    spec (done, owed_before) = (words[..2 * i], owed.value())
+    divide_wide_pair(edit words[2 * i..][..2], odd, inverse, edit owed)
+    proof division_goes_on(
+      (old words)[..2 * i + 2],
+      words[..2 * i + 2],
+      odd.value(),
+      0,
+      owed_before,
+      owed.value(),
+    )
   }
 
+  prove words[..words.size / 2 * 2] == words and (old words)[..words.size / 2 * 2] == old words
   owed == U128 {}
+}
+
+inline fn divide_wide_pair(edit pair: [u64], odd: U128, inverse: U128, edit owed: U128) {
+  proved require is_inverse(inverse, odd.value())
+  claim is_divided(old pair, pair, odd.value(), (old owed).value(), owed.value())
+
+  require pair.size == 2
+
+  proof value_of_short(pair)
+  both = U128 { high: pair[1], low: pair[0] }
+  quotient = both.wrapping_sub(owed).wrapping_mul(inverse)
+  proof inverse_divides(both.wrapping_sub(owed).value(), inverse, odd.value())
+  (pair[0], pair[1]) = (quotient.low, quotient.high)
+  owed = high_half(quotient, odd, u64(Int(both.less(owed))))
+  proof value_of_short(pair)
 }
 
 // The same, for one word. Each pair of words waits for the last, so a long number's two halves go
 // side by side. What the lower half will owe the upper is the upper's remainder.
 inline fn divide_by_odd_word(edit words: [u64], odd: u64) -> Bool {
+  proved require odd % 2 == 1, words.size % 2 == 0
+  claim if result { limbs_value(words) * odd == limbs_value(old words) }
+
   if odd <= 1 { return true }
 
   inverse = inverse_of(U128 { low: odd })
@@ -229,44 +274,105 @@ inline fn divide_by_odd_word(edit words: [u64], odd: u64) -> Bool {
   expected = if middle == 0 { 0 } else { short_remainder(words[middle..], odd) }
 
   var lower: u64 = 0, upper = expected
-  for i in 0..middle by 2 {
+  spec first = old words
+  for half in 0..middle / 2 {
+    spec n = 2 * half
+
+    invariant is_divided(first[..n], words[..n], odd, 0, lower)
+    invariant is_divided(first[middle..middle + n], words[middle..middle + n], odd, expected, upper)
+    invariant words[n..middle] == first[n..middle] and words[middle + n..] == first[middle + n..]
+
+    i = 2 * half
+    spec (lower_before, upper_before) = (lower, upper)
     divide_pair(edit words[i..][..2], odd, inverse, edit lower)
     divide_pair(edit words[middle + i..][..2], odd, inverse, edit upper)
+    proof division_goes_on(first[..i + 2], words[..i + 2], odd, 0, lower_before, lower)
+    proof division_goes_on(
+      first[middle..middle + i + 2],
+      words[middle..middle + i + 2],
+      odd,
+      expected,
+      upper_before,
+      upper,
+    )
   }
 
-  for i in 2 * middle..words.size by 2 {
+  for half in middle..words.size / 2 {
+    spec n = 2 * half
+
+    invariant is_divided(first[..middle], words[..middle], odd, 0, lower)
+    invariant is_divided(first[middle..n], words[middle..n], odd, expected, upper)
+    invariant words[n..] == first[n..]
+
+    i = 2 * half
+    spec upper_before = upper
     divide_pair(edit words[i..][..2], odd, inverse, edit upper)
+    proof division_goes_on(
+      first[middle..i + 2],
+      words[middle..i + 2],
+      odd,
+      expected,
+      upper_before,
+      upper,
+    )
   }
 
+  proof if lower == expected { divisions_join(first, words, middle, odd, 0, lower, upper) }
   lower == expected and upper == 0
 }
 
 // The product's second word has to equal the dividend's, which shows its carry without multiplying
 // the first.
 inline fn divide_pair(edit pair: [u64], odd: u64, inverse: U128, edit owed: u64) {
+  proved require is_inverse(inverse, odd)
+  claim is_divided(old pair, pair, odd, old owed, owed)
+
   require pair.size == 2
 
+  proof value_of_short(pair)
   both = U128 { high: pair[1], low: pair[0] }
   rest = both.wrapping_sub(U128 { low: owed })
   quotient = rest.wrapping_mul(inverse)
   (pair[0], pair[1]) = (quotient.low, quotient.high)
 
   top = mul_wide(quotient.high, odd)
+  proof inverse_divides(rest.value(), inverse, odd)
+  proof carry_shows(quotient, odd, top, rest)
   owed = top.high +% u64(Int(rest.high > both.high)) +% u64(Int(rest.high < top.low))
+  proof value_of_short(pair)
 }
 
 // The inverse modulo 2^128. The first guess is right to five bits, and each of Newton's steps
 // doubles that.
 inline fn inverse_of(odd: U128) -> U128 {
+  proved require odd.low % 2 == 1
+  claim is_inverse(result, odd.value())
+
   var low = (3 *% odd.low) ^ 2
-  for _ in 0..4 { low = low *% (2 -% odd.low *% low) }
+  proof first_guess_holds(odd.low)
+  for i in 0..4 {
+    invariant (odd.low * low - 1) % (1 << (4 << i)) == 0
+
+    proof newton_step(odd.low, low, i)
+    low = low *% (2 -% odd.low *% low)
+  }
+
+  proof last_newton_step(odd, low, odd.wrapping_mul(U128 { low }))
   U128 { high: (0 -% odd.wrapping_mul(U128 { low }).high) *% low, low }
 }
 
 // Returns a b / 2^128 + extra.
 inline fn high_half(a: U128, b: U128, extra: u64) -> U128 {
+  proved require extra <= 1
+  claim result.value() == a.value() * b.value() / (1 << 128) + extra
+
+  proof word_products_fit(a, b)
   first = mul_add(a.low, b.high, U128 { low: mul_wide(a.low, b.low).high })
   second = mul_add(a.high, b.low, U128 { low: first.low })
+  prove a.value() * b.value()
+    == (a.high * b.high + first.high + second.high) * (1 << 128)
+      + second.low * (1 << 64)
+      + mul_wide(a.low, b.low).low
   mul_add(a.high, b.high, U128 { low: first.high }.wrapping_add(U128 { low: extra }))
     .wrapping_add(U128 { low: second.high })
 }

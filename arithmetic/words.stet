@@ -1,5 +1,6 @@
 // What a number's words say about its value.
 import big { Nat, limbs_value, place_value, power }
+import u128 { U128 }
 
 // The `big` library has this too, but claims nothing about it.
 pub inline fn trailing_zeros(n: Nat) -> Size {
@@ -11,6 +12,20 @@ pub inline fn trailing_zeros(n: Nat) -> Size {
   zeros = n.limbs[at].trailing_zeros()
   proof zeros_below(n.limbs, at, zeros)
   64 * at + zeros
+}
+
+// The number that has these words, which may end in zeros.
+pub inline fn trimmed(take words: List<u64>) -> Nat {
+  claim result.value() == limbs_value(words)
+
+  while words.last() == 0 {
+    invariant limbs_value(words) == limbs_value(old words)
+
+    proof big.prefix_value_step(words, words.size - 1)
+    words.pop()
+  }
+
+  Nat { limbs: words }
 }
 
 // The rest is for proofs, and is never compiled.
@@ -70,6 +85,16 @@ pub proof fn power_divides_multiples(n: Int, fewer: Int, more: Int) {
 
   big.exponents_add(2, fewer, more - fewer)
   division_is_unique(n, power(2, fewer), n / power(2, more) * power(2, more - fewer), 0)
+}
+
+pub proof fn odd_part_of(n: U128) {
+  require n != U128 {}
+
+  spec twos = n.trailing_zeros()
+  claim 0 <= twos < 128 and n.shr(twos).low % 2 == 1
+  claim n.shr(twos).value() * (1 << twos) == n.value()
+
+  cases twos
 }
 
 proof fn zeros_below(words: [u64], at: Int, zeros: Int) {
