@@ -1,68 +1,151 @@
 // Common divisors with numbers of one or two words. Those fit in registers, where there are faster
 // ways than dividing.
+part proofs/short
+
 import big { Nat }
 import u128 { U128 }
+import ../arithmetic/rows { bits_from }
 import ../arithmetic/short_division { short_remainder }
+import ../arithmetic/words
+import ./divisors { euclid_gcd }
 
 // The common divisors of all numbers below this are in a table.
 const table_size = 128
 
-const small_gcds: List<u8> =
-  List.filled_by(table_size * table_size, i => u8((i / table_size).gcd(i % table_size)))
+type GcdTable { gcds: List<u8> } where gcds.size == table_size * table_size
+  claim every i, common in @gcds { common == euclid_gcd(i / table_size, i % table_size) }
+
+const small: GcdTable = GcdTable.new()
+
+fn GcdTable.new() -> GcdTable {
+  GcdTable {
+    gcds: List.filled_by(table_size * table_size, i => u8(int_gcd(i / table_size, i % table_size))),
+  }
+}
 
 // The binary algorithm takes a step for every bit or two, and its end can't be predicted. So one
 // division first makes the numbers the same length, and then a table may save it all.
 pub inline fn word_gcd(a: u64, b: u64) -> u64 {
-  tested claim result == a.gcd(b)
+  claim result == euclid_gcd(a, b)
 
   (larger, smaller) = (max(a, b), min(a, b))
+  proof divisors.gcd_step(a, b, 0)
+  proof divisors.gcd_of_simple(larger)
   if smaller == 0 { return larger }
 
   rest = larger % smaller
+  proof divisors.gcd_step(larger, smaller, larger / smaller)
   if smaller < table_size {
-    small_gcds[Int(smaller * table_size + rest)]
+    small.gcds[Int(smaller * table_size + rest)]
+  } else if smaller >> 63 == 0 {
+    u64(int_gcd(Int(smaller), Int(rest)))
+  } else if rest == 0 {
+    proof divisors.gcd_of_simple(smaller)
+    smaller
   } else {
-    smaller.gcd(rest)
+    proof divisors.gcd_step(smaller, rest, smaller / rest)
+    u64(int_gcd(Int(rest), Int(smaller % rest)))
   }
+}
+
+// std proves its gcd for Ints, and not for u64s.
+inline fn int_gcd(a: Int, b: Int) -> Int {
+  claim result == euclid_gcd(a, b)
+
+  require a >= 0, b >= 0
+
+  common = a.gcd(b)
+  proof divisors.gcd_of_simple(a)
+  proof if b > 0 { divisors.gcd_is_greatest(a, b, common) }
+  prove if b > 0 { common % euclid_gcd(a, b) == 0 }
+  common
 }
 
 // Neither number may be 0.
 pub fn gcd_of_short(a: Nat, b: Nat) -> Nat {
+  claim result.value() == euclid_gcd(a.value(), b.value())
+
   require 1 <= a.limbs.size <= 2, 1 <= b.limbs.size <= 2
 
   if a.limbs.size == 1 and b.limbs.size == 1 {
+    proof words.value_of_short(a.limbs)
+    proof words.value_of_short(b.limbs)
     return Nat.from_u64(word_gcd(a.limbs[0], b.limbs[0]))
   }
 
-  var x = as_u128(a), y = as_u128(b)
-  twos = x.bit_or(y).trailing_zeros()
-  (x, y) = (odd_part(x), odd_part(y))
-
-  // Stein's binary algorithm. Which number is the smaller can't be predicted, so it's chosen by a
-  // mask and not by a branch.
-  while (x.high | y.high) != 0 and x != y {
-    mask = u64(0) -% u64(Int(x.less(y)))
-    both = U128 { high: mask, low: mask }
-    difference = x.wrapping_sub(y)
-    y = y.wrapping_add(difference.bit_and(both))
-    x = odd_part(difference.bit_xor(both).wrapping_sub(both))
-  }
-
-  common = (if x == y { x } else { U128 { low: x.low.gcd(y.low) } }).shl(twos)
+  (x, y) = (as_u128(a), as_u128(b))
+  twos = min(x.trailing_zeros(), y.trailing_zeros())
+  (odd_x, odd_y) = (odd_part(x), odd_part(y))
+  proof twos_set_aside(odd_x.value(), x.trailing_zeros(), odd_y.value(), y.trailing_zeros())
+  proof divisors.gcd_is_greatest(x.value(), y.value(), 1)
+  odd = gcd_of_odd(odd_x, odd_y)
+  proof twos_fit(odd, twos)
+  common = odd.shl(twos)
+  proof words.value_of_short([common.low, common.high])
   Nat.from_limbs([common.low, common.high])
 }
 
-pub fn gcd_with_word(n: Nat, word: u64) -> Nat {
-  require word > 1
+// Stein's binary algorithm.
+inline fn gcd_of_odd(a: U128, b: U128) -> U128 {
+  proved require a.low % 2 == 1, b.low % 2 == 1
+  claim result.value() == euclid_gcd(a.value(), b.value())
 
-  Nat.from_u64(word.gcd(short_remainder(n.limbs, word)))
+  var x = a, y = b
+  while (x.high | y.high) != 0 and x != y {
+    invariant x.low % 2 == 1 and y.low % 2 == 1
+    invariant euclid_gcd(x.value(), y.value()) == euclid_gcd(a.value(), b.value())
+
+    (gap, smaller) = gap_and_smaller(x, y)
+    proof stein_step(x.value(), y.value(), odd_part(gap).value(), gap.trailing_zeros())
+    (x, y) = (odd_part(gap), smaller)
+  }
+
+  proof divisors.gcd_of_simple(x.value())
+  if x == y { return x }
+
+  prove x.value() == x.low and y.value() == y.low
+  U128 { low: word_gcd(x.low, y.low) }
 }
 
-pub fn as_u128(n: Nat) -> U128 { U128 { high: n.limbs.get(1) else 0, low: n.limbs[0] } }
+// Which number is the smaller can't be predicted, so it's chosen by a mask and not by a branch.
+inline fn gap_and_smaller(x: U128, y: U128) -> (U128, U128) {
+  claim result.0.value() == (x.value() - y.value()).abs()
+  claim result.1 == if x.value() < y.value() { x } else { y }
+
+  mask = u64(0) -% u64(Int(x.less(y)))
+  both = U128 { high: mask, low: mask }
+  difference = x.wrapping_sub(y)
+  (difference.bit_xor(both).wrapping_sub(both), y.wrapping_add(difference.bit_and(both)))
+}
+
+pub fn gcd_with_word(n: Nat, word: u64) -> Nat {
+  claim result.value() == euclid_gcd(n.value(), word)
+
+  require word > 1
+
+  proof divisors.gcd_step(n.value(), word, n.value() / word)
+  Nat.from_u64(word_gcd(word, short_remainder(n.limbs, word)))
+}
+
+pub fn as_u128(n: Nat) -> U128 {
+  claim result.value() == n.value() and result != U128 {}
+
+  require 1 <= n.limbs.size <= 2
+
+  proof words.value_of_short(n.limbs)
+  U128 { high: n.limbs.get(1) else 0, low: n.limbs[0] }
+}
 
 inline fn odd_part(n: U128) -> U128 {
+  claim if n != U128 {} {
+    result.low % 2 == 1 and result.value() * (1 << n.trailing_zeros()) == n.value()
+  }
+
+  proof if n != U128 {} { words.odd_part_of(n) }
   if n.low == 0 { return n.shr(n.trailing_zeros()) }
 
   shift = n.low.trailing_zeros()
-  U128 { high: n.high >> shift, low: (n.low >> shift) | ((n.high <<% 1) <<% (63 - shift)) }
+  odd = U128 { high: n.high >> shift, low: bits_from(n.low, n.high, shift) }
+  prove odd == n.shr(shift) by { cases shift }
+  odd
 }
