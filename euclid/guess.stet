@@ -1,5 +1,8 @@
 // Guesses steps of Euclid's algorithm from the two leading words of a pair of long numbers, and
 // keeps only those that are certain to hold whatever the other words are.
+part proofs/guess
+
+import ./cofactors { Cofactors, euclid_reaches }
 import ./leaps { leaps, ratio_bits }
 
 // A guess starts from about this many bits of the larger number.
@@ -44,7 +47,7 @@ pub inline fn certain_steps(
 ) -> Steps? {
   require floor_bits > -(1 << 62)
 
-  tested claim if result is some(steps) { steps.are_certain_for(larger, smaller) }
+  tested claim if result is some(steps) { steps.are_certain_for(larger, smaller, floor_bits) }
   claim if result is some(steps) { steps.v1.abs() < 1 << cofactor_bits }
 
   (a, b) = run_round(Int(larger >> 64), Int(smaller >> 64), floor_bits - 64, meanwhile)
@@ -73,7 +76,7 @@ pub inline fn certain_steps(
 
 // Takes one step from the whole windows, for a quotient that the high words couldn't decide.
 fn single_step(larger: Window, smaller: Window, floor_bits: Int) -> Steps? {
-  claim if result is some(steps) { steps.are_certain_for(larger, smaller) }
+  claim if result is some(steps) { steps.are_certain_for(larger, smaller, floor_bits) }
   claim if result is some(steps) { steps.v1.abs() < 1 << cofactor_bits }
 
   if floor_bits >= window_bits or not (0 < smaller < larger) { return none }
@@ -182,47 +185,57 @@ inline fn Remainder.v(self) -> Int { (@cofactors + (1 << 31)) >> 32 }
 
 // The claims above are written in terms of these definitions, which are never compiled.
 
-pub spec fn Steps.larger_left(self, a: Int, b: Int) -> Int { @u0 * a + @v0 * b }
-pub spec fn Steps.smaller_left(self, a: Int, b: Int) -> Int { @u1 * a + @v1 * b }
+pub spec fn Steps.exact(self) -> Cofactors { Cofactors { u0: @u0, v0: @v0, u1: @u1, v1: @v1 } }
 
-// Whether the cofactors are those of at least one step. The determinant means that the steps can be
-// undone in whole numbers, so they keep every common divisor, and add none.
-pub spec fn Steps.are_well_formed(self) -> Bool {
-  (@u0 * @v1 - @v0 * @u1).abs() == 1
-    and if @v1 > 0 {
-      0 <= @u0 <= -@v0 <= @v1 and @u0 <= -@u1 <= @v1 and @v0 < 0
-    } else {
-      0 <= -@u0 <= @v0 <= -@v1 and -@u0 <= @u1 <= -@v1 and @v0 > 0
-    }
+// Jebelean's condition on the leading parts of two numbers, with room for the floor.
+// `certain_steps_hold` shows that it's enough.
+pub spec fn Steps.are_certain_for(self, a: Int, b: Int, floor_bits: Int) -> Bool {
+  has_margin(@exact(), a, b, 1 << max(floor_bits, 0), 2 * window_doubt)
 }
 
-// Jebelean's condition on the leading parts of two numbers. `certain_steps_hold` shows that it's
-// enough.
-pub spec fn Steps.are_certain_for(self, a: Int, b: Int) -> Bool {
-  @are_well_formed()
-    and @smaller_left(a, b) > 2 * window_doubt * @v1.abs()
-    and @larger_left(a, b) - @smaller_left(a, b) > 2 * window_doubt * (@v0.abs() + @v1.abs())
+// Whether the smaller number and the gap stay above a floor, by `doubt` times their cofactors.
+pub spec fn has_margin(steps: Cofactors, a: Int, b: Int, floor: Int, doubt: Int) -> Bool {
+  (larger, smaller) = (steps.larger_left(a, b), steps.smaller_left(a, b))
+  steps.are_well_formed()
+    and smaller >= floor + doubt * steps.v1.abs()
+    and larger - smaller >= floor + doubt * (steps.v0.abs() + steps.v1.abs())
 }
 
-// Whatever follows the leading parts x and y, and however long it is, certain steps leave two
-// positive numbers with the larger first. A quotient that was too large or too small wouldn't.
-pub proof fn certain_steps_hold(steps: Steps, x: Int, y: Int, unit: Int, x_tail: Int, y_tail: Int) {
-  require steps.are_certain_for(x, y), max(x_tail.abs(), y_tail.abs()) < window_doubt * unit
-
-  spec a = x * unit + x_tail
-  spec b = y * unit + y_tail
-  claim 0 < steps.smaller_left(a, b) < steps.larger_left(a, b)
-
-  proof margin_covers_tails(steps.u1, steps.v1, x, y, unit, x_tail, y_tail)
-  proof margin_covers_tails(steps.u0 - steps.u1, steps.v0 - steps.v1, x, y, unit, x_tail, y_tail)
+// Whether a window, in which 1 stands for `unit`, is near enough to a whole number.
+pub spec fn is_window_of(window: Int, n: Int, unit: Int) -> Bool {
+  (n - window * unit).abs() < window_doubt * unit
 }
 
-proof fn margin_covers_tails(u: Int, v: Int, x: Int, y: Int, unit: Int, x_tail: Int, y_tail: Int) {
-  require u.abs() <= v.abs(), u * x + v * y > 2 * window_doubt * v.abs()
-  require max(x_tail.abs(), y_tail.abs()) < window_doubt * unit
-  claim u * (x * unit + x_tail) + v * (y * unit + y_tail) > 0
+// Whatever else is in the whole numbers a and b, and however long they are, steps that are certain
+// for their windows are the plain algorithm's own, and keep to the floor.
+pub proof fn certain_steps_hold(
+  steps: Steps,
+  x: Int,
+  y: Int,
+  floor_bits: Int,
+  a: Int,
+  b: Int,
+  unit: Int,
+) {
+  require steps.are_certain_for(x, y, floor_bits),
+    is_window_of(x, a, unit),
+    is_window_of(y, b, unit)
 
-  prove u * x_tail >= -v.abs() * window_doubt * unit
-  prove v * y_tail >= -v.abs() * window_doubt * unit
-  prove (u * x + v * y) * unit > 2 * window_doubt * v.abs() * unit
+  spec (larger, smaller) = (steps.exact().larger_left(a, b), steps.exact().smaller_left(a, b))
+  claim euclid_reaches(a, b, larger, smaller)
+  claim min(smaller, larger - smaller) >= (1 << max(floor_bits, 0)) * unit
+
+  margin_covers_tails(
+    steps.exact(),
+    x,
+    y,
+    1 << max(floor_bits, 0),
+    2 * window_doubt,
+    a,
+    b,
+    unit,
+    window_doubt * unit,
+  )
+  mul_monotonic(1, 1 << max(floor_bits, 0), unit)
+  cofactors.steps_are_euclids(steps.exact(), a, b)
 }
