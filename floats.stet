@@ -6,11 +6,17 @@
 import big { Nat, NatDivision }
 import ./arithmetic/long_division { long_divide }
 import ./arithmetic/product { fits_transform, transformed_product }
+import ./euclid/divisors { euclid_gcd }
+import ./euclid/lehmer { after_passes, are_in_order_with_gcd }
+import ./euclid/run { Run }
 
 pub spec fn floats_are_exact() -> Bool {
   opaque
 
-  transforms_are_exact() and long_divisions_are_exact()
+  transforms_are_exact()
+    and long_divisions_are_exact()
+    and passes_keep_gcds()
+    and passes_carry_runs_on()
 }
 
 pub spec fn transforms_are_exact() -> Bool {
@@ -28,6 +34,26 @@ pub spec fn long_divisions_are_exact() -> Bool {
     every b: Nat {
       if not b.is_zero() and a.limbs.size >= b.limbs.size and long_divide(a, b) returns found {
         is_division(found, a.value(), b.value())
+      }
+    }
+  }
+}
+
+pub spec fn passes_keep_gcds() -> Bool {
+  every a: Nat {
+    every b: Nat {
+      if a.value() >= b.value() and after_passes(a, b) returns some((larger, smaller)) {
+        are_in_order_with_gcd(larger, smaller, euclid_gcd(a.value(), b.value()))
+      }
+    }
+  }
+}
+
+pub spec fn passes_carry_runs_on() -> Bool {
+  every run: Run {
+    every floor_bits: Int {
+      if run.is_valid() and floor_bits >= 0 and run.after_passes(floor_bits) returns later {
+        later.carries_on(run, floor_bits)
       }
     }
   }
