@@ -14,25 +14,31 @@ const default_split_words = 250
 // ones.
 pub fn divide(dividend: Nat, divisor: Nat, split_words: Int = default_split_words) -> NatDivision {
   claim if floats_are_exact() { is_division(result, dividend.value(), divisor.value()) }
+  claim if dividend.value() > 0 { result.quotient.value() + result.remainder.value() > 0 }
 
   require not divisor.is_zero(), split_words >= 4
 
   quotient_words = dividend.limbs.size - divisor.limbs.size
   words = min(divisor.limbs.size, quotient_words)
-  if words < min(min_float_words, split_words) {
-    dividend.div_rem(divisor) else panic("the divisor isn't 0")
-  } else if words < split_words {
-    long_divide(dividend, divisor)
-  } else if 4 * quotient_words > 3 * divisor.limbs.size - 12 {
-    divide_in_halves(dividend, divisor, quotient_words / 2 * 64, split_words)
-  } else {
-    divide_by_leading(
-      dividend,
-      divisor,
-      (divisor.limbs.size - quotient_words - 2) * 64,
-      split_words,
-    )
+  if words >= min(min_float_words, split_words) {
+    division = if words < split_words {
+      long_divide(dividend, divisor)
+    } else if 4 * quotient_words > 3 * divisor.limbs.size - 12 {
+      divide_in_halves(dividend, divisor, quotient_words / 2 * 64, split_words)
+    } else {
+      divide_by_leading(
+        dividend,
+        divisor,
+        (divisor.limbs.size - quotient_words - 2) * 64,
+        split_words,
+      )
+    }
+
+    // As with a product, refusing a 0 shows that a denominator stays positive.
+    if not division.quotient.is_zero() { return division }
   }
+
+  dividend.div_rem(divisor) else panic("the divisor isn't 0")
 }
 
 // Finds the quotient's bits above the cut, and then those below it.

@@ -27,7 +27,7 @@ spec fn multipliers(a: Int, b: Int) -> (Int, Int) {
 }
 
 // What's left of two numbers once their common divisor is canceled.
-pub spec fn rests(a: Int, b: Int) -> (Int, Int) {
+spec fn rests(a: Int, b: Int) -> (Int, Int) {
   opaque
 
   decreases max(b, 0)
@@ -187,4 +187,28 @@ pub proof fn odd_is_coprime(n: Int, twos: Int) {
 
   coprime_by(n, 2, 1, -(n / 2))
   coprime_to_power(n, 2, twos)
+}
+
+// Whether x and y are what's left of a and b once their common divisor is canceled.
+pub spec fn are_rests(x: Int, y: Int, a: Int, b: Int) -> Bool {
+  x * euclid_gcd(a, b) == a and y * euclid_gcd(a, b) == b and are_coprime(x, y)
+}
+
+pub proof fn rests_are_coprime(x: Int, y: Int, a: Int, b: Int) {
+  require a >= 0, b >= 0, a + b > 0, x * euclid_gcd(a, b) == a, y * euclid_gcd(a, b) == b
+  claim are_rests(x, y, a, b) and are_coprime(y, x)
+
+  spec (s, t) = multipliers(a, b)
+  prove (s * x + t * y) * euclid_gcd(a, b) == euclid_gcd(a, b)
+  coprime_by(x, y, s, t)
+}
+
+pub proof fn quotients_are_rests(a: Int, b: Int) {
+  require a >= 0, b > 0
+
+  spec g = euclid_gcd(a, b)
+  claim g > 0 and b / g > 0 and are_rests(a / g, b / g, a, b)
+
+  gcd_is_greatest(a, b, 1)
+  rests_are_coprime(a / g, b / g, a, b)
 }
