@@ -11,8 +11,11 @@ import ./arithmetic/threads { both }
 import ./cancel { canceled, is_one, lowest_terms }
 import ./closest { closest_ratio }
 import ./decimal
+import ./euclid/divisors
 import ./euclid/lehmer
+import ./floats
 import ./order
+import ./ratio { Ratio, with_sign }
 import ./word_ratio { WordRatio, word_ratio }
 
 // From this many words, a common divisor takes long enough to be worth a core of its own.
@@ -54,12 +57,15 @@ LimitBelowOne is Shown {
 pub fn Fraction.from_int(n: Int) -> Fraction {
   claim result.has_value(n, 1)
 
+  proof divisors.gcd_of_simple(n.abs())
   Fraction { numerator: Integer.from_int(n), denominator: Nat.from_u64(1) }
 }
 
 pub fn Fraction.new(numerator: Int, denominator: Int) -> Fraction fails DivisionByZero {
   claim fails == (denominator == 0)
-  tested claim if succeeds { result.has_value(numerator, denominator) }
+  claim if succeeds {
+    result.has_value(numerator, denominator) and result.is_in_lowest_terms()
+  }
 
   if denominator == 0 { fail DivisionByZero {} }
   (above, below) = (Integer.from_int(numerator), Integer.from_int(denominator))
@@ -69,7 +75,9 @@ pub fn Fraction.new(numerator: Int, denominator: Int) -> Fraction fails Division
 pub fn Fraction.from_integers(numerator: Integer, denominator: Integer) -> Fraction
     fails DivisionByZero {
   claim fails == (denominator.value() == 0)
-  tested claim if succeeds { result.has_value(numerator.value(), denominator.value()) }
+  claim if succeeds and floats_are_exact() {
+    result.has_value(numerator.value(), denominator.value())
+  }
 
   if denominator.is_zero() { fail DivisionByZero {} }
   in_lowest_terms(
@@ -111,6 +119,7 @@ pub fn Fraction.reciprocal(self) -> Fraction fails DivisionByZero {
   claim if succeeds { result.has_value(@bottom(), @top()) }
 
   if @numerator.is_zero() { fail DivisionByZero {} }
+  proof divisors.gcd_step(@top().abs(), @bottom(), 0)
   Fraction {
     numerator: signed(@numerator.negative, @denominator),
     denominator: @numerator.magnitude,
@@ -118,32 +127,32 @@ pub fn Fraction.reciprocal(self) -> Fraction fails DivisionByZero {
 }
 
 pub fn Fraction.add(self, other: Fraction) -> Fraction {
-  tested claim result.has_value(
-    @top() * other.bottom() + other.top() * @bottom(),
-    @bottom() * other.bottom(),
-  )
+  claim if floats_are_exact() {
+    result.has_value(@top() * other.bottom() + other.top() * @bottom(), @bottom() * other.bottom())
+  }
 
   sum(self, other, subtracts: false)
 }
 
 pub fn Fraction.sub(self, other: Fraction) -> Fraction {
-  tested claim result.has_value(
-    @top() * other.bottom() - other.top() * @bottom(),
-    @bottom() * other.bottom(),
-  )
+  claim if floats_are_exact() {
+    result.has_value(@top() * other.bottom() - other.top() * @bottom(), @bottom() * other.bottom())
+  }
 
   sum(self, other, subtracts: true)
 }
 
 pub fn Fraction.mul(self, other: Fraction) -> Fraction {
-  tested claim result.has_value(@top() * other.top(), @bottom() * other.bottom())
+  claim if floats_are_exact() {
+    result.has_value(@top() * other.top(), @bottom() * other.bottom())
+  }
 
   times(self, other, divides: false)
 }
 
 pub fn Fraction.div(self, divisor: Fraction) -> Fraction fails DivisionByZero {
   claim fails == (divisor.top() == 0)
-  tested claim if succeeds {
+  claim if succeeds and floats_are_exact() {
     result.has_value(@top() * divisor.bottom(), @bottom() * divisor.top())
   }
 
@@ -192,7 +201,7 @@ pub fn Fraction.closest_big(self, max_denominator: Nat) -> Fraction fails LimitB
 
 // Returns the greatest common divisor, by Lehmer's algorithm. If one number is 0, that's the other.
 pub fn gcd(a: Nat, b: Nat) -> Nat {
-  tested claim result.value() == euclid_gcd(a.value(), b.value())
+  claim if floats_are_exact() { result.value() == euclid_gcd(a.value(), b.value()) }
 
   lehmer.gcd(a, b)
 }
@@ -203,45 +212,99 @@ fn parse_digits(digits: Str) -> Nat fails NotAFraction {
 }
 
 fn in_lowest_terms(is_negative: Bool, numerator: Nat, denominator: Nat) -> Fraction {
-  tested claim result.has_value(with_sign(is_negative, numerator), denominator.value())
+  claim if floats_are_exact() or max(numerator.value(), denominator.value()) < 1 << 64 {
+    result.has_value(with_sign(is_negative, numerator.value()), denominator.value())
+      and result.is_in_lowest_terms()
+  }
 
   require not denominator.is_zero()
 
   (above, below) = lowest_terms(numerator, denominator)
-  Fraction { numerator: signed(is_negative, above), denominator: positive(below) }
+  Fraction { numerator: signed(is_negative, above), denominator: below }
 }
 
 simd fn sum(x: Fraction, y: Fraction, subtracts: Bool) -> Fraction {
+  spec term = Ratio { top: with_sign(subtracts, y.top()), bottom: y.bottom() }
+  claim if floats_are_exact() { result.exact().is_sum_of(x.exact(), term) }
+
   is_negative = y.numerator.negative != subtracts
   (c, d) = (y.numerator.magnitude, y.denominator)
   if x.in_words() is some(p)
       and word_ratio(is_negative, c, d) is some(q)
       and p.plus(q) is some(short) {
-    return Fraction { numerator: short.numerator(), denominator: positive(short.denominator()) }
+    prove p.exact() == x.exact() and q.exact() == term
+    return Fraction { numerator: short.numerator(), denominator: short.denominator() }
   }
 
   // This is Henrici's method (Knuth, 4.5.1). The factor that the denominators share is canceled
   // before anything is multiplied, and only that factor can then have any in common with the total.
   b = x.denominator
-  shared = canceled(b, d) else return Fraction {
-    numerator: cross_sum(x.numerator, d, is_negative, c, b),
-    denominator: positive(product(b, d)),
+  shared = canceled(b, d) else {
+    (numerator, denominator) = (cross_sum(x.numerator, d, is_negative, c, b), product(b, d))
+    proof if floats_are_exact() {
+      divisors.gcd_of_simple(numerator.magnitude.value())
+      ratio.sum_is_reduced(
+        ratio_of(numerator, denominator),
+        x.exact(),
+        term,
+        b.value(),
+        d.value(),
+        1,
+        1,
+      )
+    }
+
+    return Fraction { numerator, denominator }
   }
 
+  spec (rest, other_rest) = (shared.first.value(), shared.second.value())
   total = cross_sum(x.numerator, shared.second, is_negative, c, shared.first)
   if canceled(total.magnitude, shared.factor) is some(more) {
+    spec (kept, dropped) = (more.second.value(), more.factor.value())
+    numerator = signed(total.negative, more.first)
     denominator = product_of_three(shared.first, shared.second, more.second)
-    Fraction { numerator: signed(total.negative, more.first), denominator: positive(denominator) }
-  } else if shared.first.limbs.size < shared.second.limbs.size {
-    Fraction { numerator: total, denominator: positive(product(shared.first, d)) }
-  } else {
-    Fraction { numerator: total, denominator: positive(product(b, shared.second)) }
+    proof if floats_are_exact() {
+      prove numerator.value() * dropped == total.value()
+      ratio.sum_is_reduced(
+        ratio_of(numerator, denominator),
+        x.exact(),
+        term,
+        rest,
+        other_rest,
+        kept,
+        dropped,
+      )
+    }
+
+    return Fraction { numerator, denominator }
   }
+
+  denominator = if shared.first.limbs.size < shared.second.limbs.size {
+    product(shared.first, d)
+  } else {
+    product(b, shared.second)
+  }
+
+  proof if floats_are_exact() {
+    ratio.sum_is_reduced(
+      ratio_of(total, denominator),
+      x.exact(),
+      term,
+      rest,
+      other_rest,
+      shared.factor.value(),
+      1,
+    )
+  }
+
+  Fraction { numerator: total, denominator }
 }
 
 // Returns a d + c b, or a d - c b.
 fn cross_sum(a: Integer, d: Nat, is_negative: Bool, c: Nat, b: Nat) -> Integer {
-  tested claim result.value() == a.value() * d.value() + with_sign(is_negative, c) * b.value()
+  claim if floats_are_exact() {
+    result.value() == a.value() * d.value() + with_sign(is_negative, c.value()) * b.value()
+  }
 
   // One denominator often divides the other, as in a running total, and then a needn't be copied.
   if is_one(d) { return a.add(signed(is_negative, product(c, b))) }
@@ -253,23 +316,45 @@ fn cross_sum(a: Integer, d: Nat, is_negative: Bool, c: Nat, b: Nat) -> Integer {
 // Each numerator is canceled against the other's denominator first, so the products are no longer
 // than the answer.
 simd fn times(x: Fraction, y: Fraction, divides: Bool) -> Fraction {
+  spec factor = if divides {
+    Ratio { top: with_sign(y.top() < 0, y.bottom()), bottom: y.top().abs() }
+  } else {
+    y.exact()
+  }
+
+  claim if floats_are_exact() { result.exact().is_product_of(x.exact(), factor) }
+
   require not (divides and y.numerator.is_zero())
 
   (a, b) = (x.numerator.magnitude, x.denominator)
   c = if divides { y.denominator } else { y.numerator.magnitude }
   d = if divides { y.numerator.magnitude } else { y.denominator }
+  prove factor == Ratio { top: with_sign(y.numerator.negative, c.value()), bottom: d.value() }
+  prove factor.is_reduced() == y.exact().is_reduced() by {
+    divisors.gcd_step(y.top().abs(), y.bottom(), 0)
+  }
+
   if x.in_words() is some(p) and word_ratio(y.numerator.negative, c, d) is some(q) {
+    prove p.exact() == x.exact() and q.exact() == factor
     short = p.times(q)
-    return Fraction { numerator: short.numerator(), denominator: positive(short.denominator()) }
+    return Fraction { numerator: short.numerator(), denominator: short.denominator() }
   }
 
   words = min(min(a.limbs.size, d.limbs.size), min(c.limbs.size, b.limbs.size))
   (down, up) = both(words >= min_threaded_words, () => lowest_terms(a, d), () => lowest_terms(c, b))
   (magnitude, denominator) = two_products(down.0, up.0, down.1, up.1)
-  Fraction {
-    numerator: signed(x.numerator.negative != y.numerator.negative, magnitude),
-    denominator: positive(denominator),
+  numerator = signed(x.numerator.negative != y.numerator.negative, magnitude)
+  proof if floats_are_exact() {
+    ratio.product_is_reduced(
+      ratio_of(numerator, denominator),
+      x.exact(),
+      factor,
+      Ratio { top: down.0.value(), bottom: down.1.value() },
+      Ratio { top: up.0.value(), bottom: up.1.value() },
+    )
   }
+
+  Fraction { numerator, denominator }
 }
 
 // The long arithmetic is only tested, so this is what shows that every denominator is positive.
@@ -290,11 +375,17 @@ fn signed(is_negative: Bool, take magnitude: Nat) -> Integer {
 
 // The claims above are written in terms of these definitions, which are never compiled.
 
+// Whether the float code for long numbers gives exact answers. That's only tested, so a caller's
+// claim that rests on it begins with `if fractions.floats_are_exact()`.
+pub spec fn floats_are_exact() -> Bool { floats.floats_are_exact() }
+
 pub spec fn Fraction.top(self) -> Int { @numerator.value() }
 pub spec fn Fraction.bottom(self) -> Int { @denominator.value() }
 
 // Whether the fraction equals n/d.
 pub spec fn Fraction.has_value(self, n: Int, d: Int) -> Bool { @top() * d == n * @bottom() }
+
+pub spec fn Fraction.is_in_lowest_terms(self) -> Bool { euclid_gcd(@top().abs(), @bottom()) == 1 }
 
 // Whether either of the fractions with this denominator that lie next to this one is closer to it.
 pub spec fn Fraction.has_closer_than(self, found: Fraction, denominator: Int) -> Bool {
@@ -307,12 +398,10 @@ pub spec fn sign_of(n: Int) -> Int {
   if n < 0 { -1 } else if n == 0 { 0 } else { 1 }
 }
 
-spec fn with_sign(is_negative: Bool, n: Nat) -> Int {
-  if is_negative { -n.value() } else { n.value() }
+pub spec fn euclid_gcd(a: Int, b: Int) -> Int { divisors.euclid_gcd(a, b) }
+
+spec fn ratio_of(top: Integer, bottom: Nat) -> Ratio {
+  Ratio { top: top.value(), bottom: bottom.value() }
 }
 
-pub spec fn euclid_gcd(a: Int, b: Int) -> Int {
-  decreases max(b, 0)
-
-  if b <= 0 { a } else { euclid_gcd(b, a % b) }
-}
+spec fn Fraction.exact(self) -> Ratio { ratio_of(@numerator, @denominator) }
