@@ -1,9 +1,14 @@
 // Reads digits. A decimal's denominator is a power of ten, so it's put in lowest terms without a
 // search for a common divisor.
-import big { Nat }
+part proofs/decimal
+
+import big { Nat, limbs_value, power }
 import system
 import u128 { U128, mul_wide }
+import ./arithmetic/words { trailing_zeros, weight }
 import ./cancel { lowest_terms }
+import ./euclid/divisors { are_coprime }
+import ./floats { floats_are_exact }
 
 // Up to this many digits are read a word at a time. The `big` library is faster for long text.
 const max_short_digits = 400
@@ -11,64 +16,160 @@ const max_short_digits = 400
 // The most digits that always fit in a word.
 const word_digits = 19
 
+type PowersOfFive { powers: List<Nat> }
+  claim every n, found in @powers { found.value() == power(5, n) }
+
 const powers_of_ten: List<u64> = List.filled_by(word_digits + 1, n => u64(10).pow(n))
-const powers_of_five: List<Nat> = List.filled_by(100, n => Nat.from_u64(5).pow(n))
+const fives: PowersOfFive = PowersOfFive.new(100)
+
+fn PowersOfFive.new(count: Size) -> PowersOfFive {
+  PowersOfFive { powers: List.filled_by(count, n => Nat.from_u64(5).pow(n)) }
+}
 
 // Returns the numerator and denominator of whole.places, or none unless they're all digits, and
 // there's at least one.
 pub fn parts_of(whole: Str, all_places: Str) -> (Nat, Nat)? {
-  tested claim if result is some(parts) { parts.1.value() > 0 }
+  spec digits = whole.bytes + all_places.bytes
+  claim (result is not none) == (digits.size > 0 and are_digits(whole) and are_digits(all_places))
+  claim if result is some((_, d)) { d.value() > 0 }
+  claim if floats_are_exact() and result is some((n, d)) {
+    n.value() * power(10, all_places.size) == value_of_digits(digits, 10) * d.value()
+      and are_coprime(n.value(), d.value())
+  }
 
   if whole.is_empty() and all_places.is_empty() { return none }
 
   var count = all_places.size
-  while count > 0 and all_places[count - 1] == '0' { count -= 1 }
+  while count > 0 and all_places[count - 1] == '0' {
+    invariant every i in count..all_places.size { all_places[i] == '0' }
+
+    count -= 1
+  }
+
   places = all_places[..count]
+  prove are_digits(places) == are_digits(all_places)
 
   // With no 0 at its end, a number can be a multiple of 2 or of 5, but not of both.
-  var numerator = try number_of(whole, places)
-  twos = min(numerator.trailing_zeros() else 0, count)
-  if twos > 0 { numerator = numerator.shr(twos) }
-
-  if places.ends_with("5") {
-    (above, below) = lowest_terms(numerator, power_of_five(count, 0))
-    (above, below.shl(count))
+  numerator = try number_of(whole, places)
+  spec value = numerator.value()
+  prove if count > 0 { value % 10 == places[count - 1] - '0' }
+  parts = if count > 0 and places[count - 1] == '5' {
+    over_ten_by_fives(numerator, count)
   } else {
-    (numerator, power_of_five(count, count - twos))
+    over_ten_by_twos(numerator, count)
   }
+
+  proof if floats_are_exact() {
+    zeros_are_dropped(whole, all_places, count, parts.0.value(), parts.1.value())
+  }
+
+  parts
+}
+
+// Puts an odd number over 10^count, in lowest terms.
+inline fn over_ten_by_fives(n: Nat, count: Size) -> (Nat, Nat) {
+  proved require n.value() % 2 == 1
+  claim result.1.value() > 0
+  claim if floats_are_exact() {
+    is_over_ten(result.0.value(), result.1.value(), n.value(), count)
+  }
+
+  (above, below) = lowest_terms(n, power_of_five(count, 0))
+  proof if floats_are_exact() { fives_cancel(n.value(), count, above.value(), below.value()) }
+  (above, below.shl(count))
+}
+
+// The same, for a number that has no 5 to cancel.
+inline fn over_ten_by_twos(take n: Nat, count: Size) -> (Nat, Nat) {
+  spec value = (old n).value()
+  proved require count == 0 or value % 5 != 0
+  claim result.1.value() > 0 and is_over_ten(result.0.value(), result.1.value(), value, count)
+
+  zeros = if n.is_zero() { 0 } else { trailing_zeros(n) }
+  twos = min(zeros, count)
+  proof words.power_divides_multiples(value, twos, zeros)
+  if twos > 0 { n = n.shr(twos) }
+  proof twos_cancel(value, count, twos, n.value())
+  (n, power_of_five(count, count - twos))
 }
 
 // The number that two runs of digits make together, or none if there's anything else in them.
 pub fn number_of(first: Str, second: Str) -> Nat? {
+  claim (result is not none) == (are_digits(first) and are_digits(second))
+  claim if result is some(n) { n.value() == value_of_digits(first.bytes + second.bytes, 10) }
+
   size = first.size + second.size
   if size > max_short_digits { return Nat.parse_decimal(first + second, system.no_limit) }
 
-  var words = List<u64>()
-  words.reserve(size / word_digits + 1)
-  if not (add_digits(edit words, first) and add_digits(edit words, second)) { return none }
-  Nat { limbs: words }
+  var limbs = List<u64>()
+  limbs.reserve(size / word_digits + 1)
+  if not (add_digits(edit limbs, first) and add_digits(edit limbs, second)) { return none }
+  proof digits_join(first, second)
+  Nat { limbs }
 }
 
 // Returns false at anything but a digit.
-inline fn add_digits(edit words: List<u64>, digits: [u8]) -> Bool {
-  for chunk in digits.chunks(word_digits) {
-    var carry = chunk.to_u64() else return false
-    for edit word in words {
-      total = mul_wide(word, powers_of_ten[chunk.size]).wrapping_add(U128 { low: carry })
-      (word, carry) = (total.low, total.high)
-    }
-
-    if carry != 0 { words.push(carry) }
+inline fn add_digits(edit limbs: List<u64>, digits: [u8]) -> Bool {
+  spec before = limbs_value(old limbs)
+  claim result == are_digits(digits)
+  claim if result {
+    limbs_value(limbs) == before * power(10, digits.size) + value_of_digits(digits, 10)
   }
 
+  var at = 0
+  while at < digits.size {
+    invariant 0 <= at <= digits.size and are_digits(digits[..at])
+    invariant limbs_value(limbs) == before * power(10, at) + value_of_digits(digits[..at], 10)
+
+    chunk = digits[at..min(at + word_digits, digits.size)]
+    proof chunk_fits(chunk)
+    scale_and_add(edit limbs, powers_of_ten[chunk.size], chunk.to_u64() else return false)
+    prove digits[..at + chunk.size] == digits[..at] + chunk
+    proof digits_join(digits[..at], chunk)
+    proof big.exponents_add(10, at, chunk.size)
+    at += chunk.size
+  }
+
+  prove digits[..at] == digits
   true
+}
+
+inline fn scale_and_add(edit limbs: List<u64>, factor: u64, extra: u64) {
+  claim limbs_value(limbs) == limbs_value(old limbs) * factor + extra
+
+  var carry = extra
+  for i in 0..limbs.size {
+    invariant limbs.size == (old limbs).size and limbs[i..] == (old limbs)[i..]
+    invariant limbs_value(limbs[..i]) + carry * weight(i)
+      == limbs_value((old limbs)[..i]) * factor + extra
+
+    total = mul_wide(limbs[i], factor).wrapping_add(U128 { low: carry })
+    proof product_grows(limbs[i], factor, (1 << 64) - 1, (1 << 64) - 1)
+    proof big.limb_and_carry_value(i, total.low, total.high, limbs[i] * factor + carry)
+    proof big.prefix_value_step(old limbs, i)
+    (limbs[i], carry) = (total.low, total.high)
+    proof big.prefix_value_step(limbs, i)
+  }
+
+  prove limbs[..limbs.size] == limbs and (old limbs)[..limbs.size] == old limbs
+  proof big.value_after_push(limbs, carry)
+  if carry != 0 { limbs.push(carry) }
 }
 
 // Returns 5^n 2^shift.
 fn power_of_five(n: Size, shift: Size) -> Nat {
-  if n < powers_of_five.size {
-    powers_of_five[n].shl(shift)
-  } else {
-    Nat.from_u64(5).pow(n).shl(shift)
-  }
+  claim result.value() == power(5, n) * power(2, shift)
+
+  if n < fives.powers.size { fives.powers[n].shl(shift) } else { Nat.from_u64(5).pow(n).shl(shift) }
+}
+
+// The claims above are written in terms of these definitions, which are never compiled.
+
+pub spec fn are_digits(text: [u8]) -> Bool {
+  every c in text { '0' <= c <= '9' }
+}
+
+// Whether n/d is value / 10^count in lowest terms.
+spec fn is_over_ten(n: Int, d: Int, value: Int, count: Int) -> Bool {
+  n * power(10, count) == value * d and are_coprime(n, d)
 }

@@ -90,6 +90,16 @@ pub fn Fraction.from_integers(numerator: Integer, denominator: Integer) -> Fract
 // Reads "7", "-3/4" or "1.25", with any number of digits. The time grows faster than the text's
 // size, so limit text that comes from outside.
 pub fn Fraction.parse(text: Str) -> Fraction fails NotAFraction | DivisionByZero {
+  claim match written_parts(text) {
+    none => fails NotAFraction
+    some((_, 0)) => fails DivisionByZero
+    some(_) => succeeds
+  }
+
+  claim if succeeds and floats_are_exact() and written_parts(text) is some((n, d)) {
+    result.has_value(n, d)
+  }
+
   is_negative = text.starts_with("-")
   unsigned = if is_negative or text.starts_with("+") { text[1..] } else { text }
 
@@ -99,12 +109,11 @@ pub fn Fraction.parse(text: Str) -> Fraction fails NotAFraction | DivisionByZero
     in_lowest_terms(is_negative, numerator, denominator)
   } else if unsigned.cut('.') is (whole, some(places)) {
     (magnitude, denominator) = decimal.parts_of(whole, places) else fail NotAFraction {}
-    Fraction { numerator: signed(is_negative, magnitude), denominator: positive(denominator) }
+    Fraction { numerator: signed(is_negative, magnitude), denominator }
   } else {
-    Fraction {
-      numerator: signed(is_negative, parse_digits(unsigned)),
-      denominator: Nat.from_u64(1),
-    }
+    magnitude = parse_digits(unsigned)
+    proof divisors.gcd_of_simple(magnitude.value())
+    Fraction { numerator: signed(is_negative, magnitude), denominator: Nat.from_u64(1) }
   }
 }
 
@@ -207,6 +216,10 @@ pub fn gcd(a: Nat, b: Nat) -> Nat {
 }
 
 fn parse_digits(digits: Str) -> Nat fails NotAFraction {
+  claim succeeds == is_number(digits)
+  claim if succeeds { result.value() == value_of_digits(digits, 10) }
+
+  prove digits.bytes + "".bytes == digits.bytes
   if digits.is_empty() { fail NotAFraction {} }
   decimal.number_of(digits, "") else fail NotAFraction {}
 }
@@ -393,6 +406,24 @@ pub spec fn Fraction.has_closer_than(self, found: Fraction, denominator: Int) ->
   error = (@top() * found.bottom() - found.top() * @bottom()).abs()
   min(past, @bottom() - past) * found.bottom() < error * denominator
 }
+
+// The numerator and denominator that a text spells, as they're written, or none if it's not a
+// number.
+pub spec fn written_parts(text: [u8]) -> (Int, Int)? {
+  sign = if text.starts_with("-") { -1 } else { 1 }
+  unsigned = if text.starts_with("-") or text.starts_with("+") { text[1..] } else { text }
+  if unsigned.cut('/') is (above, some(below)) {
+    if not (is_number(above) and is_number(below)) { return none }
+    return (sign * value_of_digits(above, 10), value_of_digits(below, 10))
+  }
+
+  (whole, after_point) = unsigned.cut('.')
+  places = after_point else []
+  if not is_number(whole + places) { return none }
+  (sign * value_of_digits(whole + places, 10), big.power(10, places.size))
+}
+
+spec fn is_number(text: [u8]) -> Bool { text.size > 0 and decimal.are_digits(text) }
 
 pub spec fn sign_of(n: Int) -> Int {
   if n < 0 { -1 } else if n == 0 { 0 } else { 1 }
