@@ -8,6 +8,10 @@ pub spec data Ratio { top: Int, bottom: Int }
 pub spec fn Ratio.equals(self, other: Ratio) -> Bool { @top * other.bottom == other.top * @bottom }
 pub spec fn Ratio.is_reduced(self) -> Bool { are_coprime(@top, @bottom) }
 
+pub spec fn Ratio.plus_whole(self, whole: Int) -> Ratio {
+  Ratio { top: @top + whole * @bottom, bottom: @bottom }
+}
+
 pub spec fn Ratio.is_sum_of(self, x: Ratio, y: Ratio) -> Bool {
   @equals(Ratio { top: x.top * y.bottom + y.top * x.bottom, bottom: x.bottom * y.bottom })
     and (@is_reduced() or not x.is_reduced() or not y.is_reduced())
