@@ -43,6 +43,11 @@ pub proof fn power_is_shift(n: Int) {
   }
 }
 
+pub proof fn width_bounds(word: u64) {
+  spec width = word.bit_width()
+  claim word < 1 << width and (word == 0 or word >= 1 << (width - 1))
+}
+
 pub proof fn power_of_words(at: Int, bits: Int) {
   require at >= 0, bits >= 0
   claim power(2, 64 * at + bits) == weight(at) * (1 << bits)
@@ -66,6 +71,33 @@ pub proof fn value_splits(words: [u64], at: Int) {
 pub proof fn value_of_short(words: [u64]) {
   require words.size <= 2
   claim limbs_value(words) == (words.get(0) else 0) + (1 << 64) * (words.get(1) else 0)
+}
+
+// The word at `top` and the two below it, as one number. There are zeros beyond either end.
+pub spec fn three_words(words: [u64], top: Int) -> Int {
+  (words.get(top) else 0) * (1 << 128)
+    + (words.get(top - 1) else 0) * (1 << 64)
+    + (words.get(top - 2) else 0)
+}
+
+pub proof fn leading_words(words: [u64], top: Int) {
+  require top >= 0, words.size <= top + 1
+
+  spec (leading, scaled) = (three_words(words, top), limbs_value(words) * (1 << 128))
+  claim leading * weight(top) <= scaled < (leading + 1) * weight(top)
+
+  if top < 2 {
+    value_of_short(words)
+  } else if words.size < top - 2 {
+    big.value_upper_bound(words)
+    big.place_value_of_sum(2 * words.size, 2 * (top - 2 - words.size))
+    big.place_value_of_sum(2 * (top - 2), 4)
+  } else {
+    value_splits(words, top - 2)
+    big.place_value_of_sum(2 * (top - 2), 4)
+    if words.size > top - 2 { value_of_short(words[top - 1..]) }
+    prove limbs_value(words[top - 2..]) == leading
+  }
 }
 
 // Zeros at the top add nothing.
