@@ -5,6 +5,8 @@
 
 pub module
 
+part proofs/fractions
+
 import big { Integer, Nat }
 import ./arithmetic/product { product, product_of_three, two_products }
 import ./arithmetic/threads { both }
@@ -14,6 +16,7 @@ import ./decimal
 import ./euclid/divisors
 import ./euclid/lehmer
 import ./floats
+import ./neighbors
 import ./order
 import ./ratio { Ratio, with_sign }
 import ./word_ratio { WordRatio, word_ratio }
@@ -25,7 +28,9 @@ const min_threaded_words = 10
 // `==` compares values, and a Fraction can be the key of a Map.
 pub type Fraction { pub readonly numerator: Integer, pub readonly denominator: Nat }
   claim @denominator.value() > 0
-  tested claim euclid_gcd(@numerator.magnitude.value(), @denominator.value()) == 1
+  claim if floats_are_exact() {
+    euclid_gcd(@numerator.magnitude.value(), @denominator.value()) == 1
+  }
 
 Fraction is Equal
 
@@ -184,28 +189,33 @@ pub fn Fraction.compare(self, other: Fraction) -> Int {
 // Returns the closest fraction whose denominator is at most `max_denominator`. Of two that are
 // equally close, it's the one with the smaller denominator, or else the one nearer to zero.
 pub fn Fraction.closest(self, max_denominator: Int) -> Fraction fails LimitBelowOne {
+  claim fails == (max_denominator < 1)
+  claim if succeeds and floats_are_exact() { result.is_closest_to(self, max_denominator) }
+
   if max_denominator < 1 { fail LimitBelowOne {} }
   @closest_big(Nat.from_u64(u64(max_denominator)))
 }
 
 // The same as `closest`, for a limit of any size.
 pub fn Fraction.closest_big(self, max_denominator: Nat) -> Fraction fails LimitBelowOne {
-  tested claim fails == (max_denominator.value() == 0)
-  tested claim if succeeds { result.bottom() <= max_denominator.value() }
-
-  // A test can't try every denominator of a long limit, so this is about the largest 20.
-  tested claim if succeeds {
-    every below in 0..20 {
-      max_denominator.value() <= below
-        or not @has_closer_than(result, max_denominator.value() - below)
-    }
-  }
+  claim fails == (max_denominator.value() == 0)
+  claim if succeeds and floats_are_exact() { result.is_closest_to(self, max_denominator.value()) }
 
   if max_denominator.is_zero() { fail LimitBelowOne {} }
-  if @denominator.compare(max_denominator) <= 0 { return self }
+  if @denominator.compare(max_denominator) <= 0 {
+    proof if floats_are_exact() { is_its_own_closest(self, max_denominator.value()) }
+    return self
+  }
 
   (magnitude, denominator) = closest_ratio(@numerator.magnitude, @denominator, max_denominator)
-  Fraction { numerator: signed(@numerator.negative, magnitude), denominator: positive(denominator) }
+  spec unsigned = Ratio { top: magnitude.value(), bottom: denominator.value() }
+  proof if floats_are_exact() {
+    neighbors.closest_beats(@unsigned(), unsigned, unsigned, max_denominator.value())
+  }
+
+  found = Fraction { numerator: signed(@numerator.negative, magnitude), denominator }
+  proof if floats_are_exact() { sign_is_restored(self, found, max_denominator.value()) }
+  found
 }
 
 // Returns the greatest common divisor, by Lehmer's algorithm. If one number is 0, that's the other.
@@ -370,14 +380,6 @@ simd fn times(x: Fraction, y: Fraction, divides: Bool) -> Fraction {
   Fraction { numerator, denominator }
 }
 
-// The long arithmetic is only tested, so this is what shows that every denominator is positive.
-inline fn positive(take denominator: Nat) -> Nat {
-  claim result.value() > 0
-
-  if denominator.is_zero() { panic("a denominator was worked out as 0") }
-  denominator
-}
-
 inline fn Fraction.in_words(self) -> WordRatio? {
   word_ratio(@numerator.negative, @numerator.magnitude, @denominator)
 }
@@ -400,11 +402,22 @@ pub spec fn Fraction.has_value(self, n: Int, d: Int) -> Bool { @top() * d == n *
 
 pub spec fn Fraction.is_in_lowest_terms(self) -> Bool { euclid_gcd(@top().abs(), @bottom()) == 1 }
 
-// Whether either of the fractions with this denominator that lie next to this one is closer to it.
-pub spec fn Fraction.has_closer_than(self, found: Fraction, denominator: Int) -> Bool {
-  past = (@top() * denominator).floor_mod(@bottom())
-  error = (@top() * found.bottom() - found.top() * @bottom()).abs()
-  min(past, @bottom() - past) * found.bottom() < error * denominator
+// Whether this fraction keeps to the limit, and every other that does is further from the target.
+// Or else it's as far, and has a larger denominator, or the same one and is no nearer to zero.
+pub spec fn Fraction.is_closest_to(self, target: Fraction, limit: Int) -> Bool {
+  @bottom() <= limit and every other: Fraction {
+    if other.bottom() <= limit { @beats(other, target) }
+  }
+}
+
+pub spec fn Fraction.beats(self, other: Fraction, target: Fraction) -> Bool {
+  (@distance_to(target) * other.bottom(), @bottom(), @top().abs())
+    <= (other.distance_to(target) * @bottom(), other.bottom(), other.top().abs())
+}
+
+// How far apart two fractions are, times both of their denominators.
+pub spec fn Fraction.distance_to(self, other: Fraction) -> Int {
+  (other.top() * @bottom() - @top() * other.bottom()).abs()
 }
 
 // The numerator and denominator that a text spells, as they're written, or none if it's not a
@@ -424,6 +437,16 @@ pub spec fn written_parts(text: [u8]) -> (Int, Int)? {
 }
 
 spec fn is_number(text: [u8]) -> Bool { text.size > 0 and decimal.are_digits(text) }
+
+// Two fractions with the same value are `==`.
+pub proof fn Fraction.equals_by_value(self, other: Fraction) {
+  require floats_are_exact(), @has_value(other.top(), other.bottom())
+  claim self == other
+
+  ratio.reduced_form_is_unique(@exact(), other.exact())
+  @numerator.equals_by_value(other.numerator)
+  @denominator.equals_by_value(other.denominator)
+}
 
 pub spec fn sign_of(n: Int) -> Int {
   if n < 0 { -1 } else if n == 0 { 0 } else { 1 }

@@ -243,8 +243,9 @@ pub proof fn whole_part_is_added(x: Ratio, found: Ratio, limit: Int, whole: Int)
 }
 
 pub proof fn closest_beats(x: Ratio, found: Ratio, other: Ratio, limit: Int) {
-  require is_closest(x, found, limit), 0 < other.bottom <= limit
-  claim beats(x, found, other) and found.top >= 0 and found.bottom <= limit and found.is_reduced()
+  require is_closest(x, found, limit)
+  claim if 0 < other.bottom <= limit { beats(x, found, other) }
+  claim found.top >= 0 and 0 < found.bottom <= limit and found.is_reduced()
 
   unfold is_closest(x, found, limit)
 }

@@ -88,3 +88,22 @@ pub proof fn product_is_reduced(found: Ratio, x: Ratio, y: Ratio, down: Ratio, u
     divisors.coprime_to_product(found.bottom, down.top, up.top)
   }
 }
+
+// A number has just one form in lowest terms.
+pub proof fn reduced_form_is_unique(x: Ratio, y: Ratio) {
+  require x.bottom > 0, y.bottom > 0, x.is_reduced(), y.is_reduced(), x.equals(y)
+  claim x == y
+
+  bottom_is_least(x, y)
+  bottom_is_least(y, x)
+}
+
+proof fn bottom_is_least(x: Ratio, y: Ratio) {
+  require x.bottom > 0, y.bottom > 0, x.is_reduced(), x.equals(y)
+  claim x.bottom <= y.bottom
+
+  spec (s, t) = divisors.to_one(x.top, x.bottom)
+  big.multiply_both_sides(y.bottom, s * x.top + t * x.bottom, 1)
+  big.multiply_both_sides(s, x.top * y.bottom, y.top * x.bottom)
+  prove y.bottom == x.bottom * (s * y.top + t * y.bottom)
+}
