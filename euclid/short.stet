@@ -19,7 +19,10 @@ const small: GcdTable = GcdTable.new()
 
 fn GcdTable.new() -> GcdTable {
   GcdTable {
-    gcds: List.filled_by(table_size * table_size, i => u8(int_gcd(i / table_size, i % table_size))),
+    gcds: List.filled_by(
+      table_size * table_size,
+      i => u8(binary_gcd(u64(i / table_size), u64(i % table_size))),
+    ),
   }
 }
 
@@ -37,28 +40,38 @@ pub inline fn word_gcd(a: u64, b: u64) -> u64 {
   proof divisors.gcd_step(larger, smaller, larger / smaller)
   if smaller < table_size {
     small.gcds[Int(smaller * table_size + rest)]
-  } else if smaller >> 63 == 0 {
-    u64(int_gcd(Int(smaller), Int(rest)))
-  } else if rest == 0 {
-    proof divisors.gcd_of_simple(smaller)
-    smaller
   } else {
-    proof divisors.gcd_step(smaller, rest, smaller / rest)
-    u64(int_gcd(Int(rest), Int(smaller % rest)))
+    binary_gcd(smaller, rest)
   }
 }
 
-// std proves its gcd for Ints, and not for u64s.
-inline fn int_gcd(a: Int, b: Int) -> Int {
+// Stein's algorithm. std has it as `u64.gcd`, but claims nothing of its answer.
+inline fn binary_gcd(a: u64, b: u64) -> u64 {
   claim result == euclid_gcd(a, b)
 
-  require a >= 0, b >= 0
+  proof divisors.gcd_of_simple(max(a, b))
+  if a == 0 or b == 0 { return max(a, b) }
 
-  common = a.gcd(b)
-  proof divisors.gcd_of_simple(a)
-  proof if b > 0 { divisors.gcd_is_greatest(a, b, common) }
-  prove if b > 0 { common % euclid_gcd(a, b) == 0 }
-  common
+  (a_twos, b_twos) = (a.trailing_zeros(), b.trailing_zeros())
+  var x = a >> a_twos, y = b >> b_twos
+  proof odd_word_of(a)
+  proof odd_word_of(b)
+  proof twos_set_aside(x, a_twos, y, b_twos)
+  spec odd_gcd = euclid_gcd(x, y)
+  while x != y {
+    invariant x % 2 == 1 and y % 2 == 1 and euclid_gcd(x, y) == odd_gcd
+
+    // The zeros are the same for either sign, so they needn't wait for the comparison.
+    twos = (x -% y).trailing_zeros() & 63
+    gap = max(x, y) - min(x, y)
+    proof gap_has_same_zeros(x, y)
+    proof odd_word_of(gap)
+    proof stein_step(x, y, gap >> twos, twos)
+    (x, y) = (gap >> twos, min(x, y))
+  }
+
+  proof divisors.gcd_of_simple(x)
+  x << min(a_twos, b_twos)
 }
 
 // Neither number may be 0.
