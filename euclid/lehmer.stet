@@ -100,6 +100,10 @@ pub simd fn after_passes(larger: Nat, smaller: Nat) -> (Nat, Nat)? {
     are_in_order_with_gcd(a, b, euclid_gcd(larger.value(), smaller.value()))
   }
 
+  tested claim before Pair.guess_during(pair, pass, windows, _) {
+    larger.value() < smaller.value() or pair.has_windows(pass, windows)
+  }
+
   if not may_take_pass(larger, smaller) { return none }
 
   var pair = Pair(larger, smaller), has_moved = false

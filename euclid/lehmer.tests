@@ -1,5 +1,6 @@
 import random
-import ./plain { any_nat, coprime_pair, nat, plain_gcd }
+import ./digits { digit_bits }
+import ./plain { any_nat, coprime_pair, extreme_nat, nat, plain_gcd }
 
 test "small divisors" {
   expect gcd(nat(0), nat(0)) == nat(0)
@@ -30,4 +31,13 @@ test "it finds a planted factor behind awkward quotients" (seed: u64) {
   factor = any_nat(edit rng, rng.below(4)).add(nat(1))
   expect gcd(a.mul(factor), b.mul(factor)) == factor
   expect gcd(a.mul(factor), b.mul(factor), split_bits: 40) == factor
+}
+
+test "it agrees with the plain algorithm on long runs of a pass's extreme digits" (seed: u64) {
+  var rng = random.new(seed)
+  count = 3 + rng.below(24)
+  (a, b) = (extreme_nat(edit rng, digit_bits, count), extreme_nat(edit rng, digit_bits, count))
+  (x, y) = coprime_pair(edit rng, rng.below(400))
+  expect gcd(a, b) == plain_gcd(a, b)
+  expect gcd(a.mul(x), a.mul(y)) == a
 }

@@ -1,19 +1,25 @@
 // Two long numbers, and the passes that apply guessed steps to them.
-import big { Nat }
+part proofs/pair
+
+import big { Nat, power }
 import ../arithmetic/rows { Row, are_whole, is_whole, lanes, moved_up, rounder, row, whole }
+import ./cofactors
 import ./digits { base, digit_bits, digits_of, max_digit, max_whole_digit, number_of }
-import ./guess { Steps, Window, cofactor_bits, window_bits }
+import ./guess { Steps, Window, cofactor_bits, is_window_of, window_bits }
 
 // Both lists are whole rows of digits, as `digits_of` lays them out. Those above `top` are 0, and
 // the ones at `top` can't both be folded into the digits below.
 pub type Pair { first: List<F64>, second: List<F64>, top: Size }
 
+// The leading parts of both numbers, in which 1 stands for 2^cut.
+pub data Windows { larger: Window, smaller: Window, cut: Int }
+
 // A row of sums of products, each split at the base.
-data Halves { low: Row, high: Row }
+pub data Halves { low: Row, high: Row }
 
 // Replaces (x, y) with (xx x + xy y, yx x + yy y), from the top row down. The row that starts at
 // `at` has been multiplied, and waits for the carry from the row below.
-data Pass { xx: F64, xy: F64, yx: F64, yy: F64, at: Size, x: Halves, y: Halves }
+pub data Pass { xx: F64, xy: F64, yx: F64, yy: F64, at: Size, x: Halves, y: Halves }
 
 // Floats near this are a base apart, so adding it rounds a product to its high half.
 const splitter = rounder * base
@@ -66,19 +72,8 @@ pub inline fn Pair.take_certain_steps(
 ) {
   var pass = Pass.finished()
   while @top >= lanes + stop_bits / digit_bits {
-    (first, second) = (@first[@top - 3..=@top], @second[@top - 3..=@top])
-    bits = Int(first[3].mul_add(base, first[2]).bits() >> 52) - 1022
-    if not (digit_bits < bits <= leading_bits) { break }
-
-    scale = 1 << (leading_bits - bits)
-    cut = (@top - 1 - lanes) * digit_bits + bits - window_bits
-    (larger, smaller) = (window(first, scale), window(second, scale))
-
-    // Most of each pass is done during the next guess.
-    share = pass.at / (8 * lanes) + 1
-    steps = guess.certain_steps(larger, smaller, floor_bits - cut, () => @go_on(edit pass, share))
-      else break
-
+    windows = @windows() else break
+    steps = @guess_during(edit pass, windows, floor_bits) else break
     @finish(edit pass)
     pass = @start(F64(steps.u0), F64(steps.v0), F64(steps.u1), F64(steps.v1))
 
@@ -92,6 +87,36 @@ pub inline fn Pair.take_certain_steps(
   @finish(edit pass)
 }
 
+// Returns none if the leading digits don't show the numbers' size.
+inline fn Pair.windows(self) -> Windows? {
+  (first, second) = (@first[@top - 3..=@top], @second[@top - 3..=@top])
+  bits = Int(first[3].mul_add(base, first[2]).bits() >> 52) - 1022
+  if not (digit_bits < bits <= leading_bits) { return none }
+
+  scale = 1 << (leading_bits - bits)
+  Windows {
+    larger: window(first, scale),
+    smaller: window(second, scale),
+    cut: (@top - 1 - lanes) * digit_bits + bits - window_bits,
+  }
+}
+
+// Most of each pass is done during the next guess. Its steps are only certain if `has_windows`.
+pub inline fn Pair.guess_during(
+  edit self,
+  edit pass: Pass,
+  windows: Windows,
+  floor_bits: Int,
+) -> Steps? {
+  share = pass.at / (8 * lanes) + 1
+  guess.certain_steps(
+    windows.larger,
+    windows.smaller,
+    floor_bits - windows.cut,
+    () => @go_on(edit pass, share),
+  )
+}
+
 // Given a pair of cofactors, (u0, u1) or (v0, v1), makes them include some further steps.
 pub inline fn Pair.extend_cofactors(edit self, steps: Steps) {
   var pass =
@@ -102,13 +127,27 @@ pub inline fn Pair.extend_cofactors(edit self, steps: Steps) {
 
 // Rounding the two low digits down loses less than 1 each, and the digits below them far less.
 inline fn window(digits: [F64], scale: Int) -> Window {
+  claim if fit_window(digits, scale) { is_cut_from(result, digits, scale) }
+
   require digits.size == 4
 
+  proof if fit_window(digits, scale) { four_digits(digits, scale) }
+  (d3, d2, d1, d0) = (whole(digits[3]), whole(digits[2]), whole(digits[1]), whole(digits[0]))
+  prove if fit_window(digits, scale) { d3 *% scale == d3 * scale }
+  joined(d3 *% scale, i128(d2) * scale, i128(d1) * scale, i128(d0) * scale)
+}
+
+// Adds up four scaled digits. No sum wraps if they're within their bounds.
+inline fn joined(d3: Int, d2: i128, d1: i128, d0: i128) -> Window {
+  claim if fit_when_scaled(d3, d2, d1, d0) {
+    result == d3 * (1 << 73) + d2 * (1 << 22) + (d1 >> 29) + (d0 >> 80)
+  }
+
   gap = window_bits - leading_bits
-  leading = (i128(whole(digits[3]) *% scale) <<% digit_bits) +% i128(whole(digits[2])) * scale
-  (leading <<% gap)
-    +% ((i128(whole(digits[1])) * scale) >> (digit_bits - gap))
-    +% ((i128(whole(digits[0])) * scale) >> (2 * digit_bits - gap))
+  leading = (i128(d3) <<% digit_bits) +% d2
+  prove if fit_when_scaled(d3, d2, d1, d0) { leading == d3 * (1 << 51) + d2 }
+  prove if fit_when_scaled(d3, d2, d1, d0) { leading <<% gap == leading * (1 << 22) }
+  (leading <<% gap) +% (d1 >> (digit_bits - gap)) +% (d0 >> (2 * digit_bits - gap))
 }
 
 inline fn Pair.start(edit self, xx: F64, xy: F64, yx: F64, yy: F64) -> Pass {
@@ -185,4 +224,53 @@ inline fn Pair.fold_top(edit self) {
     @top -= 1
     (@first[@top], @second[@top]) = (x, y)
   }
+}
+
+// The claims about windows are written in terms of these definitions, which are never compiled.
+
+// Whether each window is within `window_doubt` of the number that the pass is going to leave, and
+// each digit of those is within its bound. That's what `certain_steps_hold` needs.
+pub spec fn Pair.has_windows(self, pass: Pass, windows: Windows) -> Bool {
+  var pair = self, rest = pass
+  pair.finish(edit rest)
+  (a, b) = pair.numbers()
+  (up, unit) = (1 << max(-windows.cut, 0), 1 << max(windows.cut, 0))
+  are_whole(pair.first + pair.second, max_whole_digit)
+    and is_window_of(windows.larger, a.value() * up, unit)
+    and is_window_of(windows.smaller, b.value() * up, unit)
+}
+
+spec fn digits_value(digits: [F64]) -> Int {
+  if digits.size == 0 {
+    0
+  } else {
+    (digits[0].to_int() else 0) + (1 << digit_bits) * digits_value(digits[1..])
+  }
+}
+
+// Whether four digits are within their bound, and the scale brings the top two to `leading_bits`.
+spec fn fit_window(digits: [F64], scale: Int) -> Bool {
+  digits.size == 4
+    and are_whole(digits, max_whole_digit)
+    and 1 <= scale <= 2 << digit_bits
+    and (digits_value(digits[2..]) * scale).abs() <= 5 << (leading_bits - 2)
+}
+
+// Whether a window is four scaled digits without their last 80 bits, less up to 2.
+spec fn is_cut_from(found: Int, digits: [F64], scale: Int) -> Bool {
+  0 <= digits_value(digits) * scale - found * (1 << 80) < 2 << 80
+}
+
+// A window of the four leading digits is near enough to the whole number, however many lie below.
+pub proof fn window_is_near(digits: [F64], scale: Int, found: Int) {
+  spec below = digits.size - 4
+
+  require below >= 0, are_whole(digits, max_whole_digit), fit_window(digits[below..], scale)
+  require is_cut_from(found, digits[below..], scale)
+
+  spec place = power(1 << digit_bits, below)
+  claim is_window_of(found, digits_value(digits) * scale, (1 << 80) * place)
+
+  digits_split(digits, below)
+  tail_is_small(found, digits_value(digits[below..]), digits_value(digits[..below]), scale, place)
 }

@@ -208,6 +208,9 @@ fn Run.is_long(self) -> Bool { @v1.limbs.size >= min_threaded_words }
 // Applies steps that are guessed from two leading words, until no more are certain.
 pub simd fn Run.after_passes(self, floor_bits: Int) -> Run {
   tested claim if @is_valid() { result.carries_on(self, floor_bits) }
+  tested claim before Pair.guess_during(pair, pass, windows, _) {
+    @larger.value() < @smaller.value() or pair.has_windows(pass, windows)
+  }
 
   require floor_bits >= 0
 
