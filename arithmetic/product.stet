@@ -15,7 +15,7 @@ const min_transform_words = 40
 // For factors with this many words between them, even the worst case of a transform's rounding
 // errors stays below 1/2 (Percival, 2003). In practice they stay below 1/16. One from 1/4 to 3/4 is
 // noticed, and only costs time.
-const max_transform_words = 10_500
+pub const max_transform_words = 10_500
 
 // A digit may have been given a carry, and the shorter factor has at most half of them.
 const max_coefficient =

@@ -2,14 +2,8 @@
 // identities whose answers are known without computing a common divisor.
 import big { Nat }
 import fractions { Fraction }
-import random { Rng }
-
-data Wrong { what: Text }
-
-fn check(what: Str, holds: Bool) {
-  if not holds { fail Wrong { what } }
-  Console.print("ok: {what}")
-}
+import random
+import ./numbers { check, extreme_number }
 
 fn one() -> Nat { Nat.from_u64(1) }
 
@@ -111,21 +105,6 @@ fn check_products() {
   }
 
   check("products agree with the big library's", agrees)
-}
-
-// A number with this many digits, in long runs of those that push a float's bounds furthest.
-fn extreme_number(edit rng: Rng, digit_bits: Size, count: Int) -> Nat {
-  half = u64(1) << (digit_bits - 1)
-  var n = Nat.zero(), left = count
-  while left > 0 {
-    digit = [0, 1, half - 1, half, half + 1, 2 * half - 2, 2 * half - 1][rng.below(7)]
-    for _ in 0..min(1 + rng.below(count), left) {
-      n = n.shl(digit_bits).add(Nat.from_u64(digit))
-      left -= 1
-    }
-  }
-
-  n.add(one())
 }
 
 // A transform's digits have 16 bits, a long division's 48 and a pass's 51.

@@ -96,13 +96,13 @@ inline fn remainder(larger: Nat, smaller: Nat) -> Nat {
 // Applies guessed steps until two words are left, or none is certain. Returns none if the first
 // guess already isn't.
 pub simd fn after_passes(larger: Nat, smaller: Nat) -> (Nat, Nat)? {
-  tested claim if larger.value() >= smaller.value() and result is some((a, b)) {
+  tested claim if result is some((a, b)) {
     are_in_order_with_gcd(a, b, euclid_gcd(larger.value(), smaller.value()))
   }
 
-  tested claim before Pair.guess_during(pair, pass, windows, _) {
-    larger.value() < smaller.value() or pair.has_windows(pass, windows)
-  }
+  tested claim before Pair.guess_during(pair, pass, windows, _) { pair.has_windows(pass, windows) }
+
+  require larger.compare(smaller) >= 0
 
   if not may_take_pass(larger, smaller) { return none }
 

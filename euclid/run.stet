@@ -208,11 +208,9 @@ fn Run.is_long(self) -> Bool { @v1.limbs.size >= min_threaded_words }
 // Applies steps that are guessed from two leading words, until no more are certain.
 pub simd fn Run.after_passes(self, floor_bits: Int) -> Run {
   tested claim if @is_valid() { result.carries_on(self, floor_bits) }
-  tested claim before Pair.guess_during(pair, pass, windows, _) {
-    @larger.value() < @smaller.value() or pair.has_windows(pass, windows)
-  }
+  tested claim before Pair.guess_during(pair, pass, windows, _) { pair.has_windows(pass, windows) }
 
-  require floor_bits >= 0
+  require floor_bits >= 0, @larger.compare(@smaller) >= 0
 
   growth = max(@larger.bit_length() - floor_bits, 0) + 1
   var remainders = Pair(@larger, @smaller), us = Pair(@u0, @u1, growth), vs = Pair(@v0, @v1, growth)
