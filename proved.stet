@@ -1,0 +1,71 @@
+// Laws about several calls. They're proved from the claims in fractions.stet, as a caller's would
+// be.
+import ./fractions { Fraction, floats_are_exact }
+
+pub fn add_then_sub(x: Fraction, y: Fraction) -> Fraction {
+  claim if floats_are_exact() { result == x }
+
+  total = x.add(y)
+  back = total.sub(y)
+  proof if floats_are_exact() {
+    spec (a, b, c, d) = (x.top(), x.bottom(), y.top(), y.bottom())
+    prove (total.top() * d - c * total.bottom()) * b * d == a * d * d * total.bottom()
+    prove back.top() * b * (total.bottom() * d * d) == a * back.bottom() * (total.bottom() * d * d)
+    back.equals_by_value(x)
+  }
+
+  back
+}
+
+pub fn mul_then_div(x: Fraction, y: Fraction) -> Fraction fails fractions.DivisionByZero {
+  claim fails == (y.top() == 0)
+  claim if succeeds and floats_are_exact() { result == x }
+
+  product = x.mul(y)
+  back = product.div(y)
+  proof if floats_are_exact() {
+    spec scale = product.bottom() * y.top()
+    prove back.top() * x.bottom() * scale == x.top() * back.bottom() * scale
+    back.equals_by_value(x)
+  }
+
+  back
+}
+
+// A sort and a Map agree about which fractions are the same.
+pub fn compare_both_ways(x: Fraction, y: Fraction) -> (Int, Int) {
+  claim if floats_are_exact() { result.0 == -result.1 and (result.0 == 0) == (x == y) }
+
+  proof if floats_are_exact() and x.has_value(y.top(), y.bottom()) { x.equals_by_value(y) }
+  (x.compare(y), y.compare(x))
+}
+
+// Rounding to a limit never takes a fraction past one that's within the limit. So it doesn't change
+// a sign, or leave a range whose ends are whole numbers.
+pub fn closest_below(x: Fraction, ceiling: Fraction, limit: Int) -> Fraction
+    fails fractions.LimitBelowOne {
+  claim if succeeds
+      and floats_are_exact()
+      and ceiling.bottom() <= limit
+      and is_at_most(x, ceiling) {
+    is_at_most(result, ceiling)
+  }
+
+  found = x.closest(limit)
+  proof if floats_are_exact() and ceiling.bottom() <= limit and is_at_most(x, ceiling) {
+    spec (above, room) = (
+      found.top() * x.bottom() - x.top() * found.bottom(),
+      ceiling.top() * x.bottom() - x.top() * ceiling.bottom(),
+    )
+    prove found.beats(ceiling, x)
+    mul_monotonic(above, found.distance_to(x), ceiling.bottom())
+    prove above * ceiling.bottom() <= room * found.bottom()
+    prove found.top() * ceiling.bottom() * x.bottom() <= ceiling.top() * found.bottom() * x.bottom()
+  }
+
+  found
+}
+
+spec fn is_at_most(x: Fraction, y: Fraction) -> Bool {
+  x.top() * y.bottom() <= y.top() * x.bottom()
+}
