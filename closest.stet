@@ -51,6 +51,11 @@ pub fn closest_ratio(n: Nat, d: Nat, limit: Nat) -> (Nat, Nat) {
   other_denominator = state.v0.add(product(count, state.v1))
   other_remainder = minus(state.larger, product(count, state.smaller))
 
+  prove if floats_are_exact() {
+    other_denominator.value() == run.other(count.value()).bottom
+      and other_remainder.value() == run.larger - count.value() * run.smaller
+  }
+
   // Each is as far from n/d as its remainder over its denominator, divided by d. In a tie, the
   // convergent has the smaller denominator, or else both are whole and it's the smaller number.
   if product(state.smaller, other_denominator).compare(product(other_remainder, state.v1)) <= 0 {
@@ -58,15 +63,24 @@ pub fn closest_ratio(n: Nat, d: Nat, limit: Nat) -> (Nat, Nat) {
       neighbors.whole_part_is_added(part, run.last(), limit.value(), whole_part)
     }
 
-    (product(whole.quotient, state.v1).add(state.u1), state.v1)
+    with_whole_part(whole.quotient, state.u1, state.v1)
   } else {
     proof if floats_are_exact() {
       neighbors.whole_part_is_added(part, run.other(count.value()), limit.value(), whole_part)
     }
 
     other_numerator = state.u0.add(product(count, state.u1))
-    (product(whole.quotient, other_denominator).add(other_numerator), other_denominator)
+    with_whole_part(whole.quotient, other_numerator, other_denominator)
   }
+}
+
+inline fn with_whole_part(whole: Nat, top: Nat, take bottom: Nat) -> (Nat, Nat) {
+  claim result.1 == bottom
+  claim if floats_are_exact() {
+    ratio_of(result.0, result.1) == ratio_of(top, bottom).plus_whole(whole.value())
+  }
+
+  (product(whole, bottom).add(top), bottom)
 }
 
 // Runs Euclid's algorithm until one more step would take v1 over the limit. That happens before

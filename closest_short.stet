@@ -42,6 +42,7 @@ pub simd fn closest_short(n: Nat, d: Nat, limit: ShortLimit) -> (Int, Int)? {
   lead = whole - 2 * run.smaller * other_denominator
   if lead.abs() <= 2 * i128(run.v1) * other_denominator { return none }
 
+  prove run.exact().other(count).bottom == other_denominator
   proof lead_decides(run.exact(), x, estimate, limit, count)
   if lead > 0 { (run.u1, run.v1) } else { (run.u0 + count * run.u1, other_denominator) }
 }
@@ -132,7 +133,7 @@ inline fn combined(a: i128, u: Int, b: i128, v: Int) -> Window {
   claim result == a * u + b * v
 
   (left, right) = (a *% u, b *% v)
-  prove (left - a * u) % (1 << 128) == 0 and (right - b * v) % (1 << 128) == 0
+  proof wrapped_sum_is_exact(left, right, a * u, b * v)
   left +% right
 }
 

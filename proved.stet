@@ -25,7 +25,10 @@ pub fn mul_then_div(x: Fraction, y: Fraction) -> Fraction fails fractions.Divisi
   back = product.div(y)
   proof if floats_are_exact() {
     spec scale = product.bottom() * y.top()
+    prove back.top() * x.bottom() * scale
+      == product.top() * (x.bottom() * y.bottom()) * back.bottom()
     prove back.top() * x.bottom() * scale == x.top() * back.bottom() * scale
+    prove (back.top() * x.bottom() - x.top() * back.bottom()) * scale == 0 and scale != 0
     back.equals_by_value(x)
   }
 

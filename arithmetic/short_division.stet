@@ -5,7 +5,7 @@ import big { Nat, limbs_value, place_value, power }
 import u128 { U128, mul_wide }
 import ./rows { bits_from }
 import ./words {
-  odd_part_of, power_divides_multiples, power_is_shift, power_of_words, trailing_zeros, trimmed,
+  odd_part, power_divides_multiples, power_is_shift, power_of_words, trailing_zeros, trimmed,
   value_of_padded, value_of_short, value_splits, weight,
 }
 
@@ -181,9 +181,8 @@ pub simd fn short_exact_quotient(n: Nat, divisor: U128) -> Nat? {
   zeros = trailing_zeros(n)
   if zeros < twos { return none }
 
-  odd = divisor.shr(twos)
+  odd = odd_part(divisor)
   var words = shifted_pairs(n.limbs[twos / 64..], twos % 64)
-  proof odd_part_of(divisor)
   proof power_divides_multiples(n.value(), twos, zeros)
   proof words_shift_down(n.limbs, twos)
   proof power_is_shift(twos)

@@ -1,6 +1,7 @@
 // What a number's words say about its value.
 import big { Nat, limbs_value, place_value, power }
 import u128 { U128 }
+import ./rows { bits_from }
 
 // The `big` library has this too, but claims nothing about it.
 pub inline fn trailing_zeros(n: Nat) -> Size {
@@ -12,6 +13,29 @@ pub inline fn trailing_zeros(n: Nat) -> Size {
   zeros = n.limbs[at].trailing_zeros()
   proof zeros_below(n.limbs, at, zeros)
   64 * at + zeros
+}
+
+// Shifts out the zeros at the end.
+pub inline fn odd_part(n: U128) -> U128 {
+  claim if n != U128 {} {
+    result.low % 2 == 1 and result.value() * (1 << n.trailing_zeros()) == n.value()
+  }
+
+  if n.low == 0 {
+    proof if n.high != 0 { odd_word_of(n.high) }
+    proof shift_of_sum(64, n.high.trailing_zeros())
+    return U128 { low: n.high >> (n.high.trailing_zeros() & 63) }
+  }
+
+  shift = n.low.trailing_zeros()
+  odd = U128 { high: n.high >> shift, low: bits_from(n.low, n.high, shift) }
+  proof odd_word_of(n.low)
+  proof shift_of_sum(63 - shift, shift)
+  proof shift_of_sum(63 - shift, 1)
+  prove odd.low == (n.low >> shift) + 2 * (n.high % (1 << shift) * (1 << (63 - shift)))
+  prove odd.low * (1 << shift) == n.low + n.high % (1 << shift) * (1 << 64)
+  prove odd.high * (1 << shift) + n.high % (1 << shift) == n.high
+  odd
 }
 
 // The number that has these words, which may end in zeros.
@@ -119,14 +143,11 @@ pub proof fn power_divides_multiples(n: Int, fewer: Int, more: Int) {
   division_is_unique(n, power(2, fewer), n / power(2, more) * power(2, more - fewer), 0)
 }
 
-pub proof fn odd_part_of(n: U128) {
-  require n != U128 {}
+pub proof fn odd_word_of(word: u64) {
+  require word != 0
 
-  spec twos = n.trailing_zeros()
-  claim 0 <= twos < 128 and n.shr(twos).low % 2 == 1
-  claim n.shr(twos).value() * (1 << twos) == n.value()
-
-  cases twos
+  spec twos = word.trailing_zeros()
+  claim twos < 64 and (word >> twos) % 2 == 1 and (word >> twos) * (1 << twos) == word
 }
 
 proof fn zeros_below(words: [u64], at: Int, zeros: Int) {

@@ -55,8 +55,10 @@ pub fn Run.advance(edit self, floor_bits: Int, split_bits: Int = default_split_b
       if steps is some(leading) {
         @extend_cofactors(leading)
         proof if floats_are_exact() and before.is_valid() {
+          prove floor_bits <= bits - leading_bits + leading_bits / 2
           big.power_of_two_is_monotonic(floor_bits, bits - leading_bits + leading_bits / 2)
           run_is_extended(before, leading.cofactors(), self)
+          prove is_above(@larger.value(), @smaller.value(), floor_bits)
         }
 
         continue
@@ -64,6 +66,7 @@ pub fn Run.advance(edit self, floor_bits: Int, split_bits: Int = default_split_b
     }
 
     // The leading bits can't decide the next step.
+    prove if floats_are_exact() and (old self).is_valid() { @carries_on(old self, floor_bits) }
     if @smaller.bit_length() <= floor_bits { return }
 
     division = @divide()

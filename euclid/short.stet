@@ -4,9 +4,8 @@ part proofs/short
 
 import big { Nat }
 import u128 { U128 }
-import ../arithmetic/rows { bits_from }
 import ../arithmetic/short_division { short_remainder }
-import ../arithmetic/words
+import ../arithmetic/words { odd_part, odd_word_of }
 import ./divisors { euclid_gcd }
 
 // The common divisors of all numbers below this are in a table.
@@ -147,18 +146,4 @@ pub fn as_u128(n: Nat) -> U128 {
 
   proof words.value_of_short(n.limbs)
   U128 { high: n.limbs.get(1) else 0, low: n.limbs[0] }
-}
-
-inline fn odd_part(n: U128) -> U128 {
-  claim if n != U128 {} {
-    result.low % 2 == 1 and result.value() * (1 << n.trailing_zeros()) == n.value()
-  }
-
-  proof if n != U128 {} { words.odd_part_of(n) }
-  if n.low == 0 { return n.shr(n.trailing_zeros()) }
-
-  shift = n.low.trailing_zeros()
-  odd = U128 { high: n.high >> shift, low: bits_from(n.low, n.high, shift) }
-  prove odd == n.shr(shift) by { cases shift }
-  odd
 }

@@ -161,7 +161,8 @@ proof fn lead_decides(run: Convergents, x: Ratio, estimate: Ratio, limit: Int, c
 
   require lead.abs() > 2 * last.bottom * other.bottom
 
-  claim is_closest(x, if lead > 0 { last } else { other }, limit) and other.bottom > 0
+  claim is_closest(x, if lead > 0 { last } else { other }, limit)
+  claim count >= 0 and last.bottom > 0 and other.bottom > 0
 
   neighbors.neighbors_surround(run, estimate, limit, count)
   product_grows(limit, limit, 1 << 62, 1 << 62)
@@ -170,4 +171,14 @@ proof fn lead_decides(run: Convergents, x: Ratio, estimate: Ratio, limit: Int, c
   } else {
     neighbors.clear_winner_is_closest(x, estimate, other, last, limit)
   }
+}
+
+proof fn wrapped_sum_is_exact(left: i128, right: i128, x: Int, y: Int) {
+  require (left - x) % (1 << 128) == 0, (right - y) % (1 << 128) == 0, 0 <= x + y < 1 << window_bits
+  claim left +% right == x + y
+
+  spec wraps = (left - x) / (1 << 128) + (right - y) / (1 << 128)
+  prove left + right == x + y + wraps * (1 << 128)
+  prove -1 <= wraps <= 0
+  cases wraps == 0
 }

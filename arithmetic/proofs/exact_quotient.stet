@@ -70,7 +70,13 @@ proof fn carry_shows(quotient: U128, odd: u64, top: U128, rest: U128) {
 
   product_grows(quotient.low, odd, (1 << 64) - 1, (1 << 64) - 1)
   product_grows(quotient.value(), odd, (1 << 128) - 1, (1 << 64) - 1)
-  prove quotient.value() * odd == top.value() * (1 << 64) + quotient.low * odd
+  spec low = quotient.low * odd
+  spec second = low / (1 << 64) + top.low
+  spec kept = second % (1 << 64) * (1 << 64) + low % (1 << 64)
+  prove quotient.value() * odd == top.value() * (1 << 64) + low
+  division_is_unique(quotient.value() * odd, 1 << 128, top.high + second / (1 << 64), kept)
+  prove rest.high == second % (1 << 64)
+  prove second / (1 << 64) == Int(rest.high < top.low)
 }
 
 proof fn word_products_fit(a: U128, b: U128) {

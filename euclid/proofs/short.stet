@@ -46,13 +46,6 @@ proof fn twos_fit(n: U128, twos: Int) {
   cases twos
 }
 
-proof fn odd_word_of(word: u64) {
-  require word != 0
-
-  spec twos = word.trailing_zeros()
-  claim twos < 64 and (word >> twos) % 2 == 1 and (word >> twos) * (1 << twos) == word
-}
-
 proof fn gap_has_same_zeros(x: u64, y: u64) {
   require x != y
   claim (x -% y).trailing_zeros() & 63 == u64(max(x, y) - min(x, y)).trailing_zeros() by bits
