@@ -32,9 +32,6 @@ pub fn canceled(a: Nat, b: Nat) -> Canceled? {
   factor = gcd(a, b)
   if is_one(factor) { return none }
   (first, second) = (exact_quotient(a, factor), exact_quotient(b, factor))
-  proof if floats_are_exact() {
-    divisors.rests_are_coprime(first.value(), second.value(), a.value(), b.value())
-  }
 
   Canceled { first, second, factor }
 }

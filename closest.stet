@@ -39,12 +39,6 @@ pub fn closest_ratio(n: Nat, d: Nat, limit: Nat) -> (Nat, Nat) {
   count = divide(minus(limit, state.v0), state.v1).quotient
   spec run = convergents_of(state)
   proof if floats_are_exact() {
-    division_is_unique(
-      limit.value() - run.v0,
-      run.v1,
-      count.value(),
-      limit.value() - run.v0 - count.value() * run.v1,
-    )
     neighbors.nearer_is_closest(run, part, limit.value(), count.value())
   }
 
@@ -122,7 +116,6 @@ fn scaled(n: Nat, factor: u64, extra: u64) -> Nat {
   claim result.value() == n.value() * factor + extra
 
   word = n.to_u64() else return n.mul(Nat.from_u64(factor)).add(Nat.from_u64(extra))
-  proof product_grows(word, factor, (1 << 64) - 1, (1 << 64) - 1)
   nat_of(mul_wide(word, factor).wrapping_add(U128 { low: extra }))
 }
 
@@ -167,8 +160,5 @@ proof fn floor_keeps_to_limit(state: Run, x: Ratio, limit: Int) {
     big.bit_size_lower_bound(limit)
     big.exponents_add(2, big.bit_size(limit), floor_bits)
     mul_monotonic(2 * floor, state.larger.value(), state.v1.value())
-    mul_monotonic(big.power(2, big.bit_size(limit)), 2 * limit, floor)
-    mul_nonnegative(state.v0.value(), state.smaller.value())
-    prove state.v1.value() * floor < limit * floor
   }
 }

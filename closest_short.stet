@@ -63,7 +63,6 @@ inline fn last_convergent(n: Window, d: Window, limit: ShortLimit) -> ShortRun {
     shift = room_above(run.larger)
     if floor_bits + shift + min_guessed_bits > window_bits { break }
 
-    proof mul_monotonic(run.smaller, run.larger, 1 << shift)
     steps = certain_steps(
       shifted(run.larger, shift),
       shifted(run.smaller, shift),
@@ -75,8 +74,6 @@ inline fn last_convergent(n: Window, d: Window, limit: ShortLimit) -> ShortRun {
   }
 
   while run.smaller != 0 {
-    invariant run.exact().lead_to(x, limit)
-
     quotient = run.larger / run.smaller
     if quotient * run.v1 + run.v0 > limit { break }
 
@@ -105,7 +102,7 @@ inline fn room_above(n: Window) -> Int {
 
 inline fn shifted(n: Window, shift: Int) -> Window {
   proved require n >= 0, 0 <= shift < window_bits, n * (1 << shift) < 1 << window_bits
-  claim result == n * (1 << shift) by { cases shift }
+  claim result == n * (1 << shift)
 
   n <<% shift
 }
@@ -160,13 +157,9 @@ inline fn window(n: Nat, d: Nat) -> Window {
 
 inline fn shifted_words(high: u64, middle: u64, low: u64, shift: Int) -> Window {
   proved require 0 <= shift < 64, high * (1 << shift) < 1 << 64
-  claim result == (high * (1 << 128) + middle * (1 << 64) + low) / (1 << (66 - shift)) by {
-    cases shift
-  }
+  claim result == (high * (1 << 128) + middle * (1 << 64) + low) / (1 << (66 - shift))
 
-  claim 0 <= result < 1 << window_bits and result >= high * (1 << shift) * (1 << 62) by {
-    cases shift
-  }
+  claim 0 <= result < 1 << window_bits and result >= high * (1 << shift) * (1 << 62)
 
   U128 {
     high: (high <<% shift) | ((middle >> 1) >> (63 - shift)),

@@ -40,19 +40,12 @@ pub fn parts_of(whole: Str, all_places: Str) -> (Nat, Nat)? {
   if whole.is_empty() and all_places.is_empty() { return none }
 
   var count = all_places.size
-  while count > 0 and all_places[count - 1] == '0' {
-    invariant every i in count..all_places.size { all_places[i] == '0' }
-
-    count -= 1
-  }
+  while count > 0 and all_places[count - 1] == '0' { count -= 1 }
 
   places = all_places[..count]
-  prove are_digits(places) == are_digits(all_places)
 
   // With no 0 at its end, a number can be a multiple of 2 or of 5, but not of both.
   numerator = try number_of(whole, places)
-  spec value = numerator.value()
-  prove if count > 0 { value % 10 == places[count - 1] - '0' }
   parts = if count > 0 and places[count - 1] == '5' {
     over_ten_by_fives(numerator, count)
   } else {
@@ -118,19 +111,16 @@ inline fn add_digits(edit limbs: List<u64>, digits: [u8]) -> Bool {
 
   var at = 0
   while at < digits.size {
-    invariant 0 <= at <= digits.size and are_digits(digits[..at])
     invariant limbs_value(limbs) == before * power(10, at) + value_of_digits(digits[..at], 10)
 
     chunk = digits[at..min(at + word_digits, digits.size)]
     proof chunk_fits(chunk)
     scale_and_add(edit limbs, powers_of_ten[chunk.size], chunk.to_u64() else return false)
-    prove digits[..at + chunk.size] == digits[..at] + chunk
     proof digits_join(digits[..at], chunk)
     proof big.exponents_add(10, at, chunk.size)
     at += chunk.size
   }
 
-  prove digits[..at] == digits
   true
 }
 
@@ -144,14 +134,12 @@ inline fn scale_and_add(edit limbs: List<u64>, factor: u64, extra: u64) {
       == limbs_value((old limbs)[..i]) * factor + extra
 
     total = mul_wide(limbs[i], factor).wrapping_add(U128 { low: carry })
-    proof product_grows(limbs[i], factor, (1 << 64) - 1, (1 << 64) - 1)
     proof big.limb_and_carry_value(i, total.low, total.high, limbs[i] * factor + carry)
     proof big.prefix_value_step(old limbs, i)
     (limbs[i], carry) = (total.low, total.high)
     proof big.prefix_value_step(limbs, i)
   }
 
-  prove limbs[..limbs.size] == limbs and (old limbs)[..limbs.size] == old limbs
   proof big.value_after_push(limbs, carry)
   if carry != 0 { limbs.push(carry) }
 }

@@ -62,7 +62,6 @@ LimitBelowOne is Shown {
 pub fn Fraction.from_int(n: Int) -> Fraction {
   claim result.has_value(n, 1)
 
-  proof divisors.gcd_of_simple(n.abs())
   Fraction { numerator: Integer.from_int(n), denominator: Nat.from_u64(1) }
 }
 
@@ -231,7 +230,6 @@ fn parse_digits(digits: Str) -> Nat fails NotAFraction {
   claim succeeds == is_number(digits)
   claim if succeeds { result.value() == value_of_digits(digits, 10) }
 
-  prove digits.bytes + "".bytes == digits.bytes
   if digits.is_empty() { fail NotAFraction {} }
   decimal.number_of(digits, "") else fail NotAFraction {}
 }
@@ -257,7 +255,6 @@ simd fn sum(x: Fraction, y: Fraction, subtracts: Bool) -> Fraction {
   if x.in_words() is some(p)
       and word_ratio(is_negative, c, d) is some(q)
       and p.plus(q) is some(short) {
-    prove p.exact() == x.exact() and q.exact() == term
     return Fraction { numerator: short.numerator(), denominator: short.denominator() }
   }
 
@@ -267,7 +264,6 @@ simd fn sum(x: Fraction, y: Fraction, subtracts: Bool) -> Fraction {
   shared = canceled(b, d) else {
     (numerator, denominator) = (cross_sum(x.numerator, d, is_negative, c, b), product(b, d))
     proof if floats_are_exact() {
-      divisors.gcd_of_simple(numerator.magnitude.value())
       ratio.sum_is_reduced(
         ratio_of(numerator, denominator),
         x.exact(),
@@ -289,7 +285,6 @@ simd fn sum(x: Fraction, y: Fraction, subtracts: Bool) -> Fraction {
     numerator = signed(total.negative, more.first)
     denominator = product_of_three(shared.first, shared.second, more.second)
     proof if floats_are_exact() {
-      prove numerator.value() * dropped == total.value()
       ratio.sum_is_reduced(
         ratio_of(numerator, denominator),
         x.exact(),
@@ -360,7 +355,6 @@ simd fn times(x: Fraction, y: Fraction, divides: Bool) -> Fraction {
   }
 
   if x.in_words() is some(p) and word_ratio(y.numerator.negative, c, d) is some(q) {
-    prove p.exact() == x.exact() and q.exact() == factor
     short = p.times(q)
     return Fraction { numerator: short.numerator(), denominator: short.denominator() }
   }

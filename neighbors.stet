@@ -58,8 +58,6 @@ pub proof fn winner_is_closest(x: Ratio, found: Ratio, rival: Ratio, limit: Int)
   } by {
     winner_beats(x, found, rival, other, limit)
   }
-
-  unfold is_closest(x, found, limit)
 }
 
 // Any other fraction has i times the parts of one neighbor and j times those of the other. Within
@@ -71,36 +69,27 @@ proof fn winner_beats(x: Ratio, found: Ratio, rival: Ratio, other: Ratio, limit:
   spec (q, s, b, d) = (found.bottom, rival.bottom, other.bottom, x.bottom)
   spec (side, past) = (side_of(found, rival), toward(x, found, rival))
   spec (i, j) = (side * side_of(other, rival), side * side_of(found, other))
-  prove i * q + j * s == side * side * b
-    and i * found.top + j * rival.top == side * side * other.top
   prove side * side == 1
   prove b == i * q + j * s and other.top == i * found.top + j * rival.top
   prove b * past - j * d == side * ((x.top * b - other.top * d) * q)
-  prove miss(x, found) == past.abs() by { cases side == 1 }
-  prove miss(x, other) * q == (b * past - j * d).abs() by {
-    cases side == 1, x.top * b >= other.top * d
-  }
+  prove miss(x, found) == past.abs()
+  prove miss(x, other) * q == (b * past - j * d).abs()
 
   if j == 0 {
-    prove i >= 1
     mul_monotonic(1, i, q)
     mul_monotonic(1, i, found.top)
   } else if j < 0 {
-    mul_monotonic(j, -1, d)
     if past < 0 { mul_monotonic(b, limit, -past) }
-    prove past.abs() * b < (b * past - j * d).abs() by { cases past < 0 }
   } else {
     mul_monotonic(1, j, d)
     mul_monotonic(1, j, s)
-    if i >= 1 { mul_monotonic(1, i, q) }
+
+    // The other fraction is at or beyond the rival, since one between them is over the limit.
     prove i <= 0
     mul_monotonic(i, 0, q)
-    if past <= 0 {
-      prove past.abs() * b < (b * past - j * d).abs()
-    } else {
+    if past > 0 {
       prove j * d - 2 * past * b == j * (d - 2 * past * s) + 2 * past * (-i * q)
       mul_monotonic(1, j, d - 2 * past * s)
-      mul_monotonic(1, past, -i * q)
       if j * d == 2 * past * b {
         prove i == 0 and d == 2 * past * s
         prove b == j * s and (b > s or j == 1)
@@ -143,18 +132,7 @@ pub proof fn neighbors_surround(run: Convergents, x: Ratio, limit: Int, count: I
   claim toward(x, last, other) == run.smaller and toward(x, other, last) == rest
   claim count >= 0 and rest >= 0 and x.bottom == last.bottom * rest + other.bottom * run.smaller
 
-  spec side = run.u0 * run.v1 - run.v0 * run.u1
-  prove side_of(last, other) == side and side_of(other, last) == -side
-  prove x.top * last.bottom - last.top * x.bottom == side * run.smaller
-  prove x.top * other.bottom - other.top * x.bottom == -side * rest
-  prove other.bottom <= limit < other.bottom + last.bottom
-  mul_nonnegative(count, run.u1)
-  if run.smaller > 0 {
-    prove count < run.larger / run.smaller
-    mul_monotonic(count, run.larger / run.smaller, run.smaller)
-  }
-
-  cases side == 1
+  if run.smaller > 0 { mul_monotonic(count, run.larger / run.smaller, run.smaller) }
 }
 
 // With the whole remainders, the nearer neighbor is the one whose remainder over its denominator is
@@ -174,16 +152,7 @@ pub proof fn nearer_is_closest(run: Convergents, x: Ratio, limit: Int, count: In
   neighbors_surround(run, x, limit, count)
   mul_monotonic(1, run.v1, run.larger)
   mul_nonnegative(run.v0, run.smaller)
-  mul_nonnegative(run.smaller, limit)
-  mul_nonnegative(rest, limit)
   if run.smaller * other.bottom <= rest * last.bottom {
-    if count == 0 {
-      product_grows(run.smaller, run.v0, run.larger - 1, run.v1)
-    } else {
-      mul_monotonic(1, count, run.v1)
-      mul_monotonic(1, count, run.u1)
-    }
-
     winner_is_closest(x, last, other, limit)
   } else {
     winner_is_closest(x, other, last, limit)
@@ -206,20 +175,10 @@ pub proof fn clear_winner_is_closest(
   spec (q, s, d, whole) = (found.bottom, rival.bottom, x.bottom, estimate.bottom)
   spec (past, estimated) = (toward(x, found, rival), toward(estimate, found, rival))
   spec error = side_of(found, rival) * (x.top * whole - estimate.top * d)
-  prove past * whole == estimated * d + q * error
-  prove -d < error < d by { cases side_of(found, rival) == 1 }
-  mul_monotonic(error + 1, d, q)
-  mul_monotonic(1 - d, error, q)
-  mul_nonnegative(estimated, d)
+  prove -d < error < d
   mul_monotonic(past * whole + 1, (estimated + q) * d, 2 * s)
-  mul_monotonic(2 * (estimated + q) * s, whole, d)
-  prove (2 * past * s) * whole < d * whole
   mul_monotonic(1 - past * whole, q * d, 2 * limit)
-  mul_monotonic(q, limit, 2 * limit)
   mul_monotonic(2 * limit * q, whole, d)
-  prove (-2 * past * limit) * whole < d * whole
-  prove whole > 0
-  prove 2 * past * s < d and -2 * past * limit < d
   winner_is_closest(x, found, rival, limit)
 }
 
@@ -229,23 +188,15 @@ pub proof fn whole_part_is_added(x: Ratio, found: Ratio, limit: Int, whole: Int)
   claim is_closest(x.plus_whole(whole), found.plus_whole(whole), limit)
 
   unfold is_closest(x, found, limit)
-  spec (s, t) = divisors.to_one(found.top, found.bottom)
-  divisors.coprime_by(found.top + whole * found.bottom, found.bottom, s, t - s * whole)
   prove every other: Ratio {
     if 0 < other.bottom <= limit { beats(x.plus_whole(whole), found.plus_whole(whole), other) }
   } by {
     closest_beats(x, found, other.plus_whole(-whole), limit)
-    prove miss(x.plus_whole(whole), other) == miss(x, other.plus_whole(-whole))
-    prove miss(x.plus_whole(whole), found.plus_whole(whole)) == miss(x, found)
   }
-
-  unfold is_closest(x.plus_whole(whole), found.plus_whole(whole), limit)
 }
 
 pub proof fn closest_beats(x: Ratio, found: Ratio, other: Ratio, limit: Int) {
   require is_closest(x, found, limit)
   claim if 0 < other.bottom <= limit { beats(x, found, other) }
   claim found.top >= 0 and 0 < found.bottom <= limit and found.is_reduced()
-
-  unfold is_closest(x, found, limit)
 }

@@ -9,7 +9,6 @@ pub fn add_then_sub(x: Fraction, y: Fraction) -> Fraction {
   back = total.sub(y)
   proof if floats_are_exact() {
     spec (a, b, c, d) = (x.top(), x.bottom(), y.top(), y.bottom())
-    prove (total.top() * d - c * total.bottom()) * b * d == a * d * d * total.bottom()
     prove back.top() * b * (total.bottom() * d * d) == a * back.bottom() * (total.bottom() * d * d)
     back.equals_by_value(x)
   }
@@ -25,9 +24,6 @@ pub fn mul_then_div(x: Fraction, y: Fraction) -> Fraction fails fractions.Divisi
   back = product.div(y)
   proof if floats_are_exact() {
     spec scale = product.bottom() * y.top()
-    prove back.top() * x.bottom() * scale
-      == product.top() * (x.bottom() * y.bottom()) * back.bottom()
-    prove back.top() * x.bottom() * scale == x.top() * back.bottom() * scale
     prove (back.top() * x.bottom() - x.top() * back.bottom()) * scale == 0 and scale != 0
     back.equals_by_value(x)
   }
@@ -63,7 +59,6 @@ pub fn closest_below(x: Fraction, ceiling: Fraction, limit: Int) -> Fraction
     prove found.beats(ceiling, x)
     mul_monotonic(above, found.distance_to(x), ceiling.bottom())
     prove above * ceiling.bottom() <= room * found.bottom()
-    prove found.top() * ceiling.bottom() * x.bottom() <= ceiling.top() * found.bottom() * x.bottom()
   }
 
   found

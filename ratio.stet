@@ -42,17 +42,13 @@ pub proof fn sum_is_reduced(
   require are_coprime(found.top, kept)
   claim found.is_sum_of(x, y)
 
-  big.multiply_both_sides(
-    b * d * kept * kept * canceled,
-    found.top * canceled,
-    x.top * d + y.top * b,
-  )
   if x.is_reduced() and y.is_reduced() {
-    divisors.coprime_parts(b, 1, d, 1)
     divisors.coprime_parts(x.top, 1, b, kept * canceled)
     divisors.coprime_parts(y.top, 1, d, kept * canceled)
     total_is_coprime(found.top, canceled, x.top, b, y.top, d)
     total_is_coprime(found.top, canceled, y.top, d, x.top, b)
+
+    // The numerator has nothing in common with any of the denominator's three factors.
     divisors.coprime_to_product(found.top, b, d)
     divisors.coprime_to_product(found.top, b * d, kept)
   }
@@ -64,7 +60,6 @@ proof fn total_is_coprime(top: Int, canceled: Int, a: Int, b: Int, c: Int, d: In
 
   divisors.coprime_to_product(b, a, d)
   spec (s, t) = divisors.to_one(a * d, b)
-  big.multiply_both_sides(s, top * canceled, a * d + c * b)
   divisors.coprime_by(top, b, s * canceled, t - s * c)
 }
 
@@ -78,14 +73,11 @@ pub proof fn product_is_reduced(found: Ratio, x: Ratio, y: Ratio, down: Ratio, u
 
   spec j = divisors.euclid_gcd(x.top.abs(), y.bottom)
   spec k = divisors.euclid_gcd(y.top.abs(), x.bottom)
-  prove x.top * y.top == found.top * (j * k) by { cases x.top < 0, y.top < 0 }
-  prove x.bottom * y.bottom == found.bottom * (j * k)
   if x.is_reduced() and y.is_reduced() {
     divisors.coprime_parts(down.top, j, up.bottom, k)
     divisors.coprime_parts(up.top, k, down.bottom, j)
     divisors.coprime_to_product(down.top, down.bottom, up.bottom)
     divisors.coprime_to_product(up.top, down.bottom, up.bottom)
-    divisors.coprime_to_product(found.bottom, down.top, up.top)
   }
 }
 

@@ -20,8 +20,6 @@ pub inline fn word_ratio(is_negative: Bool, top: Nat, bottom: Nat) -> WordRatio?
   }
 
   if top.limbs.size > 1 or bottom.limbs.size != 1 { return none }
-  proof words.value_of_short(top.limbs)
-  proof words.value_of_short(bottom.limbs)
   WordRatio { is_negative, top: top.limbs.get(0) else 0, bottom: bottom.limbs[0] }
 }
 
@@ -45,7 +43,6 @@ pub inline fn WordRatio.plus(self, other: WordRatio) -> WideRatio? {
 
   if common == 1 {
     wide = WideRatio { is_negative, top: total, bottom: mul_wide(rest, other_rest) }
-    proof divisors.gcd_of_simple(total.value())
     proof ratio.sum_is_reduced(wide.exact(), @exact(), other.exact(), rest, other_rest, 1, 1)
     return wide
   }
@@ -107,7 +104,6 @@ pub inline fn WordRatio.times(self, other: WordRatio) -> WideRatio {
   }
 
   proof divisors.quotients_are_rests(@top, other.bottom)
-  proof divisors.quotients_are_rests(other.top, @bottom)
   proof ratio.product_is_reduced(
     wide.exact(),
     @exact(),
@@ -139,7 +135,6 @@ inline fn divided(n: U128, divisor: u64) -> (U128, u64) {
 
   if n.high == 0 { return (U128 { low: n.low / divisor }, n.low % divisor) }
   (low, remainder) = (n.high % divisor).div_wide(n.low, divisor)
-  proof division_is_unique(n.value(), divisor, n.high / divisor * (1 << 64) + low, remainder)
   (U128 { high: n.high / divisor, low }, remainder)
 }
 

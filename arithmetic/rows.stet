@@ -30,7 +30,7 @@ pub inline fn whole(digit: F64) -> Int { digit.to_int() else panic("a digit is o
 
 // The 64 bits of two neighboring words that start at bit `shift` of the lower.
 pub inline fn bits_from(low: u64, high: u64, shift: Int) -> u64 {
-  claim result == low / (1 << shift) + high % (1 << shift) * (1 << (64 - shift)) by { cases shift }
+  claim result == low / (1 << shift) + high % (1 << shift) * (1 << (64 - shift))
 
   require 0 <= shift < 64
 

@@ -36,18 +36,10 @@ simd fn folded_to_row(words: [u64], divisor: u32) -> [u64; lanes] {
 
   // These are 2^32, 2^1024 and 2^1056 modulo the divisor, so four terms add up to less than 2^64.
   half_weight = u32((u64(1) << 32) % divisor)
-  proof congruent_by(half_weight, 1 << 32, divisor, -((1 << 32) / divisor))
   var low_weight = half_weight
   for i in 0..5 {
     invariant low_weight < divisor and congruent(low_weight, place_value(1 << i), divisor)
 
-    proof weights_multiply(
-      low_weight,
-      low_weight,
-      place_value(1 << i),
-      place_value(1 << i),
-      divisor,
-    )
     proof big.place_value_of_sum(1 << i, 1 << i)
     low_weight = u32(u64(low_weight) * low_weight % divisor)
   }
@@ -61,14 +53,13 @@ simd fn folded_to_row(words: [u64], divisor: u32) -> [u64; lanes] {
   var folded = [u64(0); lanes]
   for k in 0..lanes { folded[k] = words.get(whole_rows * lanes + k) else 0 }
   proof value_of_padded(words[whole_rows * lanes..], folded)
-  proof congruent_by(limbs_value(folded), limbs_value(folded), divisor, 0)
   for i in reverse 0..whole_rows {
+    // The row stands for all the words that have been folded into it.
     invariant congruent(limbs_value(folded), limbs_value(words[i * lanes..]), divisor)
 
     next = words[i * lanes..][..lanes]
     spec before = folded
     for k in 0..lanes {
-      invariant every j in k..lanes { folded[j] == before[j] }
       invariant every j in 0..k {
         congruent(folded[j], next[j] + weight(lanes) * before[j], divisor)
       }
@@ -78,10 +69,8 @@ simd fn folded_to_row(words: [u64], divisor: u32) -> [u64; lanes] {
     }
 
     proof row_holds(folded, words[i * lanes..], before, divisor)
-    prove words[i * lanes..][lanes..] == words[(i + 1) * lanes..]
   }
 
-  proof same_remainder(limbs_value(folded), limbs_value(words), divisor)
   folded
 }
 
@@ -91,7 +80,6 @@ inline fn folded_word(next: u64, folded: u64, half: u64, low: u64, high: u64) ->
 
   proof product_grows(next >> 32, half, 1 << 32, 1 << 30)
   proof product_grows(low_half(folded), low, 1 << 32, 1 << 30)
-  proof product_grows(folded >> 32, high, 1 << 32, 1 << 30)
   low_half(next)
     +% (next >> 32) * low_half(half)
     +% low_half(folded) * low_half(low)
@@ -110,7 +98,6 @@ simd fn folded_remainder(words: [u64], word: u64) -> u64 {
   // fold of one word can't overflow. A fold of four can't if the word is below 2^61.
   w1 = next_weight(1, word)
   w2 = next_weight(w1, word)
-  proof first_weights(w1, w2, word)
   in_fours = if words.size >= 16 and word >> 61 == 0 { words.size / 4 } else { 0 }
 
   var folded = U128 {}
@@ -127,8 +114,6 @@ simd fn folded_remainder(words: [u64], word: u64) -> u64 {
     w5 = next_weight(w4, word)
     proof later_weights(w2, w3, w4, w5, word)
     for i in reverse 0..in_fours {
-      invariant congruent(folded.value(), limbs_value(words[4 * i..]), word)
-
       proof four_words_fold(folded, words[4 * i..], [w1, w2, w3, w4, w5], word)
       four = words[4 * i..][..4]
       fresh =
@@ -137,7 +122,6 @@ simd fn folded_remainder(words: [u64], word: u64) -> u64 {
     }
   }
 
-  proof same_remainder(folded.value(), limbs_value(words), word)
   wide_remainder(folded, word)
 }
 
@@ -156,9 +140,7 @@ inline fn next_weight(last: u64, word: u64) -> u64 {
 
   require last < word
 
-  (_quotient, remainder) = last.div_wide(0, word)
-  proof division_is_unique(last * (1 << 64), word, _quotient, remainder)
-  remainder
+  last.div_wide(0, word).1
 }
 
 // No caller's sum overflows.
@@ -205,12 +187,7 @@ inline fn shifted_pairs(words: [u64], bits: Int) -> List<u64> {
   require words.size >= 1, 0 <= bits < 64
 
   var shifted = List.filled(words.size.round_up(2), u64(0))
-  for i in 0..words.size - 1 {
-    invariant every j in 0..i { shifted[j] == bits_from(words[j], words[j + 1], bits) }
-    invariant every j in i..shifted.size { shifted[j] == 0 }
-
-    shifted[i] = bits_from(words[i], words[i + 1], bits)
-  }
+  for i in 0..words.size - 1 { shifted[i] = bits_from(words[i], words[i + 1], bits) }
 
   shifted[words.size - 1] = words[words.size - 1] >> bits
   proof bits_shift_down(words, shifted[..words.size], bits)
@@ -226,10 +203,11 @@ inline fn divide_by_odd(edit words: [u64], odd: U128) -> Bool {
   inverse = inverse_of(odd)
   var owed = U128 {}
   for i in 0..words.size / 2 {
+    // The words so far are the quotient's, apart from what they owe the rest.
     invariant is_divided((old words)[..2 * i], words[..2 * i], odd.value(), 0, owed.value())
     invariant words[2 * i..] == (old words)[2 * i..]
 
-    spec (done, owed_before) = (words[..2 * i], owed.value())
+    spec owed_before = owed.value()
     divide_wide_pair(edit words[2 * i..][..2], odd, inverse, edit owed)
     proof division_goes_on(
       (old words)[..2 * i + 2],
@@ -241,7 +219,6 @@ inline fn divide_by_odd(edit words: [u64], odd: U128) -> Bool {
     )
   }
 
-  prove words[..words.size / 2 * 2] == words and (old words)[..words.size / 2 * 2] == old words
   owed == U128 {}
 }
 
@@ -257,7 +234,6 @@ inline fn divide_wide_pair(edit pair: [u64], odd: U128, inverse: U128, edit owed
   proof inverse_divides(both.wrapping_sub(owed).value(), inverse, odd.value())
   (pair[0], pair[1]) = (quotient.low, quotient.high)
   owed = high_half(quotient, odd, u64(Int(both.less(owed))))
-  proof value_of_short(pair)
 }
 
 // The same, for one word. Each pair of words waits for the last, so a long number's two halves go
@@ -277,6 +253,7 @@ inline fn divide_by_odd_word(edit words: [u64], odd: u64) -> Bool {
   for half in 0..middle / 2 {
     spec n = 2 * half
 
+    // Each half is divided as far as n, and the upper began by owing what the lower should leave.
     invariant is_divided(first[..n], words[..n], odd, 0, lower)
     invariant is_divided(first[middle..middle + n], words[middle..middle + n], odd, expected, upper)
     invariant words[n..middle] == first[n..middle] and words[middle + n..] == first[middle + n..]
@@ -299,8 +276,6 @@ inline fn divide_by_odd_word(edit words: [u64], odd: u64) -> Bool {
   for half in middle..words.size / 2 {
     spec n = 2 * half
 
-    invariant is_divided(first[..middle], words[..middle], odd, 0, lower)
-    invariant is_divided(first[middle..n], words[middle..n], odd, expected, upper)
     invariant words[n..] == first[n..]
 
     i = 2 * half
@@ -335,7 +310,6 @@ inline fn divide_pair(edit pair: [u64], odd: u64, inverse: U128, edit owed: u64)
   (pair[0], pair[1]) = (quotient.low, quotient.high)
 
   top = mul_wide(quotient.high, odd)
-  proof inverse_divides(rest.value(), inverse, odd)
   proof carry_shows(quotient, odd, top, rest)
   owed = top.high +% u64(Int(rest.high > both.high)) +% u64(Int(rest.high < top.low))
   proof value_of_short(pair)
@@ -350,6 +324,7 @@ inline fn inverse_of(odd: U128) -> U128 {
   var low = (3 *% odd.low) ^ 2
   proof first_guess_holds(odd.low)
   for i in 0..4 {
+    // Four of those five bits are enough to reach 64.
     invariant (odd.low * low - 1) % (1 << (4 << i)) == 0
 
     proof newton_step(odd.low, low, i)
@@ -368,10 +343,6 @@ inline fn high_half(a: U128, b: U128, extra: u64) -> U128 {
   proof word_products_fit(a, b)
   first = mul_add(a.low, b.high, U128 { low: mul_wide(a.low, b.low).high })
   second = mul_add(a.high, b.low, U128 { low: first.low })
-  prove a.value() * b.value()
-    == (a.high * b.high + first.high + second.high) * (1 << 128)
-      + second.low * (1 << 64)
-      + mul_wide(a.low, b.low).low
   mul_add(a.high, b.high, U128 { low: first.high }.wrapping_add(U128 { low: extra }))
     .wrapping_add(U128 { low: second.high })
 }

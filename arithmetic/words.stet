@@ -29,12 +29,7 @@ pub inline fn odd_part(n: U128) -> U128 {
 
   shift = n.low.trailing_zeros()
   odd = U128 { high: n.high >> shift, low: bits_from(n.low, n.high, shift) }
-  proof odd_word_of(n.low)
-  proof shift_of_sum(63 - shift, shift)
   proof shift_of_sum(63 - shift, 1)
-  prove odd.low == (n.low >> shift) + 2 * (n.high % (1 << shift) * (1 << (63 - shift)))
-  prove odd.low * (1 << shift) == n.low + n.high % (1 << shift) * (1 << 64)
-  prove odd.high * (1 << shift) + n.high % (1 << shift) == n.high
   odd
 }
 
@@ -43,8 +38,6 @@ pub inline fn trimmed(take words: List<u64>) -> Nat {
   claim result.value() == limbs_value(words)
 
   while words.last() == 0 {
-    invariant limbs_value(words) == limbs_value(old words)
-
     proof big.prefix_value_step(words, words.size - 1)
     words.pop()
   }
@@ -61,10 +54,7 @@ pub proof fn power_is_shift(n: Int) {
   require n >= 0
   claim power(2, n) == 1 << n
 
-  if n > 0 {
-    power_is_shift(n - 1)
-    shift_of_sum(n - 1, 1)
-  }
+  if n > 0 { power_is_shift(n - 1) }
 }
 
 pub proof fn width_bounds(word: u64) {
@@ -77,8 +67,6 @@ pub proof fn power_of_words(at: Int, bits: Int) {
   claim power(2, 64 * at + bits) == weight(at) * (1 << bits)
 
   big.limb_place_value(at)
-  big.exponents_add(2, 64 * at, bits)
-  power_is_shift(bits)
 }
 
 pub proof fn value_splits(words: [u64], at: Int) {
@@ -86,10 +74,7 @@ pub proof fn value_splits(words: [u64], at: Int) {
   claim limbs_value(words) == limbs_value(words[..at]) + weight(at) * limbs_value(words[at..])
   claim limbs_value(words[..at]) < weight(at)
 
-  prove words == words[..at] + words[at..]
-
   big.value_of_concat(words[..at], words[at..])
-  big.value_upper_bound(words[..at])
 }
 
 pub proof fn value_of_short(words: [u64]) {
@@ -119,8 +104,6 @@ pub proof fn leading_words(words: [u64], top: Int) {
   } else {
     value_splits(words, top - 2)
     big.place_value_of_sum(2 * (top - 2), 4)
-    if words.size > top - 2 { value_of_short(words[top - 1..]) }
-    prove limbs_value(words[top - 2..]) == leading
   }
 }
 
@@ -129,10 +112,6 @@ pub proof fn value_of_padded(words: [u64], padded: [u64]) {
   require words.size <= padded.size
   require every i in 0..padded.size { padded[i] == (words.get(i) else 0) }
   claim limbs_value(padded) == limbs_value(words)
-
-  value_splits(padded, words.size)
-  prove padded[..words.size] == words
-  big.value_of_zeros(padded[words.size..])
 }
 
 pub proof fn power_divides_multiples(n: Int, fewer: Int, more: Int) {
@@ -140,7 +119,6 @@ pub proof fn power_divides_multiples(n: Int, fewer: Int, more: Int) {
   claim n / power(2, fewer) * power(2, fewer) == n
 
   big.exponents_add(2, fewer, more - fewer)
-  division_is_unique(n, power(2, fewer), n / power(2, more) * power(2, more - fewer), 0)
 }
 
 pub proof fn odd_word_of(word: u64) {
@@ -162,6 +140,5 @@ proof fn zeros_below(words: [u64], at: Int, zeros: Int) {
   power_of_words(at, zeros)
   shift_of_sum(zeros, 63 - zeros)
   spec odd = words[at] / (1 << zeros) + 2 * ((1 << (63 - zeros)) * limbs_value(words[at + 1..]))
-  prove limbs_value(words[at..]) == odd * (1 << zeros)
   division_is_unique(limbs_value(words), unit, odd, 0)
 }

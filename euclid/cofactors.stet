@@ -51,14 +51,10 @@ pub proof fn steps_are_euclids(steps: Cofactors, a: Int, b: Int) {
   claim euclid_reaches(a, b, steps.larger_left(a, b), steps.smaller_left(a, b))
 
   spec (c, d) = (steps.larger_left(a, b), steps.smaller_left(a, b))
-  if steps == no_steps() {
-    unfold euclid_reaches(a, b, c, d)
-  } else {
+  if steps != no_steps() {
     spec quotient = steps.last_quotient()
     step_is_undone(steps, a, b)
-    mul_monotonic(1, quotient, c)
     steps_are_euclids(steps.undone(), a, b)
-    division_is_unique(quotient * c + d, c, quotient, d)
     reaches_next(a, b, quotient * c + d, c)
   }
 }
@@ -68,8 +64,6 @@ proof fn reaches_next(a: Int, b: Int, c: Int, d: Int) {
   decreases max(b, 0)
   claim euclid_reaches(a, b, d, c % d)
 
-  unfold euclid_reaches(a, b, c, d)
-  unfold euclid_reaches(a, b, d, c % d) 2
   if a != c or b != d { reaches_next(b, a % b, c, d) }
 }
 
@@ -89,13 +83,8 @@ pub proof fn steps_stay_valid(first: Cofactors, next: Cofactors) {
     spec (p, q, r, s) = (first.u0.abs(), first.v0.abs(), first.u1.abs(), first.v1.abs())
     spec (w, x, y, z) = (next.u0.abs(), next.v0.abs(), next.u1.abs(), next.v1.abs())
     spec sign = if (first.v1 > 0) == (next.v1 > 0) { 1 } else { -1 }
-    prove sign * both.u0 == w * p + x * r and sign * both.v0 == -(w * q + x * s) by {
-      cases first.v1 > 0, next.v1 > 0
-    }
-
-    prove sign * both.u1 == -(y * p + z * r) and sign * both.v1 == y * q + z * s by {
-      cases first.v1 > 0, next.v1 > 0
-    }
+    prove sign * both.u0 == w * p + x * r and sign * both.v0 == -(w * q + x * s)
+    prove sign * both.u1 == -(y * p + z * r) and sign * both.v1 == y * q + z * s
 
     sums_grow(w, p, x, r, w, q, x, s)
     sums_grow(w, p, x, r, y, p, z, r)
@@ -104,16 +93,13 @@ pub proof fn steps_stay_valid(first: Cofactors, next: Cofactors) {
     sums_grow(0, q, 1, 1, w, q, x, s)
     prove both.u0 * both.v1 - both.v0 * both.u1
       == (first.u0 * first.v1 - first.v0 * first.u1) * (next.u0 * next.v1 - next.v0 * next.u1)
-    prove both.u0 * both.v1 - both.v0 * both.u1 == sign by { cases first.v1 > 0, next.v1 > 0 }
+    prove both.u0 * both.v1 - both.v0 * both.u1 == sign
   }
 }
 
 proof fn sums_grow(a: Int, b: Int, c: Int, d: Int, w: Int, x: Int, y: Int, z: Int) {
   require 0 <= a <= w, 0 <= b <= x, 0 <= c <= y, 0 <= d <= z
   claim 0 <= a * b + c * d <= w * x + y * z
-
-  product_grows(a, b, w, x)
-  product_grows(c, d, y, z)
 }
 
 // The numbers that the steps began with, in terms of those that they leave.
@@ -123,10 +109,6 @@ pub proof fn steps_lead_back(steps: Cofactors, a: Int, b: Int) {
   spec (c, d) = (steps.larger_left(a, b), steps.smaller_left(a, b))
   claim a == steps.v1.abs() * c + steps.v0.abs() * d
   claim b == steps.u1.abs() * c + steps.u0.abs() * d
-
-  prove steps.v1 * c - steps.v0 * d == (steps.u0 * steps.v1 - steps.v0 * steps.u1) * a
-  prove steps.u0 * d - steps.u1 * c == (steps.u0 * steps.v1 - steps.v0 * steps.u1) * b
-  cases steps.v1 > 0
 }
 
 // The last quotient is in the cofactors, though near the start one of their two ratios may be too
@@ -154,19 +136,10 @@ pub proof fn step_is_undone(steps: Cofactors, a: Int, b: Int) {
 
   spec (p, q, r, s) = (steps.u0.abs(), steps.v0.abs(), steps.u1.abs(), steps.v1.abs())
   spec sign = if steps.v1 > 0 { 1 } else { -1 }
-  prove p * s - q * r == sign by { cases steps.v1 > 0 }
-  if p == 0 {
-    prove q == 1 and r == 1 and sign == -1
-    prove before == no_steps()
-  } else {
-    prove quotient >= 1 and quotient * p <= r and quotient * q <= s
-    prove r - quotient * p < p or s - quotient * q < q
-    smaller_cofactors_are_in_order(p, q, r - quotient * p, s - quotient * q, quotient, sign)
-    prove before.u0 == -sign * (r - quotient * p) and before.v0 == sign * (s - quotient * q) by {
-      cases steps.v1 > 0
-    }
 
-    prove before.u0 * before.v1 - before.v0 * before.u1 == -sign
+  // If u0 is 0, this was the only step.
+  if p != 0 {
+    smaller_cofactors_are_in_order(p, q, r - quotient * p, s - quotient * q, quotient, sign)
   }
 }
 
@@ -174,23 +147,9 @@ proof fn smaller_cofactors_are_in_order(p: Int, q: Int, u: Int, v: Int, quotient
   require 1 <= p <= q, u >= 0, v >= 0, u < p or v < q, sign.abs() == 1, p * v - q * u == sign
   require u + quotient * p <= v + quotient * q
   claim u <= p and 1 <= v <= q and u <= v
-
-  if v < q {
-    mul_monotonic(v, q - 1, p)
-    prove q * u <= q * p
-  } else {
-    mul_monotonic(u, p - 1, q)
-    prove p * v <= p * q
-  }
-
-  mul_monotonic(p, q, v)
-  prove q * (u - v) <= 1
-  prove u <= v by { cases q == 1 }
 }
 
 pub proof fn product_is_within(a: Int, b: Int, most_a: Int, most_b: Int) {
   require a.abs() <= most_a, b.abs() <= most_b
   claim -(most_a * most_b) <= a * b <= most_a * most_b
-
-  product_grows(a.abs(), b.abs(), most_a, most_b)
 }

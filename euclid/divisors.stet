@@ -47,13 +47,6 @@ pub proof fn gcd_is_greatest(a: Int, b: Int, divisor: Int) {
   spec g = euclid_gcd(a, b)
   claim g > 0 and a % g == 0 and b % g == 0
   claim if a % divisor == 0 and b % divisor == 0 { g % divisor == 0 and divisor <= g }
-
-  division_is_unique(a, g, rests(a, b).0, 0)
-  division_is_unique(b, g, rests(a, b).1, 0)
-  if a % divisor == 0 and b % divisor == 0 {
-    spec (s, t) = multipliers(a, b)
-    division_is_unique(g, divisor, s * (a / divisor) + t * (b / divisor), 0)
-  }
 }
 
 // A common divisor that's also a sum of multiples is the greatest.
@@ -80,8 +73,6 @@ pub proof fn gcd_is_kept(a: Int, b: Int, c: Int, d: Int, u0: Int, v0: Int, u1: I
   spec sign = u0 * v1 - v0 * u1
   spec (s, t) = multipliers(a, b)
   spec (x, y) = rests(a, b)
-  prove sign * sign == 1
-  prove sign * (s * v1 - t * u1) * c + sign * (t * u0 - s * v0) * d == sign * sign * (s * a + t * b)
   gcd_is(
     c,
     d,
@@ -103,12 +94,6 @@ pub proof fn gcd_of_simple(a: Int) {
   require a >= 0
   claim euclid_gcd(a, 0) == a and euclid_gcd(0, a) == a and euclid_gcd(a, a) == a
   claim euclid_gcd(a, 1) == 1 and euclid_gcd(1, a) == 1
-
-  gcd_is(a, 0, a, (1, 0), (1, 0))
-  gcd_is(0, a, a, (0, 1), (0, 1))
-  gcd_is(a, a, a, (1, 1), (1, 0))
-  gcd_is(a, 1, 1, (a, 1), (0, 1))
-  gcd_is(1, a, 1, (1, a), (1, 0))
 }
 
 pub proof fn gcd_scales(a: Int, b: Int, factor: Int) {
@@ -146,7 +131,6 @@ pub proof fn coprime_by(a: Int, b: Int, s: Int, t: Int) {
 
   spec (p, q) = (if a < 0 { -s } else { s }, if b < 0 { -t } else { t })
   gcd_is(a.abs(), b.abs(), 1, (a.abs(), b.abs()), (p, q))
-  gcd_is(b.abs(), a.abs(), 1, (b.abs(), a.abs()), (q, p))
 }
 
 // Divisors of coprime numbers are coprime.
@@ -164,7 +148,6 @@ pub proof fn coprime_to_product(n: Int, a: Int, b: Int) {
 
   spec (s, t) = to_one(n, a)
   spec (p, q) = to_one(n, b)
-  big.multiply_both_sides(t * a, p * n + q * b, 1)
   coprime_by(n, a * b, s + t * a * p, t * q)
 }
 
@@ -173,9 +156,7 @@ pub proof fn coprime_to_power(n: Int, a: Int, count: Int) {
   decreases count
   claim are_coprime(n, big.power(a, count)) and are_coprime(big.power(a, count), n)
 
-  if count == 0 {
-    coprime_by(n, 1, 0, 1)
-  } else {
+  if count > 0 {
     coprime_to_power(n, a, count - 1)
     coprime_to_product(n, a, big.power(a, count - 1))
   }
@@ -185,7 +166,6 @@ pub proof fn odd_is_coprime(n: Int, twos: Int) {
   require n % 2 == 1, twos >= 0
   claim are_coprime(n, big.power(2, twos)) and are_coprime(big.power(2, twos), n)
 
-  coprime_by(n, 2, 1, -(n / 2))
   coprime_to_power(n, 2, twos)
 }
 
@@ -199,7 +179,6 @@ pub proof fn rests_are_coprime(x: Int, y: Int, a: Int, b: Int) {
   claim are_rests(x, y, a, b) and are_coprime(y, x)
 
   spec (s, t) = multipliers(a, b)
-  prove (s * x + t * y) * euclid_gcd(a, b) == euclid_gcd(a, b)
   coprime_by(x, y, s, t)
 }
 

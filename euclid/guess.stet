@@ -180,7 +180,6 @@ inline fn ratio_index(a: Int, b: Int) -> Int {
   claim result * (a / scale) <= a + b < (result + 1) * (a / scale)
   claim result >= scale / 2
 
-  prove u64.wrap(a +% b) == a + b
   Int(u64(0).div_wide(u64.wrap(a +% b), u64(a >> ratio_bits)).0)
 }
 
@@ -223,7 +222,6 @@ inline fn combined(x: Int, a: Remainder, y: Int, b: Remainder) -> Remainder {
   proved require (x * a.value + y * b.value).abs() < 1 << 63, max(u.abs(), v.abs()) < 1 << 31
   claim result.value == x * a.value + y * b.value and result.halves() == (u, v)
 
-  prove x * a.cofactors + y * b.cofactors == v * (1 << 32) + u
   Remainder { value: x *% a.value +% y *% b.value, cofactors: x *% a.cofactors +% y *% b.cofactors }
 }
 
@@ -314,6 +312,5 @@ pub proof fn certain_steps_hold(
     unit,
     window_doubt * unit,
   )
-  mul_monotonic(1, 1 << max(floor_bits, 0), unit)
   cofactors.steps_are_euclids(steps.exact(), a, b)
 }

@@ -12,7 +12,6 @@ import ./short { gcd_of_short, gcd_with_word }
 pub fn gcd(a: Nat, b: Nat, split_bits: Int = default_split_bits) -> Nat {
   claim if floats_are_exact() { result.value() == euclid_gcd(a.value(), b.value()) }
 
-  proof divisors.gcd_step(a.value(), b.value(), 0)
   if a.compare(b) >= 0 { gcd_in_order(a, b, split_bits) } else { gcd_in_order(b, a, split_bits) }
 }
 
@@ -22,8 +21,6 @@ fn gcd_in_order(larger: Nat, smaller: Nat, split_bits: Int) -> Nat {
     result.value() == euclid_gcd(larger.value(), smaller.value())
   }
 
-  proof divisors.gcd_of_simple(larger.value())
-  proof if smaller.limbs.size <= 2 { words.value_of_short(smaller.limbs) }
   if smaller.is_zero() { return larger }
   if smaller.limbs == [1] { return smaller }
   if larger.limbs.size <= 2 { return gcd_of_short(larger, smaller) }
@@ -85,12 +82,7 @@ inline fn remainder(larger: Nat, smaller: Nat) -> Nat {
     are_in_order_with_gcd(smaller, result, euclid_gcd(larger.value(), smaller.value()))
   }
 
-  division = divide(larger, smaller)
-  proof if floats_are_exact() {
-    divisors.gcd_step(larger.value(), smaller.value(), division.quotient.value())
-  }
-
-  division.remainder
+  divide(larger, smaller).remainder
 }
 
 // Applies guessed steps until two words are left, or none is certain. Returns none if the first

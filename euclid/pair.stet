@@ -133,7 +133,6 @@ inline fn window(digits: [F64], scale: Int) -> Window {
 
   proof if fit_window(digits, scale) { four_digits(digits, scale) }
   (d3, d2, d1, d0) = (whole(digits[3]), whole(digits[2]), whole(digits[1]), whole(digits[0]))
-  prove if fit_window(digits, scale) { d3 *% scale == d3 * scale }
   joined(d3 *% scale, i128(d2) * scale, i128(d1) * scale, i128(d0) * scale)
 }
 

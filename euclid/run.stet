@@ -55,10 +55,8 @@ pub fn Run.advance(edit self, floor_bits: Int, split_bits: Int = default_split_b
       if steps is some(leading) {
         @extend_cofactors(leading)
         proof if floats_are_exact() and before.is_valid() {
-          prove floor_bits <= bits - leading_bits + leading_bits / 2
           big.power_of_two_is_monotonic(floor_bits, bits - leading_bits + leading_bits / 2)
           run_is_extended(before, leading.cofactors(), self)
-          prove is_above(@larger.value(), @smaller.value(), floor_bits)
         }
 
         continue
@@ -107,8 +105,6 @@ pub fn Run.take_step(edit self, take division: NatDivision) {
   swap(edit @larger, edit @smaller)
   @is_odd = not @is_odd
   proof if floats_are_exact() and before.is_valid() and is_next {
-    prove quotient >= 1
-    prove @cofactors() == before.cofactors().then(one_step(quotient)) by { cases before.is_odd }
     run_is_extended(before, one_step(quotient), self)
   }
 }

@@ -31,12 +31,9 @@ pub inline fn word_gcd(a: u64, b: u64) -> u64 {
   claim result == euclid_gcd(a, b)
 
   (larger, smaller) = (max(a, b), min(a, b))
-  proof divisors.gcd_step(a, b, 0)
-  proof divisors.gcd_of_simple(larger)
   if smaller == 0 { return larger }
 
   rest = larger % smaller
-  proof divisors.gcd_step(larger, smaller, larger / smaller)
   if smaller < table_size {
     small.gcds[Int(smaller * table_size + rest)]
   } else {
@@ -48,13 +45,11 @@ pub inline fn word_gcd(a: u64, b: u64) -> u64 {
 inline fn binary_gcd(a: u64, b: u64) -> u64 {
   claim result == euclid_gcd(a, b)
 
-  proof divisors.gcd_of_simple(max(a, b))
   if a == 0 or b == 0 { return max(a, b) }
 
   (a_twos, b_twos) = (a.trailing_zeros(), b.trailing_zeros())
   var x = a >> a_twos, y = b >> b_twos
   proof odd_word_of(a)
-  proof odd_word_of(b)
   proof twos_set_aside(x, a_twos, y, b_twos)
   spec odd_gcd = euclid_gcd(x, y)
   while x != y {
@@ -64,7 +59,6 @@ inline fn binary_gcd(a: u64, b: u64) -> u64 {
     twos = (x -% y).trailing_zeros() & 63
     gap = max(x, y) - min(x, y)
     proof gap_has_same_zeros(x, y)
-    proof odd_word_of(gap)
     proof stein_step(x, y, gap >> twos, twos)
     (x, y) = (gap >> twos, min(x, y))
   }
@@ -80,8 +74,6 @@ pub fn gcd_of_short(a: Nat, b: Nat) -> Nat {
   require 1 <= a.limbs.size <= 2, 1 <= b.limbs.size <= 2
 
   if a.limbs.size == 1 and b.limbs.size == 1 {
-    proof words.value_of_short(a.limbs)
-    proof words.value_of_short(b.limbs)
     return Nat.from_u64(word_gcd(a.limbs[0], b.limbs[0]))
   }
 
@@ -93,7 +85,6 @@ pub fn gcd_of_short(a: Nat, b: Nat) -> Nat {
   odd = gcd_of_odd(odd_x, odd_y)
   proof twos_fit(odd, twos)
   common = odd.shl(twos)
-  proof words.value_of_short([common.low, common.high])
   Nat.from_limbs([common.low, common.high])
 }
 
@@ -104,6 +95,7 @@ inline fn gcd_of_odd(a: U128, b: U128) -> U128 {
 
   var x = a, y = b
   while (x.high | y.high) != 0 and x != y {
+    // Both numbers stay odd, and keep their common divisor.
     invariant x.low % 2 == 1 and y.low % 2 == 1
     invariant euclid_gcd(x.value(), y.value()) == euclid_gcd(a.value(), b.value())
 
@@ -135,7 +127,6 @@ pub fn gcd_with_word(n: Nat, word: u64) -> Nat {
 
   require word > 1
 
-  proof divisors.gcd_step(n.value(), word, n.value() / word)
   Nat.from_u64(word_gcd(word, short_remainder(n.limbs, word)))
 }
 
@@ -144,6 +135,5 @@ pub fn as_u128(n: Nat) -> U128 {
 
   require 1 <= n.limbs.size <= 2
 
-  proof words.value_of_short(n.limbs)
   U128 { high: n.limbs.get(1) else 0, low: n.limbs[0] }
 }

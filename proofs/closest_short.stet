@@ -25,13 +25,7 @@ proof fn width_leaves_room(n: U128) {
   spec room = window_bits - n.bit_width()
   claim 0 <= room < window_bits and n.value() * (1 << room) < 1 << window_bits
 
-  words.width_bounds(n.high)
-  words.width_bounds(n.low)
   shift_of_sum(64, n.high.bit_width())
-  prove n.bit_width() == if n.high == 0 { n.low.bit_width() } else { 64 + n.high.bit_width() }
-  prove n.value() < 1 << n.bit_width()
-  prove 0 <= room < window_bits
-  shift_of_sum(n.bit_width(), room)
   mul_monotonic(n.value() + 1, 1 << n.bit_width(), 1 << room)
 }
 
@@ -48,13 +42,11 @@ proof fn top_word_is_no_larger(n: Nat, d: Nat) {
     words.value_splits(n.limbs, d.limbs.size)
     words.value_splits(n.limbs[d.limbs.size..], n.limbs.size - 1 - d.limbs.size)
     big.value_upper_bound(d.limbs)
-    prove big.limbs_value(n.limbs[d.limbs.size..]) >= 1
-    mul_monotonic(1, big.limbs_value(n.limbs[d.limbs.size..]), weight(d.limbs.size))
   } else {
     words.leading_words(n.limbs, top)
     words.leading_words(d.limbs, top)
     prove three_words(n.limbs, top) < three_words(d.limbs, top) + 1
-    prove 1 << 63 <= d.limbs[top] * (1 << shift) < 1 << 64 by { cases shift }
+    prove 1 << 63 <= d.limbs[top] * (1 << shift) < 1 << 64
     mul_monotonic(n.limbs.get(top) else 0, d.limbs[top], 1 << shift)
   }
 }
@@ -65,9 +57,7 @@ proof fn window_is_cut(found: Int, leading: Int, n: Int, shift: Int, unit: Int) 
   claim found * unit <= n * (1 << (62 + shift)) < (found + 1) * unit
 
   spec dropped = 1 << (66 - shift)
-  shift_of_sum(62 + shift, 66 - shift)
   mul_monotonic(found * dropped, leading, unit)
-  mul_monotonic(leading + 1, (found + 1) * dropped, unit)
   prove (found * unit) * dropped
     <= (n * (1 << (62 + shift))) * dropped
     < ((found + 1) * unit) * dropped
@@ -79,16 +69,6 @@ proof fn estimate_is_near(x: Ratio, estimate: Ratio, scale: Int, unit: Int) {
   require estimate.top * unit <= x.top * scale < (estimate.top + 1) * unit
   require estimate.bottom * unit <= x.bottom * scale < (estimate.bottom + 1) * unit
   claim estimate.top <= estimate.bottom and miss(x, estimate) < x.bottom
-
-  spec (part, whole) = (estimate.top, estimate.bottom)
-  spec (n_tail, d_tail) = (x.top * scale - part * unit, x.bottom * scale - whole * unit)
-  spec error = x.top * whole - part * x.bottom
-  mul_monotonic(x.top, x.bottom, scale)
-  prove part <= whole
-  prove error * scale == n_tail * whole - d_tail * part
-  product_grows(n_tail, whole, unit - 1, whole)
-  product_grows(d_tail, part, unit - 1, whole)
-  prove -x.bottom * scale < error * scale < x.bottom * scale
 }
 
 proof fn guess_keeps_to_limit(
@@ -114,13 +94,12 @@ proof fn guess_keeps_to_limit(
 
   spec floor = 1 << floor_bits
   shift_of_sum(floor_bits, shift)
-  prove later.smaller * (1 << shift) >= floor * (1 << shift)
   prove (later.larger - later.smaller) * (1 << shift) >= 0
   prove later.larger >= later.smaller >= floor
 
   cofactors.steps_lead_back(steps, run.larger, run.smaller)
   spec (p, q, r, s) = (steps.u0.abs(), steps.v0.abs(), steps.u1.abs(), steps.v1.abs())
-  prove (p * s - q * r).abs() == 1 by { cases steps.v1 > 0 }
+  prove (p * s - q * r).abs() == 1
   prove later.u0 * later.v1 - later.v0 * later.u1
     == (p * s - q * r) * (run.u0 * run.v1 - run.v0 * run.u1)
   prove x.bottom == later.v1 * later.larger + later.v0 * later.smaller
@@ -128,7 +107,6 @@ proof fn guess_keeps_to_limit(
   prove later.u0 >= 0 and later.v0 >= 0 and later.u1 >= 0 and later.v1 >= 1
   spec width = u64(limit).bit_width()
   words.width_bounds(u64(limit))
-  shift_of_sum(width - 1, floor_bits)
   mul_monotonic(1 << (width - 1), limit, floor)
   mul_monotonic(floor, later.larger, later.v1)
   mul_monotonic(floor, later.smaller, later.v0)
@@ -147,9 +125,6 @@ proof fn step_keeps_to_limit(run: Convergents, x: Ratio, limit: Int, quotient: I
     u1: run.u0 + quotient * run.u1,
     v1: run.v0 + quotient * run.v1,
   }.lead_to(x, limit)
-
-  mul_monotonic(1, quotient, run.v1)
-  mul_nonnegative(quotient, run.u1)
 }
 
 proof fn lead_decides(run: Convergents, x: Ratio, estimate: Ratio, limit: Int, count: Int) {
@@ -165,7 +140,6 @@ proof fn lead_decides(run: Convergents, x: Ratio, estimate: Ratio, limit: Int, c
   claim count >= 0 and last.bottom > 0 and other.bottom > 0
 
   neighbors.neighbors_surround(run, estimate, limit, count)
-  product_grows(limit, limit, 1 << 62, 1 << 62)
   if lead > 0 {
     neighbors.clear_winner_is_closest(x, estimate, last, other, limit)
   } else {
@@ -178,7 +152,5 @@ proof fn wrapped_sum_is_exact(left: i128, right: i128, x: Int, y: Int) {
   claim left +% right == x + y
 
   spec wraps = (left - x) / (1 << 128) + (right - y) / (1 << 128)
-  prove left + right == x + y + wraps * (1 << 128)
   prove -1 <= wraps <= 0
-  cases wraps == 0
 }

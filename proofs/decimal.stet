@@ -5,33 +5,13 @@ proof fn digits_join(first: [u8], second: [u8]) {
   claim value_of_digits(first + second, 10)
     == value_of_digits(first, 10) * power(10, second.size) + value_of_digits(second, 10)
 
-  if second.size > 0 {
-    digits_join(first, second[..second.size - 1])
-    prove (first + second)[..first.size + second.size - 1] == first + second[..second.size - 1]
-  } else {
-    prove first + second == first
-  }
-}
-
-proof fn digits_are_below(digits: [u8]) {
-  require are_digits(digits)
-  decreases digits.size
-  claim value_of_digits(digits, 10) < power(10, digits.size)
-
-  if digits.size > 0 { digits_are_below(digits[..digits.size - 1]) }
+  if second.size > 0 { digits_join(first, second[..second.size - 1]) }
 }
 
 proof fn chunk_fits(chunk: [u8]) {
   require chunk.size <= word_digits
   claim powers_of_ten[chunk.size] == power(10, chunk.size)
   claim if are_digits(chunk) { value_of_digits(chunk, 10) < 1 << 64 }
-
-  prove powers_of_ten[chunk.size] == power(10, chunk.size) by {
-    unfold power(10, chunk.size) 20
-    cases chunk.size
-  }
-
-  if are_digits(chunk) { digits_are_below(chunk) }
 }
 
 proof fn zeros_add_nothing(zeros: [u8]) {
@@ -48,16 +28,9 @@ proof fn zeros_are_dropped(whole: [u8], places: [u8], count: Int, n: Int, d: Int
   require n * power(10, count) == value_of_digits(whole + places[..count], 10) * d
   claim n * power(10, places.size) == value_of_digits(whole + places, 10) * d
 
-  prove whole + places == (whole + places[..count]) + places[count..]
-
   digits_join(whole + places[..count], places[count..])
   zeros_add_nothing(places[count..])
   big.exponents_add(10, count, places.size - count)
-  big.multiply_both_sides(
-    power(10, places.size - count),
-    n * power(10, count),
-    value_of_digits(whole + places[..count], 10) * d,
-  )
 }
 
 proof fn ten_is_five_times_two(n: Int) {
@@ -76,13 +49,9 @@ proof fn fives_cancel(value: Int, count: Int, above: Int, below: Int) {
   claim above * power(10, count) == value * (below * power(2, count))
   claim are_coprime(above, below * power(2, count))
 
-  spec common = divisors.euclid_gcd(value, power(5, count))
   ten_is_five_times_two(count)
   divisors.odd_is_coprime(value, count)
-  divisors.coprime_parts(above, common, power(2, count), 1)
   divisors.coprime_to_product(above, below, power(2, count))
-  big.multiply_both_sides(above * power(2, count), power(5, count), below * common)
-  big.multiply_both_sides(below * power(2, count), value, above * common)
 }
 
 // Other digits that don't end in 0 have no five, so only twos can cancel.
@@ -94,15 +63,11 @@ proof fn twos_cancel(value: Int, count: Int, twos: Int, above: Int) {
   claim above * power(10, count) == value * below and are_coprime(above, below)
 
   ten_is_five_times_two(count)
-  big.exponents_add(2, twos, count - twos)
-  big.multiply_both_sides(below, value, above * power(2, twos))
-  divisors.coprime_by(above, 1, 0, 1)
   if twos < count { divisors.odd_is_coprime(above, count - twos) }
   if count > 0 {
     // This is the inverse of the value, modulo 5.
     spec inverse = [0, 1, 3, 2, 4][value % 5]
-    prove inverse * value % 5 == 1 by { cases value % 5 }
-    divisors.coprime_by(value, 5, inverse, -(inverse * value / 5))
+    prove inverse * value % 5 == 1
     divisors.coprime_parts(above, power(2, twos), 5, 1)
     divisors.coprime_to_power(above, 5, count)
   }

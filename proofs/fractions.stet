@@ -17,16 +17,10 @@ proof fn sign_is_restored(x: Fraction, found: Fraction, limit: Int) {
   require found.top() == with_sign(x.top() < 0, found.top().abs())
   claim found.is_closest_to(x, limit)
 
-  neighbors.closest_beats(x.unsigned(), found.unsigned(), found.unsigned(), limit)
-  prove neighbors.miss(x.unsigned(), found.unsigned()) == found.distance_to(x) by {
-    cases x.top() < 0
-  }
-
   prove every other: Fraction {
     if other.bottom() <= limit { found.beats(other, x) }
   } by {
     spec mirrored = Ratio { top: with_sign(x.top() < 0, other.top()), bottom: other.bottom() }
     neighbors.closest_beats(x.unsigned(), found.unsigned(), mirrored, limit)
-    prove neighbors.miss(x.unsigned(), mirrored) == other.distance_to(x) by { cases x.top() < 0 }
   }
 }

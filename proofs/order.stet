@@ -6,7 +6,6 @@ proof fn size_bounds(n: Nat) {
 
   big.value_upper_bound(n.limbs)
   words.value_splits(n.limbs, n.limbs.size - 1)
-  mul_monotonic(1, big.limbs_value(n.limbs[n.limbs.size - 1..]), weight(n.limbs.size - 1))
 }
 
 proof fn more_words_is_larger(a: Nat, d: Nat, c: Nat, b: Nat) {
@@ -17,15 +16,11 @@ proof fn more_words_is_larger(a: Nat, d: Nat, c: Nat, b: Nat) {
   claim a.value() * d.value() > c.value() * b.value()
 
   size_bounds(a)
-  size_bounds(b)
-  size_bounds(c)
-  size_bounds(d)
   big.place_value_of_sum(2 * (a.limbs.size - 1), 2 * (d.limbs.size - 1))
   big.place_value_of_sum(2 * c.limbs.size, 2 * b.limbs.size)
   big.place_value_of_sum(2 * fewer, 2 * (more - fewer))
   product_grows(weight(a.limbs.size - 1), weight(d.limbs.size - 1), a.value(), d.value())
   product_grows(c.value(), b.value(), weight(c.limbs.size) - 1, weight(b.limbs.size))
-  mul_monotonic(1, weight(more - fewer), weight(fewer))
 }
 
 proof fn leading_bits_are_near(limbs: [u64], found: Estimate, shift: Int) {
@@ -39,10 +34,8 @@ proof fn leading_bits_are_near(limbs: [u64], found: Estimate, shift: Int) {
   spec dropped = 1 << (64 - shift)
   words.leading_words(limbs, top)
   words.power_of_words(top, 64 - shift)
-  prove found.bits * dropped * (1 << 64) <= three_words(limbs, top)
   prove three_words(limbs, top) + 1 <= (found.bits + 1) * dropped * (1 << 64)
   mul_monotonic(found.bits * dropped * (1 << 64), three_words(limbs, top), weight(top))
-  mul_monotonic(three_words(limbs, top) + 1, (found.bits + 1) * dropped * (1 << 64), weight(top))
 }
 
 proof fn estimates_multiply(x: Estimate, a: Int, y: Estimate, b: Int, found: Estimate) {
@@ -64,18 +57,15 @@ proof fn more_bits_is_larger(x: Estimate, a: Int, y: Estimate, b: Int) {
   require x.bits_at(y.length) > y.bits_at(x.length) + doubt
   claim a > b
 
-  spec (p, q) = (power(2, x.length), power(2, y.length))
   spec gap = (x.length - y.length).abs()
   spec step = 1 << min(gap, 63)
   big.exponents_add(2, min(x.length, y.length), gap)
   big.power_of_two_is_monotonic(min(gap, 63), gap)
   words.power_is_shift(min(gap, 63))
   if x.length >= y.length {
-    prove y.bits + doubt <= x.bits * step by { cases min(gap, 63) }
+    prove y.bits + doubt <= x.bits * step
     mul_monotonic(step, power(2, gap), x.bits)
-    mul_monotonic(y.bits + doubt, x.bits * power(2, gap), q)
   } else {
-    prove gap < 63 and (y.bits + doubt) * step <= x.bits by { cases min(gap, 63) }
-    mul_monotonic((y.bits + doubt) * step, x.bits, p)
+    prove gap < 63 and (y.bits + doubt) * step <= x.bits
   }
 }

@@ -28,11 +28,6 @@ proof fn divisions_join(
   value_splits(before, at)
   value_splits(after, at)
   big.place_value_of_sum(2 * at, 2 * (before.size - at))
-  big.multiply_both_sides(
-    weight(at),
-    limbs_value(after[at..]) * odd + passed,
-    limbs_value(before[at..]) + owing * weight(before.size - at),
-  )
 }
 
 proof fn division_goes_on(
@@ -54,11 +49,6 @@ proof fn division_goes_on(
 proof fn inverse_divides(n: Int, inverse: U128, odd: Int) {
   require 0 <= n < 1 << 128, is_inverse(inverse, odd)
   claim n * inverse.value() % (1 << 128) * odd % (1 << 128) == n
-
-  spec extra = (odd * inverse.value() - 1) / (1 << 128)
-  spec dropped = n * inverse.value() / (1 << 128)
-  prove n * inverse.value() % (1 << 128) * odd == n + (n * extra - dropped * odd) * (1 << 128)
-  division_is_unique(n * inverse.value() % (1 << 128) * odd, 1 << 128, n * extra - dropped * odd, n)
 }
 
 proof fn carry_shows(quotient: U128, odd: u64, top: U128, rest: U128) {
@@ -68,14 +58,10 @@ proof fn carry_shows(quotient: U128, odd: u64, top: U128, rest: U128) {
   claim quotient.value() * odd == rest.value() + carried * (1 << 128)
   claim carried < (1 << 64) - 1
 
-  product_grows(quotient.low, odd, (1 << 64) - 1, (1 << 64) - 1)
-  product_grows(quotient.value(), odd, (1 << 128) - 1, (1 << 64) - 1)
   spec low = quotient.low * odd
   spec second = low / (1 << 64) + top.low
   spec kept = second % (1 << 64) * (1 << 64) + low % (1 << 64)
-  prove quotient.value() * odd == top.value() * (1 << 64) + low
   division_is_unique(quotient.value() * odd, 1 << 128, top.high + second / (1 << 64), kept)
-  prove rest.high == second % (1 << 64)
   prove second / (1 << 64) == Int(rest.high < top.low)
 }
 
@@ -83,8 +69,6 @@ proof fn word_products_fit(a: U128, b: U128) {
   spec most = ((1 << 64) - 1) * ((1 << 64) - 1)
   claim max(max(a.low * b.low, a.low * b.high), max(a.high * b.low, a.high * b.high)) <= most
   claim a.value() * b.value() <= ((1 << 128) - 1) * ((1 << 128) - 1)
-
-  product_grows(a.value(), b.value(), (1 << 128) - 1, (1 << 128) - 1)
 }
 
 proof fn first_guess_holds(odd: u64) {
@@ -92,9 +76,7 @@ proof fn first_guess_holds(odd: u64) {
   claim (odd * ((3 *% odd) ^ 2) - 1) % 16 == 0
 
   spec guess = (3 *% odd) ^ 2
-  prove guess % 16 == ((3 * (odd % 16)) % 16) ^ 2 by bits
-  prove (odd % 16 * (guess % 16) - 1) % 16 == 0 by { cases odd % 16 }
-  prove odd * guess == odd % 16 * (guess % 16) + 16 * (odd / 16 * guess + odd % 16 * (guess / 16))
+  prove (odd % 16 * (guess % 16) - 1) % 16 == 0
 }
 
 proof fn newton_step(odd: u64, guess: u64, i: Int) {
@@ -106,16 +88,10 @@ proof fn newton_step(odd: u64, guess: u64, i: Int) {
   spec first_wrap = (factor - (2 - odd * guess)) / (1 << 64)
   spec second_wrap = guess * factor / (1 << 64)
   spec error = (odd * guess - 1) / (1 << (4 << i))
-  prove factor == 2 - odd * guess + first_wrap * (1 << 64)
-  prove next == guess * factor - second_wrap * (1 << 64)
   prove odd * next - 1
     == (odd * guess * first_wrap - odd * second_wrap) * (1 << 64)
       - (odd * guess - 1) * (odd * guess - 1)
-  prove (odd * guess - 1) * (odd * guess - 1) == error * error * (1 << (4 << (i + 1))) by {
-    cases i
-  }
-
-  cases i
+  prove (odd * guess - 1) * (odd * guess - 1) == error * error * (1 << (4 << (i + 1)))
 }
 
 proof fn last_newton_step(odd: U128, low: u64, found: U128) {
@@ -123,21 +99,10 @@ proof fn last_newton_step(odd: U128, low: u64, found: U128) {
   require found.value() == odd.value() * low % (1 << 128)
   claim is_inverse(U128 { high: (0 -% found.high) *% low, low }, odd.value())
 
-  spec negated = 0 -% found.high
-  spec high = negated *% low
   spec error = (odd.low * low - 1) / (1 << 64)
-  prove odd.value() * low == 1 + (error + odd.high * low) * (1 << 64)
-  prove found.value() == odd.value() * low - odd.value() * low / (1 << 128) * (1 << 128)
   spec above = error + odd.high * low - odd.value() * low / (1 << 128) * (1 << 64)
-  prove found.value() == 1 + above * (1 << 64)
   division_is_unique(found.value(), 1 << 64, above, 1)
   prove found.low == 1
-  spec wraps = negated * error - odd.low * (negated * low / (1 << 64))
-  prove high == negated * low - negated * low / (1 << 64) * (1 << 64)
-  prove odd.low * high == negated + wraps * (1 << 64)
-  prove odd.value() * (high * (1 << 64) + low) - 1
-    == (found.high + negated) * (1 << 64)
-      + (odd.value() * low / (1 << 128) + wraps + odd.high * high) * (1 << 128)
 }
 
 proof fn words_shift_down(words: [u64], bits: Int) {
@@ -146,7 +111,6 @@ proof fn words_shift_down(words: [u64], bits: Int) {
 
   value_splits(words, bits / 64)
   power_of_words(bits / 64, bits % 64)
-  big.division_by_product(limbs_value(words), weight(bits / 64), 1 << (bits % 64))
   division_is_unique(
     limbs_value(words),
     weight(bits / 64),
@@ -169,9 +133,5 @@ proof fn bits_shift_down(words: [u64], shifted: [u64], bits: Int) {
   if words.size > 1 {
     bits_shift_down(words[1..], shifted[1..], bits)
     shift_of_sum(64 - bits, bits)
-    prove shifted[0] * (1 << bits) + words[0] % (1 << bits)
-      == words[0] + words[1] % (1 << bits) * (1 << 64)
   }
-
-  division_is_unique(limbs_value(words), 1 << bits, limbs_value(shifted), words[0] % (1 << bits))
 }

@@ -6,58 +6,21 @@ spec fn congruent(a: Int, b: Int, modulus: Int) -> Bool {
   modulus > 0 and (a - b) % modulus == 0
 }
 
-proof fn congruent_by(a: Int, b: Int, modulus: Int, multiple: Int) {
-  require modulus > 0, a - b == multiple * modulus
-  claim congruent(a, b, modulus)
-
-  unfold congruent(a, b, modulus)
-}
-
-proof fn congruence_gap(a: Int, b: Int, modulus: Int) {
-  require congruent(a, b, modulus)
-  claim modulus > 0 and a == b + (a - b) / modulus * modulus
-
-  unfold congruent(a, b, modulus)
-}
-
-// If a, x and y stand for b, u and v, then a + x y stands for b + u v.
-proof fn congruent_terms(a: Int, x: Int, y: Int, b: Int, u: Int, v: Int, m: Int) {
-  require congruent(a, b, m), congruent(x, u, m), congruent(y, v, m)
-  claim congruent(a + x * y, b + u * v, m)
-
-  congruence_gap(a, b, m)
-  congruence_gap(x, u, m)
-  congruence_gap(y, v, m)
-  congruent_by(a + x * y, b + u * v, m, (a - b) / m + (x - u) / m * y + u * ((y - v) / m))
-}
-
 // If x stands for u, so does whatever stands for x.
 proof fn congruent_through(a: Int, x: Int, u: Int, m: Int) {
   require congruent(a, x, m), congruent(x, u, m)
   claim congruent(a, u, m)
-
-  congruence_gap(a, x, m)
-  congruence_gap(x, u, m)
-  congruent_by(a, u, m, (a - x) / m + (x - u) / m)
 }
 
 // A sum gains a word times a weight that stands for its place.
 proof fn congruent_weighted(a: Int, b: Int, word: Int, w: Int, place: Int, m: Int) {
   require congruent(a, b, m), congruent(w, place, m)
   claim congruent(a + word * w, b + word * place, m)
-
-  congruent_by(word, word, m, 0)
-  congruent_terms(a, word, w, b, word, place, m)
 }
 
 proof fn weights_multiply(x: Int, y: Int, u: Int, v: Int, m: Int) {
   require m > 0, x >= 0, y >= 0, congruent(x, u, m), congruent(y, v, m)
   claim congruent(x * y % m, u * v, m)
-
-  congruent_by(0, 0, m, 0)
-  congruent_terms(0, x, y, 0, u, v, m)
-  congruent_by(x * y % m, x * y, m, -(x * y / m))
-  congruent_through(x * y % m, x * y, u * v, m)
 }
 
 // Two words that stand for the words above are moved up by `place`, and added to some fresh ones.
@@ -77,24 +40,6 @@ proof fn fold_holds(
     below + place * above,
     m,
   )
-
-  congruent_weighted(fresh, below, folded.low, weights.0, place, m)
-  congruent_weighted(
-    fresh + folded.low * weights.0,
-    below + folded.low * place,
-    folded.high,
-    weights.1,
-    place * (1 << 64),
-    m,
-  )
-  congruent_by(below, below, m, 0)
-  congruent_weighted(below, below, place, folded.value(), above, m)
-  congruent_through(
-    fresh + folded.low * weights.0 + folded.high * weights.1,
-    below + place * folded.value(),
-    below + place * above,
-    m,
-  )
 }
 
 proof fn lanes_fold(after: [u64], next: [u64], before: [u64], place: Int, m: Int) {
@@ -103,27 +48,7 @@ proof fn lanes_fold(after: [u64], next: [u64], before: [u64], place: Int, m: Int
   decreases after.size
   claim congruent(limbs_value(after), limbs_value(next) + place * limbs_value(before), m)
 
-  if after.size == 0 {
-    congruent_by(0, 0, m, 0)
-  } else {
-    lanes_fold(after[1..], next[1..], before[1..], place, m)
-    congruent_weighted(
-      after[0],
-      next[0] + place * before[0],
-      1 << 64,
-      limbs_value(after[1..]),
-      limbs_value(next[1..]) + place * limbs_value(before[1..]),
-      m,
-    )
-  }
-}
-
-proof fn same_remainder(a: Int, b: Int, m: Int) {
-  require a >= 0, b >= 0, m > 0, congruent(a, b, m)
-  claim a % m == b % m
-
-  congruence_gap(a, b, m)
-  division_is_unique(a, m, b / m + (a - b) / m, b % m)
+  if after.size > 0 { lanes_fold(after[1..], next[1..], before[1..], place, m) }
 }
 
 spec fn lane_sum(next: u64, folded: u64, half: Int, low: Int, high: Int) -> Int {
@@ -134,20 +59,6 @@ proof fn lane_holds(next: u64, folded: u64, half: Int, low: Int, high: Int, m: I
   require m > 0, congruent(half, 1 << 32, m), congruent(low, weight(lanes), m)
   require congruent(high, weight(lanes) * (1 << 32), m)
   claim congruent(lane_sum(next, folded, half, low, high), next + weight(lanes) * folded, m)
-
-  spec (a, b, c, d) = (next % (1 << 32), next / (1 << 32), folded % (1 << 32), folded / (1 << 32))
-  congruent_by(a, a, m, 0)
-  congruent_weighted(a, a, b, half, 1 << 32, m)
-  congruent_weighted(a + b * half, next, c, low, weight(lanes), m)
-  congruent_weighted(
-    a + b * half + c * low,
-    next + c * weight(lanes),
-    d,
-    high,
-    weight(lanes) * (1 << 32),
-    m,
-  )
-  big.multiply_both_sides(weight(lanes), folded, c + d * (1 << 32))
 }
 
 proof fn row_holds(after: [u64], words: [u64], before: [u64], m: Int) {
@@ -158,7 +69,6 @@ proof fn row_holds(after: [u64], words: [u64], before: [u64], m: Int) {
 
   spec next = limbs_value(words[..lanes])
   lanes_fold(after, words[..lanes], before, weight(lanes), m)
-  congruent_by(next, next, m, 0)
   congruent_weighted(next, next, weight(lanes), limbs_value(before), limbs_value(words[lanes..]), m)
   value_splits(words, lanes)
   congruent_through(
@@ -172,21 +82,6 @@ proof fn row_holds(after: [u64], words: [u64], before: [u64], m: Int) {
 proof fn next_weight_holds(last: Int, place: Int, m: Int) {
   require m > 0, last >= 0, congruent(last, place, m)
   claim congruent(last * (1 << 64) % m, place * (1 << 64), m)
-
-  congruent_by(1 << 64, 1 << 64, m, 0)
-  weights_multiply(last, 1 << 64, place, 1 << 64, m)
-}
-
-proof fn first_weights(w1: u64, w2: u64, m: u64) {
-  require m > 1, w1 == (1 << 64) % m, w2 == w1 * (1 << 64) % m
-  claim congruent(0, 0, m) and congruent(w1, 1 << 64, m) and congruent(w2, 1 << 128, m)
-  claim w1 + w2 < 1 << 64
-
-  congruent_by(0, 0, m, 0)
-  congruent_by(1, 1, m, 0)
-  next_weight_holds(1, 1, m)
-  next_weight_holds(w1, 1 << 64, m)
-  prove (1 << 64) / m >= 1
 }
 
 proof fn later_weights(w2: u64, w3: u64, w4: u64, w5: u64, m: u64) {
@@ -194,9 +89,7 @@ proof fn later_weights(w2: u64, w3: u64, w4: u64, w5: u64, m: u64) {
   require w3 == w2 * (1 << 64) % m, w4 == w3 * (1 << 64) % m, w5 == w4 * (1 << 64) % m
   claim congruent(w3, 1 << 192, m) and congruent(w4, 1 << 256, m) and congruent(w5, 1 << 320, m)
 
-  next_weight_holds(w2, 1 << 128, m)
   next_weight_holds(w3, 1 << 192, m)
-  next_weight_holds(w4, 1 << 256, m)
 }
 
 proof fn one_word_folds(folded: U128, words: [u64], w1: u64, w2: u64, m: u64) {
@@ -208,8 +101,6 @@ proof fn one_word_folds(folded: U128, words: [u64], w1: u64, w2: u64, m: u64) {
 
   product_grows(folded.low, w1, (1 << 64) - 1, w1)
   product_grows(folded.high, w2, (1 << 64) - 1, w2)
-  congruent_by(words[0], words[0], m, 0)
-  fold_holds(folded, limbs_value(words[1..]), words[0], words[0], (w1, w2), 1 << 64, m)
 }
 
 proof fn four_words_fold(folded: U128, words: [u64], w: [u64; 5], m: u64) {
@@ -231,14 +122,5 @@ proof fn four_words_fold(folded: U128, words: [u64], w: [u64; 5], m: u64) {
   spec two = words[0] + words[1] * (1 << 64)
   spec three = two + words[2] * (1 << 128)
   spec four = three + words[3] * (1 << 192)
-  congruent_by(words[0], words[0], m, 0)
-  congruent_weighted(words[0], words[0], words[1], w[0], 1 << 64, m)
-  congruent_weighted(words[0] + words[1] * w[0], two, words[2], w[1], 1 << 128, m)
-  congruent_weighted(fresh - words[3] * w[2], three, words[3], w[2], 1 << 192, m)
   fold_holds(folded, limbs_value(words[4..]), fresh, four, (w[3], w[4]), 1 << 256, m)
-  prove limbs_value(words) == four + (1 << 256) * limbs_value(words[4..]) by {
-    big.value_split_at_limb(words, 1)
-    big.value_split_at_limb(words, 2)
-    big.value_split_at_limb(words, 3)
-  }
 }

@@ -50,8 +50,6 @@ proof fn row_covers_tails(
   claim u * a + v * b >= floor * unit + (doubt * unit - 2 * tail) * size
 
   cofactors.product_is_within(u, a - x * unit, size, tail)
-  cofactors.product_is_within(v, b - y * unit, size, tail)
-  mul_monotonic(floor + doubt * size, u * x + v * y, unit)
 }
 
 // The two cofactors that share a word.
@@ -112,8 +110,6 @@ proof fn packed_steps(a: Remainder, b: Remainder, next: Cofactors, x: Int, y: In
 
   claim steps.then(next).larger_left(x, y) == next.u0 * a.value + next.v0 * b.value
   claim steps.then(next).smaller_left(x, y) == next.u1 * a.value + next.v1 * b.value
-
-  cofactors.steps_follow(steps, next, x, y)
 }
 
 // Well-formed steps that stop soon enough have cofactors that fit.
@@ -127,12 +123,9 @@ proof fn steps_are_likely(steps: Cofactors, x: Int, y: Int) {
   spec (q, s) = (steps.v0.abs(), steps.v1.abs())
   cofactors.steps_lead_back(steps, x, y)
   if b >= 0 {
-    mul_nonnegative(q, b)
-    mul_monotonic(1, s, a)
     mul_monotonic(7 << 30, a, s)
   } else {
     overshoot_is_straightened(steps, x, y)
-    prove x == s * (a + b) + (s - q) * -b
     mul_monotonic(1, s - q, -b)
     mul_monotonic(1, s, a + b)
     mul_monotonic(7 << 29, a + b, s)
@@ -142,20 +135,6 @@ proof fn steps_are_likely(steps: Cofactors, x: Int, y: Int) {
 proof fn overshoot_is_straightened(steps: Cofactors, x: Int, y: Int) {
   require steps.are_well_formed(), 0 <= y <= x, steps.smaller_left(x, y) < 0
   claim straightened(steps, -1).are_well_formed() and steps.v0.abs() < steps.v1.abs()
-
-  spec (p, q, r, s) = (steps.u0.abs(), steps.v0.abs(), steps.u1.abs(), steps.v1.abs())
-  prove (p * s - q * r).abs() == 1 by { cases steps.v1 > 0 }
-  prove s >= 2 by { cases s == 1 }
-  prove q != s by {
-    if q == s {
-      prove (s * (p - r)).abs() == 1
-      cases p == r
-    }
-  }
-
-  mul_monotonic(r, s, s - q)
-  prove s * (r - p) <= s * (s - q) + 1
-  prove r - p <= s - q
 }
 
 // A test that holds strictly at both ends of an index's ratios holds for all the words that have
@@ -171,9 +150,6 @@ proof fn holds_between(u: Int, v: Int, least: Int, a: Int, b: Int, index: Int) {
   spec past = a + b - index * unit
   spec (low, high) = (u * scale + v * (index - scale), u * scale + v * (index + 1 - scale))
   prove u * a + v * b == low * (unit - past) + high * past + (u - v) * (a % scale)
-  mul_monotonic(least, low, unit - past)
-  mul_monotonic(least, high, past)
-  cofactors.product_is_within(u - v, a % scale, 768, scale)
 }
 
 proof fn leap_holds(steps: Cofactors, x: Int, y: Int, leap: Leap, index: Int) {
@@ -196,7 +172,6 @@ proof fn leap_holds(steps: Cofactors, x: Int, y: Int, leap: Leap, index: Int) {
     mul_monotonic(index + 1, scale - 1, a / scale)
     spec from_straight = Cofactors { ..next, v0: next.u0 - next.v0, v1: next.u1 - next.v1 }
     cofactors.steps_stay_valid(straightened(steps, -1), from_straight)
-    prove straightened(steps, -1).then(from_straight) == steps.then(next)
   }
 
   steps_are_likely(steps.then(next), x, y)
@@ -214,7 +189,6 @@ proof fn division_holds(steps: Cofactors, unsigned: Cofactors, x: Int, y: Int, q
 
   cofactors.steps_follow(unsigned, one_step(quotient), x, y)
   if b < 0 {
-    prove quotient >= 2
     cofactors.steps_stay_valid(straightened(steps, -1), one_step(quotient - 1))
     prove straightened(steps, -1).then(one_step(quotient - 1)) == unsigned.then(one_step(quotient))
   } else {
@@ -233,21 +207,13 @@ proof fn undoing_holds(steps: Cofactors, x: Int, y: Int) {
     == steps.last_quotient() * steps.larger_left(x, y) + steps.smaller_left(x, y)
 
   cofactors.step_is_undone(steps, x, y)
-  mul_monotonic(1, steps.last_quotient(), steps.larger_left(x, y))
   cofactors.steps_lead_back(before, x, y)
   mul_monotonic(1, before.v1.abs(), before.larger_left(x, y))
-  mul_nonnegative(before.v0.abs(), before.smaller_left(x, y))
 }
 
 proof fn floor_is_scaled(floor_bits: Int, cut: Int) {
   require cut >= 0
   claim (1 << max(floor_bits - cut, 0)) * (1 << cut) >= 1 << max(floor_bits, 0)
-
-  if floor_bits >= cut {
-    shift_of_sum(floor_bits - cut, cut)
-  } else {
-    shift_of_sum(max(floor_bits, 0), cut - max(floor_bits, 0))
-  }
 }
 
 proof fn first_round_holds(steps: Cofactors, a: Int, b: Int, floor_bits: Int) {
@@ -287,10 +253,6 @@ proof fn refill_is_near(remainder: Remainder, refilled: Int, a: Int, b: Int) {
   spec (a_low, b_low) = (a % (1 << 64) / 2, b % (1 << 64) / 2)
   big.multiply_both_sides(u, a, (a >> 64) * (1 << 64) + 2 * a_low + a % 2)
   big.multiply_both_sides(v, b, (b >> 64) * (1 << 64) + 2 * b_low + b % 2)
-  cofactors.product_is_within(u, a % 2, 1 << 31, 1)
-  cofactors.product_is_within(v, b % 2, 1 << 31, 1)
-  cofactors.product_is_within(u, a_low, 1 << 31, 1 << 63)
-  cofactors.product_is_within(v, b_low, 1 << 31, 1 << 63)
 }
 
 proof fn second_round_holds(
@@ -324,8 +286,6 @@ proof fn second_round_holds(
   floor_is_scaled(floor_bits, 43)
   cofactors.steps_follow(first, second, a, b)
   cofactors.steps_stay_valid(first, second)
-  cofactors.product_is_within(second.u0, first.v0, second.v0.abs(), 1 << 31)
-  cofactors.product_is_within(second.v0, first.v1, second.v0.abs(), 1 << 31)
   cofactors.product_is_within(second.u1, first.v0, second.v1.abs(), 1 << 31)
   cofactors.product_is_within(second.v1, first.v1, second.v1.abs(), 1 << 31)
 }

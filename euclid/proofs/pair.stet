@@ -12,8 +12,6 @@ proof fn four_digits(digits: [F64], scale: Int) {
   claim digits_value(digits) == d0 + d1 * (1 << 51) + d2 * (1 << 102) + d3 * (1 << 153)
   claim fit_when_scaled(d3 * scale, d2 * scale, d1 * scale, d0 * scale)
 
-  unfold digits_value(digits) 5
-  prove digits_value(digits[2..]) == d2 + d3 * (1 << 51)
   cofactors.product_is_within(d0, scale, 1 << 52, 1 << 52)
   cofactors.product_is_within(d1, scale, 1 << 52, 1 << 52)
   cofactors.product_is_within(d2, scale, 1 << 52, 1 << 52)
@@ -28,17 +26,11 @@ proof fn digits_split(digits: [F64], at: Int) {
   claim digits_value(digits) == digits_value(digits[..at]) + place * digits_value(digits[at..])
   claim digits_value(digits[..at]).abs() <= 3 * (place - 1)
 
-  if at > 0 {
-    digits_split(digits[1..], at - 1)
-    prove digits[..at][1..] == digits[1..][..at - 1]
-  }
+  if at > 0 { digits_split(digits[1..], at - 1) }
 }
 
 proof fn tail_is_small(found: Int, leading: Int, tail: Int, scale: Int, place: Int) {
   require 0 <= leading * scale - found * (1 << 80) < 2 << 80, place > 0
   require tail.abs() <= 3 * place, 1 <= scale <= 2 << digit_bits
   claim is_window_of(found, (tail + place * leading) * scale, (1 << 80) * place)
-
-  cofactors.product_is_within(tail, scale, 3 * place, 2 << digit_bits)
-  product_grows(leading * scale - found * (1 << 80), place, 2 << 80, place)
 }

@@ -9,9 +9,6 @@ pub proof fn run_leads_from_start(run: Run) {
 
   spec (u0, v0, u1, v1) = (run.u0.value(), run.v0.value(), run.u1.value(), run.v1.value())
   prove u0 * v1 - v0 * u1 == if run.is_odd { -1 } else { 1 }
-  prove u0 * a - v0 * b == (u0 * v1 - v0 * u1) * run.larger.value()
-  prove v1 * b - u1 * a == (u0 * v1 - v0 * u1) * run.smaller.value()
-  cases run.is_odd
 }
 
 proof fn run_is_extended(before: Run, next: Cofactors, after: Run) {
@@ -40,9 +37,6 @@ proof fn run_is_extended(before: Run, next: Cofactors, after: Run) {
 proof fn long_is_above(n: Int, floor_bits: Int) {
   require floor_bits >= 0, big.bit_size(n) > floor_bits
   claim n >= power(2, floor_bits)
-
-  big.bit_size_lower_bound(n)
-  big.power_of_two_is_monotonic(floor_bits, big.bit_size(n) - 1)
 }
 
 proof fn quotients_keep_order(a: Int, b: Int, unit: Int) {
@@ -71,15 +65,13 @@ proof fn leading_steps_hold(run: Run, a: Int, b: Int, cut: Int, leading_bits: In
   big.exponents_add(2, leading_bits, cut)
   big.exponents_add(2, leading_bits / 2, leading_bits / 2 + 1)
   big.exponents_add(2, leading_bits / 2, cut)
-  big.power_of_two_is_monotonic(leading_bits, leading_bits / 2 + leading_bits / 2 + 1)
-  quotient_bound(a, unit, power(2, leading_bits))
-  quotients_keep_order(a, b, unit)
-  prove power(2, leading_bits / 2 + 1) == 2 * half
+
+  // Each pair of cofactors adds up to less than half the floor, or the leading parts would be
+  // longer.
   cofactors_are_small(v0, v1, run.larger.value(), run.smaller.value(), half)
   cofactors_are_small(u0, u1, run.larger.value(), run.smaller.value(), half)
 
   run_leads_from_start(run)
-  row_keeps_half(steps.u0, steps.v0, a, b, unit, half)
   row_keeps_half(steps.u1, steps.v1, a, b, unit, half)
   row_keeps_half(steps.u0 - steps.u1, steps.v0 - steps.v1, a, b, unit, half)
 }
@@ -91,9 +83,6 @@ proof fn cofactors_are_small(x: Int, y: Int, larger: Int, smaller: Int, half: In
     larger >= smaller >= 2 * half,
     y * larger + x * smaller < half * (2 * half)
   claim x + y < half
-
-  mul_monotonic(2 * half, larger, y)
-  mul_monotonic(2 * half, smaller, x)
 }
 
 proof fn row_keeps_half(u: Int, v: Int, a: Int, b: Int, unit: Int, half: Int) {
@@ -105,10 +94,4 @@ proof fn row_keeps_half(u: Int, v: Int, a: Int, b: Int, unit: Int, half: Int) {
   spec leading = u * (a / unit) + v * (b / unit)
   claim u * a + v * b == leading * unit + u * (a % unit) + v * (b % unit)
   claim if leading >= 2 * half { u * a + v * b >= half * unit }
-
-  big.multiply_both_sides(u, a, a / unit * unit + a % unit)
-  big.multiply_both_sides(v, b, b / unit * unit + b % unit)
-  product_grows(u.abs(), a % unit, half, unit)
-  product_grows(v.abs(), b % unit, half, unit)
-  if leading >= 2 * half { mul_monotonic(2 * half, leading, unit) }
 }

@@ -7,13 +7,11 @@ proof fn twos_set_aside(x: Int, i: Int, y: Int, j: Int) {
 
   if i >= j {
     twos_are_ignored(x, y, i - j)
-    shift_of_sum(i - j, j)
     divisors.gcd_scales(x * (1 << (i - j)), y, 1 << j)
   } else {
     twos_are_ignored(y, x, j - i)
     divisors.gcd_step(y, x, 0)
     divisors.gcd_step(y * (1 << (j - i)), x, 0)
-    shift_of_sum(j - i, i)
     divisors.gcd_scales(x, y * (1 << (j - i)), 1 << i)
   }
 }
@@ -32,11 +30,6 @@ proof fn stein_step(x: Int, y: Int, odd: Int, twos: Int) {
   claim euclid_gcd(odd, min(x, y)) == euclid_gcd(x, y)
 
   twos_are_ignored(odd, min(x, y), twos)
-  if x >= y {
-    divisors.gcd_is_kept(x, y, x - y, y, 1, -1, 0, 1)
-  } else {
-    divisors.gcd_is_kept(x, y, y - x, x, -1, 1, 1, 0)
-  }
 }
 
 proof fn twos_fit(n: U128, twos: Int) {
