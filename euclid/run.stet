@@ -127,6 +127,7 @@ pub fn take_leading_steps(
   claim if floats_are_exact() and a >= b and result is some(run) {
     run.is_valid()
       and run.cofactors().are_well_formed()
+      and euclid_reaches(a, b, larger.value(), smaller.value())
       and larger.value() == run.cofactors().larger_left(a, b)
       and smaller.value() == run.cofactors().smaller_left(a, b)
       and is_above(
@@ -145,6 +146,7 @@ pub fn take_leading_steps(
   if leading.v0.is_zero() { return none }
 
   proof if floats_are_exact() and a >= b { leading_steps_hold(leading, a, b, cut, leading_bits) }
+  proof if floats_are_exact() and a >= b { cofactors.steps_are_euclids(leading.cofactors(), a, b) }
   (a_low, b_low) = (larger.low_bits(cut), smaller.low_bits(cut))
   (larger, smaller) = both(
     leading.is_long(),
