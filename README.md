@@ -48,6 +48,8 @@ digits that are held in floats, and work on eight at a time with fused multiply-
 - arithmetic/ multiplies and divides, and leaves some lengths to the `big` library.
 - closest.stet reads the closest fraction from the cofactors, and order.stet compares.
 - word_ratio.stet, closest_short.stet and euclid/short.stet do short numbers in registers.
+- ratio.stet, neighbors.stet, euclid/divisors.stet, euclid/cofactors.stet and the proofs/ folders
+  hold the mathematics that the proofs use, and aren't compiled.
 
 From ten words up, a call may use other cores, and `STET_CORES=1` prevents that. The speed on long
 numbers needs an optimized build and a processor with fused multiply-adds. A development build is
@@ -66,28 +68,69 @@ half as long as the denominator.
 | 100,000 | | 0.49 s | 0.56 s | 0.56 s | 0.40 s |
 
 ## What's proved
-These rest on the `big` library's own claims, and are about calls that return.
-- `from_int` gives the value that was asked for, and `neg` and `reciprocal` give the exact answer.
-- `new`, `from_integers`, `div` and `reciprocal` fail just when they would divide by zero.
-- Guessed steps that meet the test for certainty leave two positive numbers with the larger first,
-  whatever the other words are. That every guess meets that test is only tested.
+The proofs rest on the `big` library's own claims, and are about calls that return. These hold
+outright:
+- Every denominator is positive.
+- `from_int` and `new` give the value that was asked for, and `new` gives it in lowest terms. `neg`
+  and `reciprocal` give the exact answer.
+- `new`, `from_integers`, `div` and `reciprocal` fail just when they would divide by zero, and
+  `closest` and `closest_big` just when the limit is below 1. `parse` fails just when the text isn't
+  a number, or its denominator is 0.
+- Every guess is certain. If its windows are within `window_doubt` of the whole numbers, its steps
+  are the plain algorithm's own, whatever the other words are.
+
+These hold **if the float code is exact**, which the next section spells out:
+- `from_integers`, `parse`, `add`, `sub`, `mul` and `div` give the exact value.
+- Every fraction is in lowest terms, so two with the same value are `==`. `gcd` finds the greatest
+  common divisor.
+- `compare` agrees with cross-multiplying.
+- `closest` and `closest_big` keep to the limit, and no fraction within it is closer. A tie goes to
+  the smaller denominator, and then toward zero.
+- The half-gcd's steps are the plain algorithm's own, whatever the bits below its cut are.
+
+Your own claims can use these, by starting with `if fractions.floats_are_exact()`. proved.stet has
+examples, such as that `x.add(y).sub(y)` is `x`. Your first `stet prove` then proves this package
+again, which takes a minute or two.
+
+## Where the proofs stop
+The prover can't follow float arithmetic that relies on a rounding being exact. So floats.stet takes
+four functions on trust, with all that they call, and `floats_are_exact()` says that they're right.
+
+| Function | What's assumed | When it's used |
+|-|-|-|
+| `transformed_product` | A product that it returns is exact. | Both factors have 40 words or more. |
+| `long_divide` | Its quotient and remainder are exact. | The divisor and the quotient have about 18 words or more. |
+| `after_passes` | It keeps the common divisor, and the larger number first. | A common divisor, from three words up. |
+| `Run.after_passes` | It only adds steps of Euclid's algorithm, and keeps to its floor. | The half-gcd, and `closest` when one word can't decide. |
+
+The last two are the passes of euclid/pair.stet, which cut the windows, ask for a guess and apply
+it. The guess is proved, and so is that a window is near enough if the digits are within their
+bounds and its scale is right. That the passes keep to those bounds, and apply each guess exactly,
+is only tested.
+
+The bounds on float digits are constants, and it's proved that they leave room in a float or an Int.
+So a change to `rows_between_carries`, `cofactor_bits` or `max_transform_words` that breaks one is
+refused. The formulas for those bounds were worked out by hand. The one for a transform's rounding
+error follows Percival (2003), and a wrong product would take an error half as large again.
 
 ## What's checked at run time
-Every denominator is positive, and a factor divides each long number that it's canceled from. A
-long product's coefficients have to round cleanly, and guessed steps may not leave a negative
-number. A call panics otherwise, which only a bug in this package could cause.
+- If a coefficient of a transform is over 1/4 from a whole number, the `big` library does the
+  product instead. It also takes over from a long product or quotient that comes out as 0, which is
+  how denominators stay positive whatever the floats do.
+- A factor has to divide each long number that it's canceled from, guessed steps may not leave a
+  negative number, and no division inside the package may be by 0. A call panics otherwise, which
+  only a bug in this package could cause. In `closest`, that last check is what would stop a
+  denominator of 0 if the floats were wrong.
 
 ## What's only tested
-- `new`, `from_integers`, `add`, `sub`, `mul` and `div` give the exact value. They're compared with
-  the schoolbook formulas, and the products and quotients under them with the `big` library's.
-- Results are in lowest terms, and `gcd` finds the greatest divisor. Both are compared with the plain
-  form of Euclid's algorithm.
-- Guesses, passes, and steps from long leading parts are just the plain algorithm's steps.
-- `compare` agrees with cross-multiplying, even for fractions that differ only in their last bit.
-- No fraction within the limit is closer than `closest`'s, and its own denominator is within the
-  limit. It's compared with a search of every denominator for small limits, and with a walk down the
-  Stern-Brocot tree for long ones.
-- Parsing and printing, and that every call ends without a panic.
+- The four functions above. They're compared with the `big` library and the plain form of Euclid's
+  algorithm, on random numbers and on long runs of extreme digits.
+- That digits keep to their bounds in a long division and in a pass, and that each window is within
+  `window_doubt` of its whole number. These are `tested claim`s, so they're checked during other
+  tests too. `stet test` calls them partly tested, since it leaves out a claim that takes too many
+  steps. floats.tests gives them the steps for numbers of 60 to 300 words.
+- Printing, and that `parse` reads it back.
+- That every call ends without a panic.
 
-test/long.sh builds checks/long.stet, which checks known identities on numbers of up to two million
-bits.
+test/long.sh runs two optimized programs. checks/floats.stet tries the four functions on numbers of
+thousands of words, and checks/long.stet checks known identities on up to two million bits.
