@@ -1,4 +1,3 @@
-import arrays
 import random
 import ../euclid/plain { any_nat, extreme_nat, nat }
 
@@ -32,8 +31,8 @@ test "a coefficient that's off by between 1/4 and 3/4 is never rounded" {
 
 test "a pair of the largest coefficients doesn't wrap" {
   (low, high) = (each(-1, 1) * max_coefficient, each(-1, 1) * max_coefficient)
-  row = arrays.map([low, high, low, high, low, high, low, high], n => F64(n * max_rows))
-  var errors = [0.0; lanes]
+  var row = [0.0; lanes], errors = [0.0; lanes]
+  for k in 0..lanes { row[k] = F64([low, high][k % 2] * max_rows) }
   expect half_words(row, 1.0 / F64(max_rows), edit errors) == [low + high * (1 << digit_bits); 4]
   expect errors == [0.0; lanes]
 }

@@ -1,4 +1,3 @@
-import arrays
 import random
 import ./plain { PlainEuclid, any_nat, coprime_pair, nat }
 
@@ -57,13 +56,18 @@ test "products of the largest cofactors and digits are exact, and leave room for
   seed: u64,
 ) {
   var rng = random.new(seed)
-  [u, v] = arrays.map([0; 2], _ => any_digit(edit rng, (1 << cofactor_bits) - 1))
-  a = arrays.map([0; lanes], _ => any_digit(edit rng, max_whole_digit))
-  b = arrays.map([0; lanes], _ => any_digit(edit rng, max_whole_digit))
-  halves = products(F64(u), arrays.map(a, n => F64(n)), F64(v), arrays.map(b, n => F64(n)))
+  u = any_digit(edit rng, (1 << cofactor_bits) - 1)
+  v = any_digit(edit rng, (1 << cofactor_bits) - 1)
+  var a = [0.0; lanes], b = [0.0; lanes]
+  for k in 0..lanes {
+    a[k] = F64(any_digit(edit rng, max_whole_digit))
+    b[k] = F64(any_digit(edit rng, max_whole_digit))
+  }
+
+  halves = products(F64(u), a, F64(v), b)
   for k in 0..lanes {
     expect (i128(whole(halves.high[k])) << digit_bits) + whole(halves.low[k])
-      == i128(u) * a[k] + i128(v) * b[k]
+      == i128(u) * whole(a[k]) + i128(v) * whole(b[k])
     expect max(halves.high[k].abs(), halves.low[k].abs()) <= max_digit / 2.0
   }
 }

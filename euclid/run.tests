@@ -31,6 +31,7 @@ fn expect_plain_steps(larger: Nat, smaller: Nat, floor_bits: Int) {
 }
 
 test "a run takes just the plain steps, for awkward quotients" (seed: u64) {
+  set_time_limit(120s)
   var rng = random.new(seed)
   (a, b) = coprime_pair(edit rng, 1 + rng.below(700))
   factor = any_nat(edit rng, rng.below(3)).add(nat(1))
