@@ -1,5 +1,6 @@
 // Laws about several calls. They're proved from the claims in fractions.stet, as a caller's would
 // be.
+import big { Nat }
 import ./fractions { Fraction, floats_are_exact }
 
 pub fn add_then_sub(x: Fraction, y: Fraction) -> Fraction {
@@ -63,6 +64,30 @@ pub fn closest_below(x: Fraction, ceiling: Fraction, limit: Int) -> Fraction
 
   found
 }
+
+// A caller can cancel by `gcd`: it leaves no remainder, and it misses no common factor.
+pub fn common_factor(a: Nat, b: Nat, other: Int) -> Nat {
+  claim if floats_are_exact() and a.value() + b.value() > 0 {
+    result.value() > 0 and divides_both(result.value(), a.value(), b.value())
+  }
+
+  claim if floats_are_exact() and other > 0 and divides_both(other, a.value(), b.value()) {
+    result.value() % other == 0
+  }
+
+  fractions.gcd(a, b)
+}
+
+// Lowest terms means what it says: only 1 divides both parts of an answer.
+pub fn sum_has_no_factor(x: Fraction, y: Fraction, factor: Int) -> Fraction {
+  claim if floats_are_exact() and factor > 1 {
+    not divides_both(factor, result.top().abs(), result.bottom())
+  }
+
+  x.add(y)
+}
+
+spec fn divides_both(factor: Int, a: Int, b: Int) -> Bool { a % factor == 0 and b % factor == 0 }
 
 spec fn is_at_most(x: Fraction, y: Fraction) -> Bool {
   x.top() * y.bottom() <= y.top() * x.bottom()
