@@ -89,7 +89,8 @@ These hold **if the float code is exact**, which the next section spells out:
 - The half-gcd's steps are the plain algorithm's own, whatever the bits below its cut are.
 
 Your own claims can use these, by starting with `if fractions.floats_are_exact()`. proved.stet has
-examples, such as that `x.add(y).sub(y)` is `x`. Your first `stet prove` then proves this package
+examples, such as that `x.add(y).sub(y)` is `x`. For a claim about what divides a number, cite
+`fractions.gcd_is_greatest`, as its last two do. Your first `stet prove` then proves this package
 again, which takes a minute or two.
 
 ## Where the proofs stop

@@ -450,6 +450,17 @@ pub spec fn sign_of(n: Int) -> Int {
 
 pub spec fn euclid_gcd(a: Int, b: Int) -> Int { divisors.euclid_gcd(a, b) }
 
+// What `euclid_gcd` means: it divides both numbers, and any factor that they share divides it.
+pub proof fn gcd_is_greatest(a: Int, b: Int, factor: Int) {
+  require a >= 0, b >= 0, factor > 0
+
+  spec common = euclid_gcd(a, b)
+  claim if a + b > 0 { common > 0 and a % common == 0 and b % common == 0 }
+  claim if a % factor == 0 and b % factor == 0 { common % factor == 0 }
+
+  if b > 0 { divisors.gcd_is_greatest(a, b, factor) } else { divisors.gcd_of_simple(a) }
+}
+
 spec fn ratio_of(top: Integer, bottom: Nat) -> Ratio {
   Ratio { top: top.value(), bottom: bottom.value() }
 }

@@ -75,6 +75,7 @@ pub fn common_factor(a: Nat, b: Nat, other: Int) -> Nat {
     result.value() % other == 0
   }
 
+  proof fractions.gcd_is_greatest(a.value(), b.value(), max(other, 1))
   fractions.gcd(a, b)
 }
 
@@ -84,7 +85,12 @@ pub fn sum_has_no_factor(x: Fraction, y: Fraction, factor: Int) -> Fraction {
     not divides_both(factor, result.top().abs(), result.bottom())
   }
 
-  x.add(y)
+  total = x.add(y)
+  proof if factor > 1 {
+    fractions.gcd_is_greatest(total.top().abs(), total.bottom(), factor)
+  }
+
+  total
 }
 
 spec fn divides_both(factor: Int, a: Int, b: Int) -> Bool { a % factor == 0 and b % factor == 0 }
