@@ -458,7 +458,7 @@ pub proof fn gcd_is_greatest(a: Int, b: Int, factor: Int) {
   claim if a + b > 0 { common > 0 and a % common == 0 and b % common == 0 }
   claim if a % factor == 0 and b % factor == 0 { common % factor == 0 }
 
-  if b > 0 { divisors.gcd_is_greatest(a, b, factor) } else { divisors.gcd_of_simple(a) }
+  if b > 0 { divisors.gcd_is_greatest(a, b, factor) }
 }
 
 spec fn ratio_of(top: Integer, bottom: Nat) -> Ratio {
