@@ -52,8 +52,9 @@ digits that are held in floats, and work on eight at a time with fused multiply-
   hold the mathematics that the proofs use, and aren't compiled.
 
 From ten words up, a call may use other cores, and `STET_CORES=1` prevents that. The speed on long
-numbers needs an optimized build and a processor with fused multiply-adds. A development build is
-many times slower, and JavaScript and Wasm, which haven't been timed, are likely to be too.
+numbers needs an optimized build and a processor with fused multiply-adds. JavaScript, Wasm and a
+development build give the same answers, but many times more slowly. There, from 4 to 1,000 words,
+`gcd` takes 3 to 6 times as long as `big`'s own.
 
 bench/load.stet times a caller's mix of work, and bench/main.stet times random numbers. These are
 rough figures from a shared x86-64 server with four cores and AVX-512. For `closest`, the limit is
@@ -135,3 +136,6 @@ error follows Percival (2003), and a wrong product would take an error half as l
 
 test/long.sh runs two optimized programs. checks/floats.stet tries the four functions on numbers of
 thousands of words, and checks/long.stet checks known identities on up to two million bits.
+
+The proofs and tests are about answers, and none is about speed. So none would notice if factors
+were canceled only after multiplying. Run bench/load.stet for that.
