@@ -1,0 +1,38 @@
+# Reviews
+
+## 2027-01-07: independent review
+No wrong answer, panic or runaway time was found.
+
+### Fixed
+A caller couldn't prove that `fractions.gcd(a, b)` divides `a`, or that nothing above 1 divides both
+parts of a fraction, though README.md offers both for callers' claims. `stet prove` said "not
+proved". They can now, by citing `fractions.gcd_is_greatest`.
+
+### For the owner to decide
+1. **May the denominator equal the limit?** It may: `pi.closest(113)` is 355/113. SPEC.md also says
+   "stays under a limit", which would give 333/106. This and the rule for ties are in NOTES.md.
+2. **Do JavaScript and Wasm matter?** They have no fused multiply-add, so at 1,000 words `gcd` takes
+   510 ms and 56 ms, where `big`'s takes 93 ms and 10 ms, and a native build takes 0.7 ms. The
+   answers are right. Mending it would take a second set of loops, on integers.
+3. **Should `compare` cancel first?** SPEC.md can be read that way. It multiplies in full when the
+   leading bits can't decide, which gives the same answer.
+4. **Is it enough that the float code is only tested?** Most of the proofs assume it, and a slip in
+   it could give a wrong answer with no panic. Nothing below broke it.
+
+### What was tried
+- An importing program against Python's `fractions`, on 1.8 million cases of up to 200,000 bits a
+  factor: chosen quotients, runs of extreme digits, ties, limits at a convergent, and spoiled text.
+  Another 48,000 ran on AVX2, development, JavaScript and Wasm builds.
+- The four float functions, the split division and the short exact quotient against `big`, for 5
+  million rounds, with the splitting lengths lowered.
+- 6,000 of the longest transforms, on square waves of the largest digits. No coefficient was over
+  1/32 from a whole number.
+- Times at 25,000 and 200,000 words, for 16 patterns of quotients and for operands of unequal
+  length. None grew quadratically, and the worst `gcd` took five times as long as an ordinary one.
+  Text of 7.7 MB is read or printed in under 3 s.
+- Calls from parallel loops and tasks, Fractions as keys, and building or editing a Fraction from
+  outside, which is refused. An importer proves the package again in about a minute.
+- Eleven slips made on purpose in code that isn't proved. The tests caught ten. The other only takes
+  away spare room in a transform, and changes no answer.
+
+Not tried: arm64, and a processor without fused multiply-adds.
