@@ -9,6 +9,9 @@ parts of a fraction, though README.md offers both for callers' claims. `stet pro
 proved". They can now, by citing `fractions.gcd_is_greatest`.
 
 ### For the owner to decide
+The owner has since settled all four, with no change to the program. NOTES.md has the rules, and the
+float code may stay tested so long as README.md says so.
+
 1. **May the denominator equal the limit?** It may: `pi.closest(113)` is 355/113. SPEC.md also says
    "stays under a limit", which would give 333/106. This and the rule for ties are in NOTES.md.
 2. **Do JavaScript and Wasm matter?** They have no fused multiply-add, so at 1,000 words `gcd` takes
