@@ -144,6 +144,8 @@ inline fn scale_and_add(edit limbs: List<u64>, factor: u64, extra: u64) {
   if carry != 0 { limbs.push(carry) }
 }
 
+pub fn power_of_ten(n: Size) -> Nat { power_of_five(n, n) }
+
 // Returns 5^n 2^shift.
 fn power_of_five(n: Size, shift: Size) -> Nat {
   claim result.value() == power(5, n) * power(2, shift)

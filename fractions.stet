@@ -19,10 +19,14 @@ import ./floats
 import ./neighbors
 import ./order
 import ./ratio { Ratio, with_sign }
+import ./rounding { rounded_units }
 import ./word_ratio { WordRatio, word_ratio }
 
 // From this many words, a common divisor takes long enough to be worth a core of its own.
 const min_threaded_words = 10
+
+// The most places that a caller may round to, on either side of the point.
+const max_places = 10_000_000
 
 // A fraction in lowest terms, with a positive denominator. Each number has just one such form, so
 // `==` compares values, and a Fraction can be the key of a Map.
@@ -57,6 +61,15 @@ pub data LimitBelowOne {}
 
 LimitBelowOne is Shown {
   fn text(self) -> Text { "the limit on a denominator must be at least 1" }
+}
+
+// A count of places or of significant digits wasn't from `least` to `most`.
+pub data CountOutOfRange { least: Int, most: Int }
+
+CountOutOfRange is Shown {
+  fn text(self) -> Text {
+    "the count must be from {@least.with_commas()} to {@most.with_commas()}"
+  }
 }
 
 pub fn Fraction.from_int(n: Int) -> Fraction {
@@ -219,11 +232,27 @@ pub fn Fraction.closest_big(self, max_denominator: Nat) -> Fraction fails LimitB
   found
 }
 
+// Rounds to hundredths for 2 places, to a whole number for 0, and to hundreds for -2.
+pub fn Fraction.round(self, places: Int, rounding: Round) -> Fraction fails CountOutOfRange {
+  check_count(places, -max_places, max_places)
+  units = rounded_units(@numerator, @denominator, places, rounding)
+  times_power_of_ten(Fraction { numerator: units, denominator: Nat.from_u64(1) }, -places)
+}
+
 // Returns the greatest common divisor, by Lehmer's algorithm. If one number is 0, that's the other.
 pub fn gcd(a: Nat, b: Nat) -> Nat {
   claim if floats_are_exact() { result.value() == euclid_gcd(a.value(), b.value()) }
 
   lehmer.gcd(a, b)
+}
+
+fn check_count(count: Int, least: Int, most: Int) fails CountOutOfRange {
+  if not (least <= count <= most) { fail CountOutOfRange { least, most } }
+}
+
+fn times_power_of_ten(x: Fraction, exponent: Int) -> Fraction {
+  scale = decimal.power_of_ten(exponent.abs()).to_integer()
+  times(x, Fraction { numerator: scale, denominator: Nat.from_u64(1) }, divides: exponent < 0)
 }
 
 fn parse_digits(digits: Str) -> Nat fails NotAFraction {
