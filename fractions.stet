@@ -17,6 +17,7 @@ import ./euclid/divisors
 import ./euclid/lehmer
 import ./floats
 import ./neighbors
+import ./notation
 import ./order
 import ./ratio { Ratio, with_sign }
 import ./rounding { rounded_units }
@@ -237,6 +238,12 @@ pub fn Fraction.round(self, places: Int, rounding: Round) -> Fraction fails Coun
   check_count(places, -max_places, max_places)
   units = rounded_units(@numerator, @denominator, places, rounding)
   times_power_of_ten(Fraction { numerator: units, denominator: Nat.from_u64(1) }, -places)
+}
+
+// Writes the value that `round` gives with exactly that many places, as in "-12.30" or "1200".
+pub fn Fraction.to_fixed(self, places: Int, rounding: Round) -> Text fails CountOutOfRange {
+  check_count(places, -max_places, max_places)
+  notation.fixed(rounded_units(@numerator, @denominator, places, rounding), places)
 }
 
 // Returns the greatest common divisor, by Lehmer's algorithm. If one number is 0, that's the other.
