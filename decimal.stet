@@ -26,6 +26,21 @@ fn PowersOfFive.new(count: Size) -> PowersOfFive {
   PowersOfFive { powers: List.filled_by(count, n => Nat.from_u64(5).pow(n)) }
 }
 
+// Whether the text is one or more digits, with at most one point before, among or after them.
+pub fn is_decimal(text: Str) -> Bool {
+  (whole, after_point) = text.cut('.')
+  places = after_point else ""
+  whole.size + places.size > 0 and has_only_digits(whole) and has_only_digits(places)
+}
+
+// Whether the text is an optional sign and one or more digits.
+pub fn is_integer(text: Str) -> Bool {
+  digits = if text.starts_with("-") or text.starts_with("+") { text[1..] } else { text }
+  not digits.is_empty() and has_only_digits(digits)
+}
+
+fn has_only_digits(text: [u8]) -> Bool { text.all(c => c.is_digit()) }
+
 // Returns the numerator and denominator of whole.places, or none unless they're all digits, and
 // there's at least one.
 pub fn parts_of(whole: Str, all_places: Str) -> (Nat, Nat)? {

@@ -29,6 +29,11 @@ const min_threaded_words = 10
 // The most places that a caller may round to, on either side of the point.
 const max_places = 10_000_000
 
+// The largest exponent that's read, of either sign. It keeps short text from using up the memory.
+const max_exponent = 1_000_000
+
+const exponent_marks = ascii_set("eE")
+
 // A fraction in lowest terms, with a positive denominator. Each number has just one such form, so
 // `==` compares values, and a Fraction can be the key of a Map.
 pub type Fraction { pub readonly numerator: Integer, pub readonly denominator: Nat }
@@ -56,6 +61,15 @@ pub data NotAFraction {}
 
 NotAFraction is Shown {
   fn text(self) -> Text { "expected a number such as 7, -3/4 or 1.25" }
+}
+
+// The exponent in a text wasn't from -`limit` to `limit`.
+pub data ExponentOutOfRange { limit: Int }
+
+ExponentOutOfRange is Shown {
+  fn text(self) -> Text {
+    "an exponent must be from -{@limit.with_commas()} to {@limit.with_commas()}"
+  }
 }
 
 pub data LimitBelowOne {}
@@ -105,12 +119,14 @@ pub fn Fraction.from_integers(numerator: Integer, denominator: Integer) -> Fract
   )
 }
 
-// Reads "7", "-3/4" or "1.25", with any number of digits. The time grows faster than the text's
-// size, so limit text that comes from outside.
-pub fn Fraction.parse(text: Str) -> Fraction fails NotAFraction | DivisionByZero {
+// Reads "7", "-3/4", "1.25" or "1.25e-3", with any number of digits. The time grows faster than the
+// text's size, so limit text that comes from outside.
+pub fn Fraction.parse(text: Str) -> Fraction
+    fails NotAFraction | DivisionByZero | ExponentOutOfRange {
   claim match written_parts(text) {
     none => fails NotAFraction
     some((_, 0)) => fails DivisionByZero
+    some(_) if written_exponent(text).abs() > 1_000_000 => fails ExponentOutOfRange
     some(_) => succeeds
   }
 
@@ -125,13 +141,10 @@ pub fn Fraction.parse(text: Str) -> Fraction fails NotAFraction | DivisionByZero
     (numerator, denominator) = (parse_digits(above), parse_digits(below))
     if denominator.is_zero() { fail DivisionByZero {} }
     in_lowest_terms(is_negative, numerator, denominator)
-  } else if unsigned.cut('.') is (whole, some(places)) {
-    (magnitude, denominator) = decimal.parts_of(whole, places) else fail NotAFraction {}
-    Fraction { numerator: signed(is_negative, magnitude), denominator }
+  } else if unsigned.bytes.find_in(exponent_marks) is some(at) {
+    parse_scientific(is_negative, unsigned[..at], unsigned[at + 1..])
   } else {
-    magnitude = parse_digits(unsigned)
-    proof divisors.gcd_of_simple(magnitude.value())
-    Fraction { numerator: signed(is_negative, magnitude), denominator: Nat.from_u64(1) }
+    parse_decimal(is_negative, unsigned)
   }
 }
 
@@ -260,6 +273,32 @@ fn check_count(count: Int, least: Int, most: Int) fails CountOutOfRange {
 fn times_power_of_ten(x: Fraction, exponent: Int) -> Fraction {
   scale = decimal.power_of_ten(exponent.abs()).to_integer()
   times(x, Fraction { numerator: scale, denominator: Nat.from_u64(1) }, divides: exponent < 0)
+}
+
+// Malformed text is refused as that, whatever its exponent, and neither refusal waits for
+// arithmetic.
+fn parse_scientific(is_negative: Bool, mantissa: Str, exponent_text: Str) -> Fraction
+    fails NotAFraction | ExponentOutOfRange {
+  if not (decimal.is_decimal(mantissa) and decimal.is_integer(exponent_text)) {
+    fail NotAFraction {}
+  }
+
+  if exponent_text.to_int() is some(exponent) and -max_exponent <= exponent <= max_exponent {
+    return times_power_of_ten(parse_decimal(is_negative, mantissa), exponent)
+  }
+
+  fail ExponentOutOfRange { limit: max_exponent }
+}
+
+inline fn parse_decimal(is_negative: Bool, unsigned: Str) -> Fraction fails NotAFraction {
+  if unsigned.cut('.') is (whole, some(places)) {
+    (magnitude, denominator) = decimal.parts_of(whole, places) else fail NotAFraction {}
+    Fraction { numerator: signed(is_negative, magnitude), denominator }
+  } else {
+    magnitude = parse_digits(unsigned)
+    proof divisors.gcd_of_simple(magnitude.value())
+    Fraction { numerator: signed(is_negative, magnitude), denominator: Nat.from_u64(1) }
+  }
 }
 
 fn parse_digits(digits: Str) -> Nat fails NotAFraction {
@@ -462,10 +501,25 @@ pub spec fn written_parts(text: [u8]) -> (Int, Int)? {
     return (sign * value_of_digits(above, 10), value_of_digits(below, 10))
   }
 
+  (mantissa, exponent_text) = cut_at_exponent(unsigned)
+  (n, d) = try decimal_parts(mantissa)
+  exponent = try parsed_int(exponent_text)
+  (sign * n * big.power(10, exponent), d * big.power(10, -exponent))
+}
+
+// The exponent that's written at the end of a number, which is 0 if there's none.
+pub spec fn written_exponent(text: [u8]) -> Int { parsed_int(cut_at_exponent(text).1) else 0 }
+
+spec fn cut_at_exponent(text: [u8]) -> ([u8], [u8]) {
+  at = text.find_where(c => c == 'e' or c == 'E') else return (text, "0")
+  (text[..at], text[at + 1..])
+}
+
+spec fn decimal_parts(unsigned: [u8]) -> (Int, Int)? {
   (whole, after_point) = unsigned.cut('.')
   places = after_point else []
   if not is_number(whole + places) { return none }
-  (sign * value_of_digits(whole + places, 10), big.power(10, places.size))
+  (value_of_digits(whole + places, 10), big.power(10, places.size))
 }
 
 spec fn is_number(text: [u8]) -> Bool { text.size > 0 and decimal.are_digits(text) }

@@ -1,5 +1,6 @@
 import random { Rng }
 import ./euclid/plain { any_nat, nat, plain_gcd }
+import ./rounding { power_of }
 
 // Whether a fraction has this value, in lowest terms and with a positive denominator.
 fn Fraction.is_reduced_form_of(self, numerator: Integer, denominator: Integer) -> Bool {
@@ -46,13 +47,58 @@ test "text is read as a whole number, a fraction or a decimal" {
 }
 
 test "other text is refused" {
-  text =
-    each("", "-", ".", "/", "1/", "/2", "1/-2", "--1", "1/2/3", "1.5/2", "1.2.3", " 1", "1e3", "½")
+  text = each("", "-", ".", "/", "1/", "/2", "1/-2", "--1", "1/2/3", "1.5/2", "1.2.3", " 1", "½")
   expect Fraction.parse(text) fails NotAFraction {}
 }
 
 test "text may have any number of digits" {
   expect Fraction.parse("{"3".repeat(6000)}/{"9".repeat(6000)}") == Fraction.new(1, 3)
+}
+
+test "a whole number or a decimal may end in an exponent" {
+  expect Fraction.parse("1e3") == Fraction.from_int(1000)
+  expect Fraction.parse("1.25e-3") == Fraction.new(1, 800)
+  expect Fraction.parse("-2.50E+3") == Fraction.from_int(-2500)
+  expect Fraction.parse(".5e01") == Fraction.from_int(5)
+  expect Fraction.parse("5.e-1") == Fraction.new(1, 2)
+  expect Fraction.parse("-0e-7") == Fraction.from_int(0)
+  expect Fraction.parse("+3e-0") == Fraction.from_int(3)
+  expect Fraction.parse("3e-{"0".repeat(50)}2") == Fraction.new(3, 100)
+}
+
+test "an exponent only moves the point" (seed: u64) {
+  var rng = random.new(seed)
+  factor = nat(5).pow(rng.below(40)).shl(rng.below(40))
+  digits = any_nat(edit rng, rng.below(3)).mul(factor)
+  (text, exponent) = (digits.decimal(), rng.between(-150, 150))
+  point = rng.below(text.size + 1)
+  expect Fraction.parse("-{text[..point]}.{text[point..]}e{exponent}")
+    == Fraction.parse("-{text}").mul(power_of(10, exponent - (text.size - point)))
+}
+
+test "a malformed exponent is refused" {
+  text = each("1e", "e5", ".e5", "1e2.5", "1/2e3", "1e3/2", "1e+", "1e+-2", "1e2e3", "1e 2", "1e½")
+  expect Fraction.parse(text) fails NotAFraction {}
+}
+
+test "malformed text is refused as that, whatever its exponent" {
+  start = each("1x2e", "e", "-.e", "1.2.3e", "--1e", "1/0e", "1e1e", "1e9999999x")
+  expect Fraction.parse(start + each("9999999", "-99999999999999999999")) fails NotAFraction {}
+}
+
+test "an exponent beyond the limit is refused, even on zero" {
+  text = each(
+    "1e1000001",
+    "0e-1000001",
+    "0.01e+1000001",
+    "1e99999999999999999999",
+    "1e-9223372036854775808",
+    "1e18446744073709551617",
+  )
+
+  expect Fraction.parse(text) fails ExponentOutOfRange { limit: 1_000_000 }
+  expect "{ExponentOutOfRange { limit: 1_000_000 }}"
+    == "an exponent must be from -1,000,000 to 1,000,000"
 }
 
 // Two fractions whose parts share long factors in every way that arithmetic has to cancel.
