@@ -20,14 +20,15 @@ import ./neighbors
 import ./notation
 import ./order
 import ./ratio { Ratio, with_sign }
-import ./rounding { rounded_units }
+import ./rounding { leading_exponent, rounded_units }
 import ./word_ratio { WordRatio, word_ratio }
 
 // From this many words, a common divisor takes long enough to be worth a core of its own.
 const min_threaded_words = 10
 
-// The most places that a caller may round to, on either side of the point.
+// The most that a caller may round to. Places can be on either side of the point.
 const max_places = 10_000_000
+const max_significant_digits = 10_000_000
 
 // The largest exponent that's read, of either sign. It keeps short text from using up the memory.
 const max_exponent = 1_000_000
@@ -257,6 +258,14 @@ pub fn Fraction.round(self, places: Int, rounding: Round) -> Fraction fails Coun
 pub fn Fraction.to_fixed(self, places: Int, rounding: Round) -> Text fails CountOutOfRange {
   check_count(places, -max_places, max_places)
   notation.fixed(rounded_units(@numerator, @denominator, places, rounding), places)
+}
+
+// Rounds to this many significant digits, and writes exactly that many, as in "1.43e-4" or "-2e2".
+pub fn Fraction.to_scientific(self, digits: Int, rounding: Round) -> Text fails CountOutOfRange {
+  check_count(digits, 1, max_significant_digits)
+  exponent = leading_exponent(@numerator.magnitude, @denominator)
+  units = rounded_units(@numerator, @denominator, digits - 1 - exponent, rounding)
+  notation.scientific(units, digits, exponent)
 }
 
 // Returns the greatest common divisor, by Lehmer's algorithm. If one number is 0, that's the other.

@@ -15,6 +15,16 @@ pub fn fixed(units: Integer, places: Int) -> Text {
   with_minus(units.negative, unsigned)
 }
 
+// Writes units that have `count` digits, of which the first stands for 10^exponent. They may also
+// be 0, or have been rounded up to 10^count, whose last 0 then goes into the exponent.
+pub fn scientific(units: Integer, count: Size, exponent: Int) -> Text {
+  require count > 0
+
+  digits = if units.is_zero() { zeros(count) } else { units.magnitude.decimal() }
+  carry = digits.size - count
+  with_minus(units.negative, with_point(digits[..count], count - 1) + "e{exponent + carry}")
+}
+
 // Puts a point before the last few digits, unless that's none of them.
 fn with_point(digits: Str, places: Size) -> Text {
   require places < digits.size

@@ -1,6 +1,6 @@
 import random
 import ./fractions { CountOutOfRange, Fraction }
-import ./rounding { awkward_fraction, plain_round, power_of }
+import ./rounding { awkward_fraction, plain_round, plain_round_to_digits, power_of }
 
 fn is_digits(text: Str) -> Bool { not text.is_empty() and text.bytes.all(c => c.is_digit()) }
 
@@ -54,6 +54,54 @@ test "fixed text refuses too many places" {
   places = each(10_000_001, -10_000_001, Int.max_value(), Int.min_value())
   expect Fraction.new(1, 7).to_fixed(places, :half_even) fails CountOutOfRange {
     least: -10_000_000,
+    most: 10_000_000,
+  }
+}
+
+test "scientific text has all of its digits, and a bare exponent" {
+  expect Fraction.new(1, 7000).to_scientific(3, :half_even) == "1.43e-4"
+  expect Fraction.from_int(0).to_scientific(3, each(Round.all)) == "0.00e0"
+  expect Fraction.from_int(0).to_scientific(1, :up) == "0e0"
+  expect Fraction.from_int(-250).to_scientific(1, :half_even) == "-2e2"
+  expect Fraction.from_int(1000).to_scientific(6, :up) == "1.00000e3"
+}
+
+test "rounding up to a power of ten moves the exponent" {
+  expect Fraction.parse("9.995").to_scientific(3, :half_even) == "1.00e1"
+  expect Fraction.parse("9.995").to_scientific(3, :down) == "9.99e0"
+  expect Fraction.parse("9.5").to_scientific(1, :half_even) == "1e1"
+  expect Fraction.parse("-0.991").to_scientific(2, :floor) == "-1.0e0"
+}
+
+test "the exponent is right on each side of a power of ten" {
+  exponent = each(-400, -20, -1, 0, 1, 3, 19, 400)
+  (power, hair) = (power_of(10, exponent), power_of(3, -1000))
+  expect power.to_scientific(2, :up) == "1.0e{exponent}"
+  expect power.add(hair).to_scientific(2, :up) == "1.1e{exponent}"
+  expect power.sub(hair).to_scientific(2, :down) == "9.9e{exponent - 1}"
+}
+
+test "scientific text is well formed, and reads back as the rounded value" (seed: u64, way: Round) {
+  var rng = random.new(seed)
+  places = rng.between(-30, 30)
+  x = awkward_fraction(edit rng, places)
+
+  // The tie or the boundary is at the last of these digits.
+  awkward_digits = x.mul(power_of(10, places)).to_fixed(0, :down).trim_prefix("-").size
+  digits = [awkward_digits, rng.between(1, 40)][rng.below(2)]
+  text = x.to_scientific(digits, way)
+  expect Fraction.parse(text) == plain_round_to_digits(x, digits, way)
+
+  (mantissa, some(exponent)) = text.cut('e') else panic("there's no exponent")
+  first = mantissa.cut('.').0.trim_prefix("-")
+  expect first.size == 1 and (first == "0") == x.numerator.is_zero()
+  expect has_places(mantissa, digits - 1) and is_plain_number(exponent) and exponent != "-0"
+}
+
+test "a count of digits outside its range is refused" {
+  digits = each(0, -1, 10_000_001, Int.max_value(), Int.min_value())
+  expect Fraction.from_int(each(0, 1)).to_scientific(digits, :half_even) fails CountOutOfRange {
+    least: 1,
     most: 10_000_000,
   }
 }

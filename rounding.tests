@@ -36,6 +36,17 @@ pub fn plain_round(x: Fraction, places: Exponent, way: Round) -> Fraction {
   }
 }
 
+// The model for significant digits, which counts its way to the first.
+pub fn plain_round_to_digits(x: Fraction, digits: Exponent, way: Round) -> Fraction {
+  if x.numerator.is_zero() { return x }
+
+  size = if x.numerator.negative { x.neg() } else { x }
+  var exponent = 0
+  while size.compare(power_of(10, exponent)) < 0 { exponent -= 1 }
+  while size.compare(power_of(10, exponent + 1)) >= 0 { exponent += 1 }
+  plain_round(x, digits - 1 - exponent, way)
+}
+
 // Any fraction, or one that's at a tie or a boundary for these places, or a hair from one.
 pub fn awkward_fraction(edit rng: Rng, places: Exponent) -> Fraction {
   size = if rng.chance(0.25) {
