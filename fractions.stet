@@ -10,6 +10,7 @@ part proofs/fractions
 import big { Integer, Nat }
 import ./arithmetic/product { product, product_of_three, two_products }
 import ./arithmetic/threads { both }
+import ./binary64
 import ./cancel { canceled, is_one, lowest_terms }
 import ./closest { closest_ratio }
 import ./decimal
@@ -88,6 +89,12 @@ CountOutOfRange is Shown {
   }
 }
 
+pub data NotFinite {}
+
+NotFinite is Shown {
+  fn text(self) -> Text { "infinity and NaN aren't fractions" }
+}
+
 pub fn Fraction.from_int(n: Int) -> Fraction {
   claim result.has_value(n, 1)
 
@@ -118,6 +125,13 @@ pub fn Fraction.from_integers(numerator: Integer, denominator: Integer) -> Fract
     numerator.magnitude,
     denominator.magnitude,
   )
+}
+
+// Returns the float's exact value, which for 0.1 is a little more than 1/10.
+pub fn Fraction.from_float(x: F64) -> Fraction fails NotFinite {
+  if not x.is_finite() { fail NotFinite {} }
+  (numerator, denominator) = binary64.parts_of(x)
+  in_lowest_terms(x < 0.0, numerator, denominator)
 }
 
 // Reads "7", "-3/4", "1.25" or "1.25e-3", with any number of digits. The time grows faster than the
