@@ -1,6 +1,6 @@
 import random { Rng }
 import ./euclid/plain { nat, plain_gcd }
-import ./fractions { Fraction, NotFinite }
+import ./fractions { Fraction, NotFinite, TooLargeForFloat }
 import ./rounding { power_of }
 
 // The bits of a finite float that isn't negative, often at the edge of a power of two or the range.
@@ -38,4 +38,57 @@ test "a float's fraction agrees with the model, and is in lowest terms" (seed: u
   found = Fraction.from_float(x)
   expect found == plain_value(x)
   expect plain_gcd(found.numerator.magnitude, found.denominator) == nat(1)
+}
+
+test "a float is rounded once, however long the parts are" {
+  (one, long) = (Fraction.from_int(1), power_of(10, 400))
+  expect long.add(one).div(long.mul(Fraction.from_int(3))).to_float() == 1.0 / 3.0
+
+  tie = power_of(2, 53).add(one)
+  expect tie.to_float() == F64(1 << 53)
+  expect tie.add(power_of(10, -400)).to_float() == F64((1 << 53) + 2)
+}
+
+test "zero is positive, and a value that rounds to zero keeps its sign" {
+  expect Fraction.from_int(3).mul(power_of(2, -1076)).to_float().bits() == 1
+  expect Fraction.from_int(0).to_float().bits() == 0
+
+  tiny = power_of(each(2, 10), -1075)
+  expect tiny.to_float().bits() == 0 and tiny.neg().to_float().bits() == 1 << 63
+}
+
+test "a value that would round to infinity is refused" {
+  sign = each(1, -1)
+  edge = power_of(2, 1024).sub(power_of(2, 970)).mul(Fraction.from_int(sign))
+  expect edge.to_float() fails TooLargeForFloat {}
+  expect edge.mul(edge).to_float() fails TooLargeForFloat {}
+  expect edge.sub(Fraction.from_int(sign)).to_float() == F64(sign) * F64.max_value()
+}
+
+test "a finite float comes back from its fraction" (x: F64) {
+  if x.is_finite() { expect Fraction.from_float(x).to_float() == x }
+}
+
+test "a value between two floats goes to the nearer, and a tie to the even one" (seed: u64) {
+  var rng = random.new(seed)
+  low = min(any_bits(edit rng), F64.max_value().bits() - 1)
+  below = Fraction.from_float(F64.from_bits(low))
+  gap = Fraction.from_float(F64.from_bits(low + 1)).sub(below)
+  (half, hair) = (Fraction.new(1, 2), power_of(u64(rng.between(2, 3)), -rng.between(2, 300)))
+  for (part, bits) in [
+    (Fraction.from_int(0), low),
+    (hair, low),
+    (half.sub(hair), low),
+    (half, low + low % 2),
+    (half.add(hair), low + 1),
+    (Fraction.from_int(1).sub(hair), low + 1),
+  ] {
+    x = below.add(gap.mul(part))
+    expect x.to_float().bits() == bits
+    expect x.numerator.is_zero() or x.neg().to_float().bits() == bits + (1 << 63)
+  }
+}
+
+test "a ratio of short numbers gives the float that dividing them does" (n: i32, d: u32) {
+  expect Fraction.new(n, Int(d) + 1).to_float() == F64(n) / F64(Int(d) + 1)
 }

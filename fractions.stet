@@ -95,6 +95,12 @@ NotFinite is Shown {
   fn text(self) -> Text { "infinity and NaN aren't fractions" }
 }
 
+pub data TooLargeForFloat {}
+
+TooLargeForFloat is Shown {
+  fn text(self) -> Text { "the number is too large for a 64-bit float" }
+}
+
 pub fn Fraction.from_int(n: Int) -> Fraction {
   claim result.has_value(n, 1)
 
@@ -280,6 +286,11 @@ pub fn Fraction.to_scientific(self, digits: Int, rounding: Round) -> Text fails 
   exponent = leading_exponent(@numerator.magnitude, @denominator)
   units = rounded_units(@numerator, @denominator, digits - 1 - exponent, rounding)
   notation.scientific(units, digits, exponent)
+}
+
+// Returns the nearest float, or the even one of two. A value that rounds to zero keeps its sign.
+pub fn Fraction.to_float(self) -> F64 fails TooLargeForFloat {
+  @numerator.divide_to_float(@denominator.to_integer()) else fail TooLargeForFloat {}
 }
 
 // Returns the greatest common divisor, by Lehmer's algorithm. If one number is 0, that's the other.
