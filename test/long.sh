@@ -5,7 +5,7 @@ set -eu
 
 folder=$(mktemp -d)
 trap 'rm -rf "$folder"' EXIT
-for name in floats long; do
+for name in floats long decimals; do
   stet build "checks/$name.stet" -o "$folder/$name"
   "$folder/$name"
 done
