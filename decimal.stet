@@ -35,6 +35,8 @@ pub fn is_decimal(text: Str) -> Bool {
 
 // Whether the text is an optional sign and one or more digits.
 pub fn is_integer(text: Str) -> Bool {
+  claim result == (parsed_int(text) is not none)
+
   digits = if text.starts_with("-") or text.starts_with("+") { text[1..] } else { text }
   not digits.is_empty() and has_only_digits(digits)
 }
@@ -159,7 +161,12 @@ inline fn scale_and_add(edit limbs: List<u64>, factor: u64, extra: u64) {
   if carry != 0 { limbs.push(carry) }
 }
 
-pub fn power_of_ten(n: Size) -> Nat { power_of_five(n, n) }
+pub fn power_of_ten(n: Size) -> Nat {
+  claim result.value() == power(10, n)
+
+  proof ten_is_five_times_two(n)
+  power_of_five(n, n)
+}
 
 // Returns 5^n 2^shift.
 fn power_of_five(n: Size, shift: Size) -> Nat {

@@ -7,7 +7,7 @@ pub module
 
 part proofs/fractions
 
-import big { Integer, Nat }
+import big { Integer, Nat, power }
 import ./arithmetic/product { product, product_of_three, two_products }
 import ./arithmetic/threads { both }
 import ./binary64
@@ -271,7 +271,7 @@ pub fn Fraction.closest_big(self, max_denominator: Nat) -> Fraction fails LimitB
 pub fn Fraction.round(self, places: Int, rounding: Round) -> Fraction fails CountOutOfRange {
   check_count(places, -max_places, max_places)
   units = rounded_units(@numerator, @denominator, places, rounding)
-  times_power_of_ten(Fraction { numerator: units, denominator: Nat.from_u64(1) }, -places)
+  times_power_of_ten(whole_number(units), -places)
 }
 
 // Writes the value that `round` gives with exactly that many places, as in "-12.30" or "1200".
@@ -304,15 +304,36 @@ fn check_count(count: Int, least: Int, most: Int) fails CountOutOfRange {
   if not (least <= count <= most) { fail CountOutOfRange { least, most } }
 }
 
+inline fn whole_number(take n: Integer) -> Fraction {
+  claim result.top() == (old n).value() and result.bottom() == 1
+
+  proof divisors.gcd_of_simple(n.magnitude.value())
+  Fraction { numerator: n, denominator: Nat.from_u64(1) }
+}
+
 fn times_power_of_ten(x: Fraction, exponent: Int) -> Fraction {
-  scale = decimal.power_of_ten(exponent.abs()).to_integer()
-  times(x, Fraction { numerator: scale, denominator: Nat.from_u64(1) }, divides: exponent < 0)
+  claim if floats_are_exact() {
+    result.has_value(x.top() * power(10, exponent), x.bottom() * power(10, -exponent))
+  }
+
+  scale = whole_number(decimal.power_of_ten(exponent.abs()).to_integer())
+  times(x, scale, divides: exponent < 0)
 }
 
 // Malformed text is refused as that, whatever its exponent, and neither refusal waits for
 // arithmetic.
 fn parse_scientific(is_negative: Bool, mantissa: Str, exponent_text: Str) -> Fraction
     fails NotAFraction | ExponentOutOfRange {
+  spec written = (decimal_parts(mantissa), parsed_int(exponent_text))
+  claim match written {
+    (some(_), some(e)) => if e.abs() > max_exponent { fails ExponentOutOfRange } else { succeeds }
+    else => fails NotAFraction
+  }
+
+  claim if succeeds and floats_are_exact() and written is (some((n, d)), some(e)) {
+    result.has_value(with_sign(is_negative, n) * power(10, e), d * power(10, -e))
+  }
+
   if not (decimal.is_decimal(mantissa) and decimal.is_integer(exponent_text)) {
     fail NotAFraction {}
   }
@@ -325,13 +346,16 @@ fn parse_scientific(is_negative: Bool, mantissa: Str, exponent_text: Str) -> Fra
 }
 
 inline fn parse_decimal(is_negative: Bool, unsigned: Str) -> Fraction fails NotAFraction {
+  claim succeeds == (decimal_parts(unsigned) is not none)
+  claim if succeeds and floats_are_exact() and decimal_parts(unsigned) is some((n, d)) {
+    result.has_value(with_sign(is_negative, n), d)
+  }
+
   if unsigned.cut('.') is (whole, some(places)) {
     (magnitude, denominator) = decimal.parts_of(whole, places) else fail NotAFraction {}
     Fraction { numerator: signed(is_negative, magnitude), denominator }
   } else {
-    magnitude = parse_digits(unsigned)
-    proof divisors.gcd_of_simple(magnitude.value())
-    Fraction { numerator: signed(is_negative, magnitude), denominator: Nat.from_u64(1) }
+    whole_number(signed(is_negative, parse_digits(unsigned)))
   }
 }
 
@@ -538,7 +562,7 @@ pub spec fn written_parts(text: [u8]) -> (Int, Int)? {
   (mantissa, exponent_text) = cut_at_exponent(unsigned)
   (n, d) = try decimal_parts(mantissa)
   exponent = try parsed_int(exponent_text)
-  (sign * n * big.power(10, exponent), d * big.power(10, -exponent))
+  (sign * n * power(10, exponent), d * power(10, -exponent))
 }
 
 // The exponent that's written at the end of a number, which is 0 if there's none.
@@ -553,7 +577,7 @@ spec fn decimal_parts(unsigned: [u8]) -> (Int, Int)? {
   (whole, after_point) = unsigned.cut('.')
   places = after_point else []
   if not is_number(whole + places) { return none }
-  (value_of_digits(whole + places, 10), big.power(10, places.size))
+  (value_of_digits(whole + places, 10), power(10, places.size))
 }
 
 spec fn is_number(text: [u8]) -> Bool { text.size > 0 and decimal.are_digits(text) }
