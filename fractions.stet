@@ -21,7 +21,7 @@ import ./neighbors
 import ./notation
 import ./order
 import ./ratio { Ratio, with_sign }
-import ./rounding { leading_exponent, rounded_units }
+import ./rounding { leading_exponent, rounded_units, units_in }
 import ./word_ratio { WordRatio, word_ratio }
 
 // From this many words, a common divisor takes long enough to be worth a core of its own.
@@ -269,6 +269,11 @@ pub fn Fraction.closest_big(self, max_denominator: Nat) -> Fraction fails LimitB
 
 // Rounds to hundredths for 2 places, to a whole number for 0, and to hundreds for -2.
 pub fn Fraction.round(self, places: Int, rounding: Round) -> Fraction fails CountOutOfRange {
+  claim fails == (places.abs() > 10_000_000)
+  claim if succeeds and floats_are_exact() {
+    result.has_value(@units(places, rounding) * power(10, -places), power(10, places))
+  }
+
   check_count(places, -max_places, max_places)
   units = rounded_units(@numerator, @denominator, places, rounding)
   times_power_of_ten(whole_number(units), -places)
@@ -547,6 +552,18 @@ pub spec fn Fraction.beats(self, other: Fraction, target: Fraction) -> Bool {
 // How far apart two fractions are, times both of their denominators.
 pub spec fn Fraction.distance_to(self, other: Fraction) -> Int {
   (other.top() * @bottom() - @top() * other.bottom()).abs()
+}
+
+// How many units of 10^-places the fraction rounds to. A `power` is 1 if its exponent is negative.
+pub spec fn Fraction.units(self, places: Int, rounding: Round) -> Int {
+  claim big.is_rounded_quotient(
+    result,
+    @top() * power(10, places),
+    @bottom() * power(10, -places),
+    rounding,
+  )
+
+  units_in(@top(), @bottom(), places, rounding)
 }
 
 // The numerator and denominator that a text spells, as they're written, or none if it's not a

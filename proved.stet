@@ -1,6 +1,6 @@
 // Laws about several calls. They're proved from the claims in fractions.stet, as a caller's would
 // be.
-import big { Nat }
+import big { Nat, power }
 import ./fractions { Fraction, floats_are_exact }
 
 pub fn add_then_sub(x: Fraction, y: Fraction) -> Fraction {
@@ -60,6 +60,30 @@ pub fn closest_below(x: Fraction, ceiling: Fraction, limit: Int) -> Fraction
     prove found.beats(ceiling, x)
     mul_monotonic(above, found.distance_to(x), ceiling.bottom())
     prove above * ceiling.bottom() <= room * found.bottom()
+  }
+
+  found
+}
+
+// Whatever the way, rounding moves a value by less than one unit of its last place. So a value that
+// already fits can't move at all. The floor is never above the value, nor the ceiling below it.
+pub fn round_stays_near(x: Fraction, places: Int, rounding: Round) -> Fraction
+    fails fractions.CountOutOfRange {
+  claim if succeeds and floats_are_exact() {
+    result.distance_to(x) * power(10, places) < x.bottom() * result.bottom() * power(10, -places)
+      and (rounding != :floor or is_at_most(result, x))
+      and (rounding != :ceiling or is_at_most(x, result))
+  }
+
+  found = x.round(places, rounding)
+  proof if floats_are_exact() {
+    spec (up, down) = (power(10, places), power(10, -places))
+    spec error = x.units(places, rounding) * x.bottom() * down - x.top() * up
+    prove (found.top() * x.bottom() - x.top() * found.bottom()) * up == error * found.bottom()
+
+    // That's how far the value moved, and the error is less than one unit.
+    prove found.distance_to(x) * up == error.abs() * found.bottom()
+    mul_monotonic(error.abs() + 1, x.bottom() * down, found.bottom())
   }
 
   found
