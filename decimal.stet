@@ -181,6 +181,16 @@ pub spec fn are_digits(text: [u8]) -> Bool {
   every c in text { '0' <= c <= '9' }
 }
 
+// The numerator and denominator that a whole number or a decimal spells, with no sign or exponent.
+pub spec fn decimal_parts(unsigned: [u8]) -> (Int, Int)? {
+  (whole, after_point) = unsigned.cut('.')
+  places = after_point else []
+  if not is_number(whole + places) { return none }
+  (value_of_digits(whole + places, 10), power(10, places.size))
+}
+
+pub spec fn is_number(text: [u8]) -> Bool { text.size > 0 and are_digits(text) }
+
 // Whether n/d is value / 10^count in lowest terms.
 spec fn is_over_ten(n: Int, d: Int, value: Int, count: Int) -> Bool {
   n * power(10, count) == value * d and are_coprime(n, d)

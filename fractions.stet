@@ -13,7 +13,7 @@ import ./arithmetic/threads { both }
 import ./binary64
 import ./cancel { canceled, is_one, lowest_terms }
 import ./closest { closest_ratio }
-import ./decimal
+import ./decimal { decimal_parts, is_number }
 import ./euclid/divisors
 import ./euclid/lehmer
 import ./floats
@@ -281,6 +281,12 @@ pub fn Fraction.round(self, places: Int, rounding: Round) -> Fraction fails Coun
 
 // Writes the value that `round` gives with exactly that many places, as in "-12.30" or "1200".
 pub fn Fraction.to_fixed(self, places: Int, rounding: Round) -> Text fails CountOutOfRange {
+  claim fails == (places.abs() > 10_000_000)
+  claim if succeeds {
+    written_parts(result) == (@units(places, rounding) * power(10, -places), power(10, places))
+      and written_exponent(result) == 0
+  }
+
   check_count(places, -max_places, max_places)
   notation.fixed(rounded_units(@numerator, @denominator, places, rounding), places)
 }
@@ -589,15 +595,6 @@ spec fn cut_at_exponent(text: [u8]) -> ([u8], [u8]) {
   at = text.find_where(c => c == 'e' or c == 'E') else return (text, "0")
   (text[..at], text[at + 1..])
 }
-
-spec fn decimal_parts(unsigned: [u8]) -> (Int, Int)? {
-  (whole, after_point) = unsigned.cut('.')
-  places = after_point else []
-  if not is_number(whole + places) { return none }
-  (value_of_digits(whole + places, 10), power(10, places.size))
-}
-
-spec fn is_number(text: [u8]) -> Bool { text.size > 0 and decimal.are_digits(text) }
 
 // Two fractions with the same value are `==`.
 pub proof fn Fraction.equals_by_value(self, other: Fraction) {

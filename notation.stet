@@ -1,18 +1,34 @@
 // Writes a number that's already rounded, as fixed or scientific text.
-import big { Integer }
+part proofs/notation
+
+import big { Integer, Nat, power }
+import ./decimal as reading { are_digits }
+import ./fractions { written_exponent, written_parts }
+import ./ratio { with_sign }
 
 // Writes units times 10^-places.
 pub fn fixed(units: Integer, places: Int) -> Text {
-  digits = units.magnitude.decimal()
-  unsigned = if places > 0 {
-    with_point(zeros(places + 1 - digits.size) + digits, places)
-  } else if units.is_zero() {
-    digits
-  } else {
-    digits + zeros(-places)
-  }
+  claim written_parts(result) == (units.value() * power(10, -places), power(10, places))
+  claim written_exponent(result) == 0
 
-  with_minus(units.negative, unsigned)
+  digits = padded(units.magnitude, places)
+  proof mantissa_is_read(units.negative, digits, max(places, 0))
+  mantissa(units.negative, digits, max(places, 0))
+}
+
+// Adds the zeros that reach from the digits to the point, and one before it if there's no other.
+fn padded(units: Nat, places: Int) -> Text {
+  claim are_digits(result) and result.size > max(places, 0)
+  claim value_of_digits(result, 10) == units.value() * power(10, -places)
+
+  digits = units.decimal()
+  if places > 0 {
+    proof zeros_around(units.value(), places + 1 - digits.size)
+    zeros(places + 1 - digits.size) + digits
+  } else {
+    proof zeros_around(units.value(), -places)
+    if units.is_zero() { digits } else { digits + zeros(-places) }
+  }
 }
 
 // Writes units that have `count` digits, of which the first stands for 10^exponent. They may also
@@ -22,19 +38,21 @@ pub fn scientific(units: Integer, count: Size, exponent: Int) -> Text {
 
   digits = if units.is_zero() { zeros(count) } else { units.magnitude.decimal() }
   carry = digits.size - count
-  with_minus(units.negative, with_point(digits[..count], count - 1) + "e{exponent + carry}")
+  mantissa(units.negative, digits[..count], count - 1) + "e{exponent + carry}"
 }
 
 // Puts a point before the last few digits, unless that's none of them.
-fn with_point(digits: Str, places: Size) -> Text {
+fn mantissa(is_negative: Bool, digits: Str, places: Size) -> Text {
+  claim result == laid_out(is_negative, digits, places)
+
   require places < digits.size
 
-  point = digits.size - places
-  if places == 0 { digits } else { digits[..point] + "." + digits[point..] }
+  (sign, point) = (if is_negative { "-" } else { "" }, digits.size - places)
+  if places == 0 { sign + digits } else { "{sign}{digits[..point]}.{digits[point..]}" }
 }
 
-fn with_minus(is_negative: Bool, unsigned: Str) -> Text {
-  if is_negative { "-" + unsigned } else { unsigned }
-}
+fn zeros(count: Int) -> Text {
+  claim result == repeated_byte('0', count)
 
-fn zeros(count: Int) -> Text { "0".repeat(count) }
+  "0".repeat(count)
+}

@@ -89,6 +89,16 @@ pub fn round_stays_near(x: Fraction, places: Int, rounding: Round) -> Fraction
   found
 }
 
+// Fixed text is never refused by `parse`, and reads back as the fraction that `round` gives.
+pub fn fixed_reads_back(x: Fraction, places: Int, rounding: Round) -> (Fraction, Fraction) {
+  claim succeeds == (places.abs() <= 10_000_000)
+  claim if succeeds and floats_are_exact() { result.0 == result.1 }
+
+  (back, rounded) = (Fraction.parse(x.to_fixed(places, rounding)), x.round(places, rounding))
+  proof if floats_are_exact() { back.equals_by_value(rounded) }
+  (back, rounded)
+}
+
 // A caller can cancel by `gcd`: it leaves no remainder, and it misses no common factor.
 pub fn common_factor(a: Nat, b: Nat, other: Int) -> Nat {
   claim if floats_are_exact() and a.value() + b.value() > 0 {
