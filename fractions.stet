@@ -21,7 +21,7 @@ import ./neighbors
 import ./notation
 import ./order
 import ./ratio { Ratio, with_sign }
-import ./rounding { leading_exponent, rounded_units, units_in }
+import ./rounding as decimal_rounding { leading_exponent, rounded_units, units_in }
 import ./word_ratio { WordRatio, word_ratio }
 
 // From this many words, a common divisor takes long enough to be worth a core of its own.
@@ -293,9 +293,24 @@ pub fn Fraction.to_fixed(self, places: Int, rounding: Round) -> Text fails Count
 
 // Rounds to this many significant digits, and writes exactly that many, as in "1.43e-4" or "-2e2".
 pub fn Fraction.to_scientific(self, digits: Int, rounding: Round) -> Text fails CountOutOfRange {
+  claim fails == not (1 <= digits <= 10_000_000)
+  claim every exponent: Int {
+    if succeeds and @has_leading_exponent(exponent) {
+      spells(result, @units(digits - 1 - exponent, rounding), digits - 1 - exponent)
+        and exponent <= written_exponent(result) <= exponent + 1
+    }
+  }
+
   check_count(digits, 1, max_significant_digits)
   exponent = leading_exponent(@numerator.magnitude, @denominator)
   units = rounded_units(@numerator, @denominator, digits - 1 - exponent, rounding)
+  proof decimal_rounding.units_have_digits(@top(), @bottom(), exponent, digits, rounding)
+  prove every other: Int {
+    if @has_leading_exponent(other) { other == exponent }
+  } by {
+    decimal_rounding.leading_exponent_is_unique(other, exponent, @top().abs(), @bottom())
+  }
+
   notation.scientific(units, digits, exponent)
 }
 
@@ -570,6 +585,17 @@ pub spec fn Fraction.units(self, places: Int, rounding: Round) -> Int {
   )
 
   units_in(@top(), @bottom(), places, rounding)
+}
+
+// Whether the first significant digit stands for 10^exponent. Zero's exponent is 0.
+pub spec fn Fraction.has_leading_exponent(self, exponent: Int) -> Bool {
+  decimal_rounding.is_leading_exponent(exponent, @top().abs(), @bottom())
+}
+
+// Whether a text is a number, and its value is units times 10^-places.
+pub spec fn spells(text: [u8], units: Int, places: Int) -> Bool {
+  (n, d) = written_parts(text) else return false
+  d > 0 and n * power(10, places) == units * power(10, -places) * d
 }
 
 // The numerator and denominator that a text spells, as they're written, or none if it's not a

@@ -3,7 +3,7 @@ part proofs/notation
 
 import big { Integer, Nat, power }
 import ./decimal as reading { are_digits }
-import ./fractions { written_exponent, written_parts }
+import ./fractions { spells, written_exponent, written_parts }
 import ./ratio { with_sign }
 
 // Writes units times 10^-places.
@@ -34,10 +34,24 @@ fn padded(units: Nat, places: Int) -> Text {
 // Writes units that have `count` digits, of which the first stands for 10^exponent. They may also
 // be 0, or have been rounded up to 10^count, whose last 0 then goes into the exponent.
 pub fn scientific(units: Integer, count: Size, exponent: Int) -> Text {
+  proved require units.value() == 0
+    or power(10, count - 1) <= units.value().abs() <= power(10, count)
+  claim spells(result, units.value(), count - 1 - exponent)
+  claim written_exponent(result) == exponent + Int(units.value().abs() == power(10, count))
+
   require count > 0
 
   digits = if units.is_zero() { zeros(count) } else { units.magnitude.decimal() }
   carry = digits.size - count
+  proof carry_is_dropped(units.value().abs(), digits, count)
+  proof exponent_is_read(units.negative, digits[..count], count - 1, exponent + carry)
+  proof exponent_takes_carry(
+    units.value(),
+    with_sign(units.negative, value_of_digits(digits[..count], 10)),
+    count,
+    exponent,
+    carry,
+  )
   mantissa(units.negative, digits[..count], count - 1) + "e{exponent + carry}"
 }
 

@@ -99,6 +99,27 @@ pub fn fixed_reads_back(x: Fraction, places: Int, rounding: Round) -> (Fraction,
   (back, rounded)
 }
 
+// Scientific text reads back as the fraction that `round` gives at its last digit's place, unless
+// its exponent is beyond the limit.
+pub fn scientific_reads_back(
+  x: Fraction,
+  digits: Int,
+  exponent: Int,
+  rounding: Round,
+) -> (Fraction, Fraction) {
+  spec is_its_exponent = x.has_leading_exponent(exponent)
+  claim if is_its_exponent and -1_000_000 <= exponent < 1_000_000 and 1 <= digits <= 9_000_000 {
+    succeeds
+  }
+
+  claim if is_its_exponent and succeeds and floats_are_exact() { result.0 == result.1 }
+
+  back = Fraction.parse(x.to_scientific(digits, rounding))
+  rounded = x.round(digits - 1 - exponent, rounding)
+  proof if is_its_exponent and floats_are_exact() { back.equals_by_value(rounded) }
+  (back, rounded)
+}
+
 // A caller can cancel by `gcd`: it leaves no remainder, and it misses no common factor.
 pub fn common_factor(a: Nat, b: Nat, other: Int) -> Nat {
   claim if floats_are_exact() and a.value() + b.value() > 0 {

@@ -21,6 +21,8 @@ pub fn rounded_units(n: Integer, d: Nat, places: Int, rounding: Round) -> Intege
 
 // Returns the power of ten that the first significant digit of n/d stands for, or 0 if n is 0.
 pub fn leading_exponent(n: Nat, d: Nat) -> Int {
+  claim is_leading_exponent(result, n.value(), d.value())
+
   require not d.is_zero()
 
   if n.is_zero() { return 0 }
@@ -40,6 +42,8 @@ pub fn leading_exponent(n: Nat, d: Nat) -> Int {
 }
 
 fn is_below_power_of_ten(n: Nat, d: Nat, exponent: Int) -> Bool {
+  claim result == is_below(n.value(), d.value(), exponent)
+
   (above, below) = scaled(n, d, -exponent)
   above.compare(below) < 0
 }
@@ -58,6 +62,19 @@ fn scaled(n: Nat, d: Nat, exponent: Int) -> (Nat, Nat) {
 
 pub spec fn units_in(n: Int, d: Int, places: Int, rounding: Round) -> Int {
   rounded_quotient(n * power(10, places), d * power(10, -places), rounding)
+}
+
+pub spec fn is_leading_exponent(exponent: Int, n: Int, d: Int) -> Bool {
+  if n == 0 {
+    exponent == 0
+  } else {
+    is_below(n, d, exponent + 1) and not is_below(n, d, exponent)
+  }
+}
+
+// Whether n/d is less than 10^exponent.
+spec fn is_below(n: Int, d: Int, exponent: Int) -> Bool {
+  n * power(10, -exponent) < d * power(10, exponent)
 }
 
 spec fn rounded_quotient(n: Int, d: Int, rounding: Round) -> Int {

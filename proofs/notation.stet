@@ -44,3 +44,61 @@ proof fn mantissa_is_read(is_negative: Bool, digits: [u8], places: Int) {
 
   point_is_read(digits, places)
 }
+
+proof fn exponent_is_read(is_negative: Bool, digits: [u8], places: Int, exponent: Int) {
+  require are_digits(digits), 0 <= places < digits.size
+
+  spec text = laid_out(is_negative, digits, places) + "e" + signed_decimal(exponent)
+  claim written_parts(text)
+    == (
+      with_sign(is_negative, value_of_digits(digits, 10)) * power(10, exponent),
+      power(10, places) * power(10, -exponent),
+    )
+  claim written_exponent(text) == exponent
+
+  point_is_read(digits, places)
+  int_reads_back(exponent, 0)
+  spec unsigned = with_point(digits, places) + "e" + signed_decimal(exponent)
+  prove unsigned.find('/') is none
+  prove unsigned.find_where(c => c == 'e' or c == 'E') == with_point(digits, places).size
+  prove text.find_where(c => c == 'e' or c == 'E') == laid_out(is_negative, digits, places).size
+  prove text[Int(is_negative)..] == unsigned
+}
+
+proof fn digits_are_counted(n: Int, count: Int) {
+  require n > 0, count >= 0
+  decreases count
+  claim (decimal(n).size <= count) == (n < power(10, count))
+
+  if n >= 10 and count > 0 { digits_are_counted(n / 10, count - 1) }
+}
+
+// Only 10^count has one digit too many, and that digit is 0.
+proof fn carry_is_dropped(n: Int, digits: [u8], count: Int) {
+  require count > 0, n == 0 or power(10, count - 1) <= n <= power(10, count)
+  require digits == if n == 0 { repeated_byte('0', count) } else { decimal(n) }
+  claim digits.size == count + Int(n == power(10, count)) and are_digits(digits[..count])
+  claim value_of_digits(digits[..count], 10) * power(10, digits.size - count) == n
+
+  if n == 0 {
+    reading.zeros_add_nothing(digits)
+  } else {
+    decimal_back(n)
+    digits_are_counted(n, count - 1)
+    digits_are_counted(n, count)
+    digits_are_counted(n, count + 1)
+  }
+}
+
+proof fn exponent_takes_carry(units: Int, kept: Int, count: Int, exponent: Int, carry: Int) {
+  require count > 0, carry >= 0, kept * power(10, carry) == units
+
+  spec (places, written) = (count - 1 - exponent, exponent + carry)
+  claim kept * power(10, written) * power(10, places)
+    == units * power(10, -places) * (power(10, count - 1) * power(10, -written))
+
+  big.exponents_add(10, max(written, 0), max(places, 0))
+  big.exponents_add(10, carry, max(-places, 0))
+  big.exponents_add(10, count - 1, max(-written, 0))
+  big.exponents_add(10, carry + max(-places, 0), count - 1 + max(-written, 0))
+}
