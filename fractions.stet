@@ -135,6 +135,11 @@ pub fn Fraction.from_integers(numerator: Integer, denominator: Integer) -> Fract
 
 // Returns the float's exact value, which for 0.1 is a little more than 1/10.
 pub fn Fraction.from_float(x: F64) -> Fraction fails NotFinite {
+  claim succeeds == x.is_finite()
+  claim if succeeds and floats_are_exact() {
+    result.has_value(with_sign(x < 0.0, binary64.smallest_floats_in(x)), power(2, 1074))
+  }
+
   if not x.is_finite() { fail NotFinite {} }
   (numerator, denominator) = binary64.parts_of(x)
   in_lowest_terms(x < 0.0, numerator, denominator)
