@@ -15,6 +15,11 @@ fn main() {
 
   pi = Fraction.parse("3.14159265358979323846")
   Console.print("{pi.closest(max_denominator: 1000)}")  // 355/113
+
+  Console.print(total.to_fixed(3, :half_even))  // 0.417
+  Console.print(Fraction.parse("1.25e-3").to_scientific(2, :ceiling))  // 1.3e-3
+  Console.print("{total.round(1, :floor).to_float()}")  // 0.4
+  Console.print("{Fraction.from_float(0.1)}")  // 3602879701896397/36028797018963968
 }
 ```
 
@@ -24,17 +29,36 @@ demo/main.stet is a longer example. Build it with `stet build demo/main.stet -o 
 |-|-|
 | `Fraction.new(n, d)`, `Fraction.from_int(n)` | Makes a fraction from Ints. |
 | `Fraction.from_integers(n, d)` | Makes one from two `big.Integer`s. |
-| `Fraction.parse(text)`, `"{x}"` | Reads `7`, `-3/4` or `1.25`, and prints `7` or `-3/4`. |
+| `Fraction.parse(text)`, `"{x}"` | Reads `7`, `-3/4`, `1.25` or `1.25e-3`, and prints `7` or `-3/4`. |
 | `x.numerator`, `x.denominator` | A `big.Integer` and a `big.Nat`, in lowest terms. |
 | `add`, `sub`, `mul`, `div`, `neg`, `reciprocal` | Exact arithmetic, which cancels before it multiplies. |
 | `x.compare(y)`, `x == y` | `compare` returns -1, 0 or 1. A Fraction can be a Map's key. |
 | `x.closest(max_denominator)` | The closest fraction whose denominator is at most that Int. |
 | `x.closest_big(max_denominator)` | The same, for a `big.Nat`. |
+| `x.round(places, rounding)` | A fraction, rounded to hundredths for 2 places, a whole number for 0, or hundreds for -2. |
+| `x.to_fixed(places, rounding)` | That value with exactly that many places, as in `0.500`, `-12.30` or `1200`. |
+| `x.to_scientific(digits, rounding)` | Exactly that many significant digits, as in `1.43e-4` or `-2e2`. |
+| `x.to_float()` | The nearest F64, subnormals included. A tie goes to the even one. |
+| `Fraction.from_float(f)` | The F64's exact value, and not that of its printed form. |
 | `fractions.gcd(a, b)` | The greatest common divisor of two `big.Nat`s. |
 
-A call fails with `DivisionByZero`, `NotAFraction` or `LimitBelowOne`. Nothing limits a number's
-size, so limit input from outside yourself. The time depends on the values, so don't use it for
-secrets.
+`rounding` is one of the seven cases of Stet's own `Round`: `:floor`, `:ceiling`, `:down` (toward
+zero), `:up` (away from zero), or to the nearest by `:half_even`, `:half_down` or `:half_up`, where
+a tie goes to the even digit, toward zero or away from zero.
+
+| Failure | When |
+|-|-|
+| `DivisionByZero` | A divisor or a denominator is 0. |
+| `NotAFraction` | Text is malformed, whatever its exponent. The form with a slash takes no exponent. |
+| `ExponentOutOfRange` | A written exponent isn't from -1,000,000 to 1,000,000, even on zero. |
+| `LimitBelowOne` | The limit on a denominator is below 1. |
+| `CountOutOfRange` | Places aren't from -10,000,000 to 10,000,000, or significant digits from 1 to 10,000,000. |
+| `TooLargeForFloat` | The value would round to infinity. |
+| `NotFinite` | The float is infinite or NaN. |
+
+`to_scientific` writes an exponent of any size, so `parse` refuses its text for a value that's large
+or small enough. Nothing else limits a number's size, so limit input from outside yourself. Even
+`1e1000000` takes 415 KB. The time depends on the values, so don't use it for secrets.
 
 ## How it works
 Numbers are arrays of 64-bit words, in the `big` library's types. The long loops turn them into
@@ -47,6 +71,8 @@ digits that are held in floats, and work on eight at a time with fused multiply-
 - euclid/lehmer.stet is the common divisor, and cancel.stet divides by it.
 - arithmetic/ multiplies and divides, and leaves some lengths to the `big` library.
 - closest.stet reads the closest fraction from the cofactors, and order.stet compares.
+- rounding.stet rounds by one exact division, notation.stet writes the digits, and decimal.stet reads
+  them. binary64.stet takes a float apart, and the `big` library finds the nearest one.
 - word_ratio.stet, closest_short.stet and euclid/short.stet do short numbers in registers.
 - ratio.stet, neighbors.stet, euclid/divisors.stet, euclid/cofactors.stet and the proofs/ folders
   hold the mathematics that the proofs use, and aren't compiled.
@@ -68,6 +94,9 @@ half as long as the denominator.
 | 10,000 | 300 ms | 19 ms | 27 ms | 28 ms | 15 ms |
 | 100,000 | | 0.49 s | 0.56 s | 0.56 s | 0.40 s |
 
+With parts of 100,000 digits, rounding to a million places, writing them or reading them back takes
+under half a second. Ten million take up to 6 s, and about 100 MB.
+
 ## What's proved
 The proofs rest on the `big` library's own claims, and are about calls that return. These hold
 outright:
@@ -76,12 +105,19 @@ outright:
   and `reciprocal` give the exact answer.
 - `new`, `from_integers`, `div` and `reciprocal` fail just when they would divide by zero, and
   `closest` and `closest_big` just when the limit is below 1. `parse` fails just when the text isn't
-  a number, or its denominator is 0.
+  a number, its denominator is 0 or its exponent is beyond the limit, each with its own failure.
+- `round`, `to_fixed` and `to_scientific` fail just when the count is out of range, and `from_float`
+  just when the float isn't finite.
+- Fixed and scientific text spell the exact value rounded once, in the chosen way, at the place that
+  was asked for. Fixed text has as many digits after its point as were asked for.
 - Every guess is certain. If its windows are within `window_doubt` of the whole numbers, its steps
   are the plain algorithm's own, whatever the other words are.
 
 These hold **if the float code is exact**, which the next section spells out:
-- `from_integers`, `parse`, `add`, `sub`, `mul` and `div` give the exact value.
+- `from_integers`, `parse`, `add`, `sub`, `mul` and `div` give the exact value. `from_float` gives the
+  value that IEEE 754 defines for the float's bits.
+- `round` gives the exact value rounded once, in the chosen way. Fixed text reads back as that
+  fraction, and so does scientific text, unless `parse` refuses its exponent.
 - Every fraction is in lowest terms, so two with the same value are `==`. `gcd` finds the greatest
   common divisor.
 - `compare` agrees with cross-multiplying.
@@ -131,11 +167,17 @@ error follows Percival (2003), and a wrong product would take an error half as l
   `window_doubt` of its whole number. These are `tested claim`s, so they're checked during other
   tests too. `stet test` calls them partly tested, since it leaves out a claim that takes too many
   steps. floats.tests gives them the steps for numbers of 60 to 300 words.
-- Printing, and that `parse` reads it back.
+- Printing by `"{x}"`, and that `parse` reads it back.
+- The rest of the form of fixed and scientific text, such as the count of digits that scientific
+  text shows, no padding and no minus sign on zero.
+- `to_float`, and so that a float comes back from its fraction. It's the `big` library's
+  `divide_to_float`, whose answers aren't proved. The tests try it at ties and a hair to each side,
+  from the subnormals to the largest float.
 - That every call ends without a panic.
 
-test/long.sh runs two optimized programs. checks/floats.stet tries the four functions on numbers of
-thousands of words, and checks/long.stet checks known identities on up to two million bits.
+test/long.sh runs three optimized programs. checks/floats.stet tries the four functions on numbers
+of thousands of words, checks/long.stet checks known identities on up to two million bits, and
+checks/decimals.stet tries the largest counts and exponents.
 
 The proofs and tests are about answers, and none is about speed. So none would notice if factors
 were canceled only after multiplying. Run bench/load.stet for that.
