@@ -71,8 +71,8 @@ digits that are held in floats, and work on eight at a time with fused multiply-
 - euclid/lehmer.stet is the common divisor, and cancel.stet divides by it.
 - arithmetic/ multiplies and divides, and leaves some lengths to the `big` library.
 - closest.stet reads the closest fraction from the cofactors, and order.stet compares.
-- rounding.stet rounds by one exact division, notation.stet writes the digits, and decimal.stet reads
-  them. binary64.stet takes a float apart, and the `big` library finds the nearest one.
+- rounding.stet rounds by one exact division, notation.stet writes the digits, and decimal.stet
+  reads them. binary64.stet takes a float apart, and the `big` library finds the nearest one.
 - word_ratio.stet, closest_short.stet and euclid/short.stet do short numbers in registers.
 - ratio.stet, neighbors.stet, euclid/divisors.stet, euclid/cofactors.stet and the proofs/ folders
   hold the mathematics that the proofs use, and aren't compiled.
@@ -114,8 +114,8 @@ outright:
   are the plain algorithm's own, whatever the other words are.
 
 These hold **if the float code is exact**, which the next section spells out:
-- `from_integers`, `parse`, `add`, `sub`, `mul` and `div` give the exact value. `from_float` gives the
-  value that IEEE 754 defines for the float's bits.
+- `from_integers`, `parse`, `add`, `sub`, `mul` and `div` give the exact value. `from_float` gives
+  the value that IEEE 754 defines for the float's bits.
 - `round` gives the exact value rounded once, in the chosen way. Fixed text reads back as that
   fraction, and so does scientific text, unless `parse` refuses its exponent.
 - Every fraction is in lowest terms, so two with the same value are `==`. `gcd` finds the greatest

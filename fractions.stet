@@ -338,7 +338,6 @@ fn check_count(count: Int, least: Int, most: Int) fails CountOutOfRange {
 inline fn whole_number(take n: Integer) -> Fraction {
   claim result.top() == (old n).value() and result.bottom() == 1
 
-  proof divisors.gcd_of_simple(n.magnitude.value())
   Fraction { numerator: n, denominator: Nat.from_u64(1) }
 }
 

@@ -22,13 +22,11 @@ fn padded(units: Nat, places: Int) -> Text {
   claim value_of_digits(result, 10) == units.value() * power(10, -places)
 
   digits = units.decimal()
-  if places > 0 {
-    proof zeros_around(units.value(), places + 1 - digits.size)
-    zeros(places + 1 - digits.size) + digits
-  } else {
-    proof zeros_around(units.value(), -places)
-    if units.is_zero() { digits } else { digits + zeros(-places) }
-  }
+  if units.is_zero() and places <= 0 { return digits }
+
+  count = if places > 0 { places + 1 - digits.size } else { -places }
+  proof zeros_around(units.value(), count)
+  if places > 0 { zeros(count) + digits } else { digits + zeros(count) }
 }
 
 // Writes units that have `count` digits, of which the first stands for 10^exponent. They may also

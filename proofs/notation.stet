@@ -16,7 +16,7 @@ proof fn zeros_around(n: Int, count: Int) {
   claim value_of_digits(filler + decimal(n), 10) == n
   claim value_of_digits(decimal(n) + filler, 10) == n * power(10, count)
 
-  decimal_back(n)
+  // The zeros are worth nothing themselves, and only move the digits that come before them.
   reading.zeros_add_nothing(filler)
   reading.digits_join(filler, decimal(n))
   reading.digits_join(decimal(n), filler)
@@ -28,10 +28,6 @@ proof fn point_is_read(digits: [u8], places: Int) {
   spec text = with_point(digits, places)
   claim reading.decimal_parts(text) == (value_of_digits(digits, 10), power(10, places))
   claim text.size > 0 and every c in text { '0' <= c <= '9' or c == '.' }
-
-  spec point = digits.size - places
-  prove digits[..point] + digits[point..] == digits
-  prove text.find('.') == if places == 0 { none } else { some(point) }
 }
 
 proof fn mantissa_is_read(is_negative: Bool, digits: [u8], places: Int) {
@@ -80,9 +76,7 @@ proof fn carry_is_dropped(n: Int, digits: [u8], count: Int) {
   claim digits.size == count + Int(n == power(10, count)) and are_digits(digits[..count])
   claim value_of_digits(digits[..count], 10) * power(10, digits.size - count) == n
 
-  if n == 0 {
-    reading.zeros_add_nothing(digits)
-  } else {
+  if n > 0 {
     decimal_back(n)
     digits_are_counted(n, count - 1)
     digits_are_counted(n, count)

@@ -3,8 +3,6 @@ part of rounding
 proof fn rounding_is_unique(found: Int, n: Int, d: Int, rounding: Round) {
   require d > 0, is_rounded_quotient(found, n, d, rounding)
   claim found == rounded_quotient(n, d, rounding)
-
-  prove -1 <= found - rounded_quotient(n, d, rounding) <= 1
 }
 
 // Comparing n/d with 10^exponent is the same as comparing them both times 10^places.
@@ -30,7 +28,6 @@ pub proof fn leading_exponent_is_unique(a: Int, b: Int, n: Int, d: Int) {
   if low <= high {
     comparison_scales(n, d, low, -low)
     comparison_scales(n, d, high, -low)
-    mul_monotonic(1, power(10, high - low), d * power(10, low))
   }
 }
 
