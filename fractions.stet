@@ -167,10 +167,12 @@ pub fn Fraction.parse(text: Str) -> Fraction
     (numerator, denominator) = (parse_digits(above), parse_digits(below))
     if denominator.is_zero() { fail DivisionByZero {} }
     in_lowest_terms(is_negative, numerator, denominator)
-  } else if unsigned.bytes.find_in(exponent_marks) is some(at) {
-    parse_scientific(is_negative, unsigned[..at], unsigned[at + 1..])
   } else {
-    parse_decimal(is_negative, unsigned)
+    // Looking for an exponent only after this saves a pass over text that has none.
+    parse_decimal(is_negative, unsigned) catch _ {
+      at = unsigned.bytes.find_in(exponent_marks) else fail NotAFraction {}
+      parse_scientific(is_negative, unsigned[..at], unsigned[at + 1..])
+    }
   }
 }
 
