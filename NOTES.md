@@ -13,7 +13,7 @@ None.
 7. A rounded answer is my exact value rounded once, in the way that I chose, however near it lies to
    a tie or a boundary.
 8. Fixed or scientific text reads back as exactly the rounded value, if its exponent is within the
-   limit. A finite float comes back from its fraction as an equal float.
+   limit. A finite float, of 32 or 64 bits, comes back from its fraction as an equal float.
 
 ## Other rules that a user would notice
 - Zero is 0/1, and has no sign.
@@ -35,6 +35,8 @@ None.
   the only one. The first is 0 only for zero, whose exponent is 0. The exponent has no plus sign or
   padding, and may be of any size.
 - With one significant digit, a tie between 9 and 10 counts 10 as the even one, so 9.5 is `1e1`.
-- Zero becomes the float +0, and any other value that rounds to zero keeps its sign. Both of a
-  float's zeros become 0.
+- At either size, zero becomes the float +0, and any other value that rounds to zero keeps its sign.
+  Both of a float's zeros become 0.
+- A value is too large for a 32-bit float if its magnitude is 2^128 - 2^103 or more. That's halfway
+  from the largest float to 2^128, and the tie goes to infinity.
 - Only the native build's speed matters.
