@@ -1,5 +1,5 @@
 import random { Rng }
-import ./fractions { Fraction, NotFinite }
+import ./fractions { Fraction, NotFinite, TooLargeForF32, TooLargeForFloat }
 import ./rounding { power_of }
 
 // The bits of a finite float that isn't negative, often at the edge of a power of two or the range.
@@ -34,4 +34,83 @@ test "a 32-bit float's fraction agrees with the model" (seed: u64) {
   bits = any_bits(edit rng)
   expect Fraction.from_f32(F32.from_bits(bits)) == plain_value(bits)
   expect Fraction.from_f32(F32.from_bits(bits + (1 << 31))) == plain_value(bits).neg()
+}
+
+test "a fraction gives the nearest 32-bit float, however long its parts are" {
+  long = power_of(10, 400)
+  expect Fraction.new(1, 3).to_f32().bits() == 0x3eaa_aaab
+  expect long.add(Fraction.from_int(1)).div(long.mul(Fraction.from_int(3))).to_f32().bits()
+    == 0x3eaa_aaab
+  expect Fraction.new(-5, 2).to_f32() == -2.5
+  expect Fraction.parse("0.1").to_f32().bits() == 0x3dcc_cccd
+}
+
+test "a tie goes to the even 32-bit float" {
+  expect Fraction.from_int(16_777_217).to_f32() == 16_777_216.0
+  expect Fraction.from_int(16_777_219).to_f32() == 16_777_220.0
+  expect Fraction.parse("-16777217.5").to_f32() == -16_777_218.0
+}
+
+test "a 32-bit float is rounded once, even where the 64-bit one is a tie" {
+  hair = power_of(10, -400)
+  (above, below) =
+    (Fraction.from_int(16_777_217).add(hair), Fraction.from_int(16_777_219).sub(hair))
+  expect above.to_float() == 16_777_217.0 and above.to_f32() == 16_777_218.0
+  expect below.to_float() == 16_777_219.0 and below.to_f32() == 16_777_218.0
+  expect power_of(2, -150).add(hair).to_f32().bits() == 1
+}
+
+test "zero is positive at 32 bits, and a value that rounds to zero keeps its sign" {
+  expect Fraction.from_int(3).mul(power_of(2, -151)).to_f32().bits() == 1
+  expect Fraction.parse(each("0", "-0")).to_f32().bits() == 0
+
+  tiny = each(power_of(2, -150), Fraction.parse("1e-50"), Fraction.parse("1e-400"))
+  expect tiny.to_f32().bits() == 0 and tiny.neg().to_f32().bits() == 1 << 31
+}
+
+test "a value that would round to a 32-bit infinity is refused" {
+  expect Fraction.parse("3.4028235e38").to_f32() == F32.max_value()
+  expect Fraction.parse(each("3.5e38", "-1e39", "1e400")).to_f32() fails TooLargeForF32 {}
+  expect "{TooLargeForF32 {}}" == "the number is too large for a 32-bit float"
+}
+
+test "the 32-bit range ends exactly halfway from the largest float to 2^128" {
+  edge = power_of(2, 128).sub(power_of(2, 103))
+  inside = edge.sub(power_of(each(2, 3), each(0, -1, -400)))
+  expect edge.to_f32() fails TooLargeForF32 {}
+  expect edge.neg().to_f32() fails TooLargeForF32 {}
+  expect inside.to_f32() == F32.max_value() and inside.neg().to_f32() == -F32.max_value()
+}
+
+test "a 64-bit float has its own range and message" {
+  expect Fraction.parse("-1e39").to_float() == -1e39
+  expect Fraction.parse("1e400").to_float() fails TooLargeForFloat {}
+  expect "{TooLargeForFloat {}}" == "the number is too large for a 64-bit float"
+}
+
+test "a finite 32-bit float comes back from its fraction" (x: F32) {
+  if x.is_finite() { expect Fraction.from_f32(x).to_f32() == x }
+}
+
+test "a value between 32-bit floats goes to the nearer, and a tie to the even one" (seed: u64) {
+  var rng = random.new(seed)
+  low = min(any_bits(edit rng), F32.max_value().bits() - 1)
+  gap = plain_value(low + 1).sub(plain_value(low))
+  (half, hair) = (Fraction.new(1, 2), power_of(u64(rng.between(2, 3)), -rng.between(2, 300)))
+  for (part, bits) in [
+    (Fraction.from_int(0), low),
+    (hair, low),
+    (half.sub(hair), low),
+    (half, low + low % 2),
+    (half.add(hair), low + 1),
+    (Fraction.from_int(1).sub(hair), low + 1),
+  ] {
+    x = plain_value(low).add(gap.mul(part))
+    expect x.to_f32().bits() == bits
+    expect x.numerator.is_zero() or x.neg().to_f32().bits() == bits + (1 << 31)
+  }
+}
+
+test "a ratio of short numbers gives the 32-bit float that dividing them does" (n: i16, d: u16) {
+  expect Fraction.new(n, Int(d) + 1).to_f32() == F32(n) / F32(Int(d) + 1)
 }

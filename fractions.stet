@@ -10,6 +10,7 @@ part proofs/fractions
 import big { Integer, Nat, power }
 import ./arithmetic/product { product, product_of_three, two_products }
 import ./arithmetic/threads { both }
+import ./binary32
 import ./binary64
 import ./cancel { canceled, is_one, lowest_terms }
 import ./closest { closest_ratio }
@@ -99,6 +100,12 @@ pub data TooLargeForFloat {}
 
 TooLargeForFloat is Shown {
   fn text(self) -> Text { "the number is too large for a 64-bit float" }
+}
+
+pub data TooLargeForF32 {}
+
+TooLargeForF32 is Shown {
+  fn text(self) -> Text { "the number is too large for a 32-bit float" }
 }
 
 pub fn Fraction.from_int(n: Int) -> Fraction {
@@ -327,6 +334,13 @@ pub fn Fraction.to_scientific(self, digits: Int, rounding: Round) -> Text fails 
 // Returns the nearest float, or the even one of two. A value that rounds to zero keeps its sign.
 pub fn Fraction.to_float(self) -> F64 fails TooLargeForFloat {
   @numerator.divide_to_float(@denominator.to_integer()) else fail TooLargeForFloat {}
+}
+
+// The same as `to_float`, for a 32-bit float. It's rounded once, so it can be nearer than the one
+// that narrowing `to_float`'s answer gives.
+pub fn Fraction.to_f32(self) -> F32 fails TooLargeForF32 {
+  binary32.nearest(@numerator.negative, @numerator.magnitude, @denominator)
+    else fail TooLargeForF32 {}
 }
 
 // Returns the greatest common divisor, by Lehmer's algorithm. If one number is 0, that's the other.
