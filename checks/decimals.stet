@@ -13,6 +13,7 @@ fn check_harmonic_sum() {
   check("a long sum has its floor", total.to_fixed(20, :floor) == "12.09014612986342794736")
   check("it has its ceiling", total.to_fixed(20, :ceiling) == "12.09014612986342794737")
   check("it has its float", total.to_float() == 12.090146129863427)
+  check("it has its 32-bit float", total.to_f32() == 12.090146)
 }
 
 fn check_million_places() {
@@ -41,6 +42,20 @@ fn check_long_exponents() {
   check("its float is negative zero", tiny.to_float().bits() == 1 << 63)
 }
 
+fn check_long_f32s() {
+  (large, tie) = (power(10, 1_000_000), Fraction.from_int(16_777_217))
+  hair = large.reciprocal()
+  check("a hair above a tie goes up at 32 bits", tie.add(hair).to_f32() == 16_777_218.0)
+  check("a hair below it goes down", tie.sub(hair).to_f32() == 16_777_216.0)
+  check("a negative hair is negative zero", hair.neg().to_f32().bits() == 1 << 31)
+  check("a long whole number is too large", not fits_f32(large))
+}
+
+fn fits_f32(x: Fraction) -> Bool {
+  _ = x.to_f32() catch _ { return false }
+  true
+}
+
 fn check_largest_counts() {
   (most, eighth) = (10_000_000, Fraction.new(1, 8))
   check("the most places are rounded to", eighth.round(most, :up) == eighth)
@@ -56,5 +71,6 @@ fn main() {
   check_harmonic_sum()
   check_million_places()
   check_long_exponents()
+  check_long_f32s()
   check_largest_counts()
 }
