@@ -1,6 +1,6 @@
-// Finds the 32-bit float that's nearest to a ratio. Narrowing the nearest 64-bit float would round
-// twice, which can go the wrong way for a value that's very near a tie.
-import big { Nat }
+// Takes a 32-bit float apart, and finds the one that's nearest to a ratio.
+import big { Nat, power }
+import ./ratio { with_sign }
 
 const fraction_bits = 23
 const sign_bit = 1 << 31
@@ -10,7 +10,24 @@ const infinity_bits = 255 << fraction_bits
 const min_exponent = -149
 const max_exponent = 128
 
-// Returns the float that's nearest to n/d or its negative, or none if that's infinite.
+// Returns the numerator and denominator of a finite float's magnitude, with nothing canceled.
+pub fn parts_of(x: F32) -> (Nat, Nat) {
+  claim result.1.value() > 0
+  claim result.0.value() * power(2, 149) == size_at(x.bits() % (1 << 31)) * result.1.value()
+
+  stored_exponent = Int(x.bits() >> fraction_bits) % 256
+  fraction = x.bits() % (1 << fraction_bits)
+
+  // Zero and the subnormals have no hidden 1, and have the scale of the smallest normal floats.
+  significand = if stored_exponent == 0 { fraction } else { fraction + (1 << fraction_bits) }
+  exponent = min_exponent + max(stored_exponent - 1, 0)
+  proof big.exponents_add(2, max(exponent, 0), 149)
+  proof big.exponents_add(2, exponent + 149, max(-exponent, 0))
+  (Nat.from_u64(significand).shl(max(exponent, 0)), Nat.from_u64(1).shl(max(-exponent, 0)))
+}
+
+// Returns the float that's nearest to n/d or its negative, or none if that's infinite. Narrowing
+// the nearest 64-bit float would round twice, which can go the wrong way very near a tie.
 pub fn nearest(is_negative: Bool, n: Nat, d: Nat) -> F32? {
   require not d.is_zero()
 
@@ -34,4 +51,15 @@ fn nearest_bits(n: Nat, d: Nat) -> Int {
 
   // The hidden 1 adds to the stored exponent, and so does a carry from rounding up.
   scale * (1 << fraction_bits) + significand
+}
+
+// The claims are written in terms of these definitions, which are never compiled.
+
+// A finite float's value, as a multiple of the smallest positive one.
+pub spec fn signed_size(x: F32) -> Int { with_sign(x < 0.0, size_at(x.bits() % (1 << 31))) }
+
+// The same for the bits of a float that isn't negative. Infinity's stand for 2^128.
+spec fn size_at(bits: Int) -> Int {
+  (exponent, fraction) = (bits / (1 << 23), bits % (1 << 23))
+  if exponent == 0 { fraction } else { ((1 << 23) + fraction) * power(2, exponent - 1) }
 }

@@ -152,8 +152,17 @@ pub fn Fraction.from_float(x: F64) -> Fraction fails NotFinite {
   in_lowest_terms(x < 0.0, numerator, denominator)
 }
 
-// The same as `from_float`, for a 32-bit float. Widening one to 64 bits is always exact.
-pub fn Fraction.from_f32(x: F32) -> Fraction fails NotFinite { Fraction.from_float(F64(x)) }
+// The same as `from_float`, for a 32-bit float.
+pub fn Fraction.from_f32(x: F32) -> Fraction fails NotFinite {
+  claim succeeds == x.is_finite()
+  claim if succeeds and floats_are_exact() {
+    result.has_value(binary32.signed_size(x), power(2, 149))
+  }
+
+  if not x.is_finite() { fail NotFinite {} }
+  (numerator, denominator) = binary32.parts_of(x)
+  in_lowest_terms(x < 0.0, numerator, denominator)
+}
 
 // Reads "7", "-3/4", "1.25" or "1.25e-3", with any number of digits. The time grows faster than the
 // text's size, so limit text that comes from outside.
