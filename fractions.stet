@@ -348,6 +348,11 @@ pub fn Fraction.to_float(self) -> F64 fails TooLargeForFloat {
 // The same as `to_float`, for a 32-bit float. It's rounded once, so it can be nearer than the one
 // that narrowing `to_float`'s answer gives.
 pub fn Fraction.to_f32(self) -> F32 fails TooLargeForF32 {
+  claim fails == (@top().abs() >= ((1 << 128) - (1 << 103)) * @bottom())
+  claim if succeeds {
+    binary32.is_nearest(result, @top(), @bottom()) and (result.bits() >= 1 << 31) == (@top() < 0)
+  }
+
   binary32.nearest(@numerator.negative, @numerator.magnitude, @denominator)
     else fail TooLargeForF32 {}
 }
