@@ -353,6 +353,14 @@ pub fn Fraction.to_f32(self) -> F32 fails TooLargeForF32 {
     binary32.is_nearest(result, @top(), @bottom()) and (result.bits() >= 1 << 31) == (@top() < 0)
   }
 
+  // A value that a float holds exactly is never changed or refused.
+  claim every x: F32 {
+    if x.is_finite() and @has_value(binary32.signed_size(x), power(2, 149)) {
+      succeeds and result == x
+    }
+  }
+
+  proof binary32.exact_values_are_kept(@top(), @bottom())
   binary32.nearest(@numerator.negative, @numerator.magnitude, @denominator)
     else fail TooLargeForF32 {}
 }

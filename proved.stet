@@ -120,6 +120,13 @@ pub fn scientific_reads_back(
   (back, rounded)
 }
 
+// A finite 32-bit float comes back from its fraction as an equal float.
+pub fn f32_comes_back(x: F32) -> F32 {
+  claim if floats_are_exact() and x.is_finite() { succeeds and result == x }
+
+  Fraction.from_f32(x).to_f32()
+}
+
 // A caller can cancel by `gcd`: it leaves no remainder, and it misses no common factor.
 pub fn common_factor(a: Nat, b: Nat, other: Int) -> Nat {
   claim if floats_are_exact() and a.value() + b.value() > 0 {

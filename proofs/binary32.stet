@@ -131,3 +131,27 @@ proof fn sign_is_restored(x: F32, is_negative: Bool, bits: Int, n: Int, d: Int) 
     mul_monotonic(0, size_at(other_bits), d)
   }
 }
+
+// If a float is exactly n/d, then that's in range, and no other float is the nearest.
+pub proof fn exact_values_are_kept(n: Int, d: Int) {
+  require d > 0
+  claim every x: F32 {
+    if x.is_finite() and n * power(2, 149) == signed_size(x) * d {
+      n.abs() < ((1 << 128) - (1 << 103)) * d and every found: F32 {
+        if is_nearest(found, n, d) { found == x }
+      }
+    }
+  } by {
+    spec bits = x.bits() % (1 << 31)
+    sizes_are_in_order(bits, infinity_bits - 1)
+    mul_monotonic(size_at(bits), size_at(infinity_bits - 1), d)
+    prove every found: F32 {
+      if is_nearest(found, n, d) { found == x }
+    } by {
+      spec found_bits = found.bits() % (1 << 31)
+      prove found == x or beats(found, x, n, d)
+      prove found == x or signed_size(found) == signed_size(x)
+      sizes_are_in_order(min(bits, found_bits), max(bits, found_bits))
+    }
+  }
+}
