@@ -20,6 +20,8 @@ fn main() {
   Console.print(Fraction.parse("1.25e-3").to_scientific(2, :ceiling))  // 1.3e-3
   Console.print("{total.round(1, :floor).to_float()}")  // 0.4
   Console.print("{Fraction.from_float(0.1)}")  // 3602879701896397/36028797018963968
+  Console.print("{total.to_f32()}")  // 0.41666666
+  Console.print("{Fraction.from_f32(0.1)}")  // 13421773/134217728
 }
 ```
 
@@ -40,6 +42,7 @@ demo/main.stet is a longer example. Build it with `stet build demo/main.stet -o 
 | `x.to_scientific(digits, rounding)` | Exactly that many significant digits, as in `1.43e-4` or `-2e2`. |
 | `x.to_float()` | The nearest F64, subnormals included. A tie goes to the even one. |
 | `Fraction.from_float(f)` | The F64's exact value, and not that of its printed form. |
+| `x.to_f32()`, `Fraction.from_f32(f)` | The same two for an F32. Narrowing `to_float`'s answer would round twice, and can give a different float. |
 | `fractions.gcd(a, b)` | The greatest common divisor of two `big.Nat`s. |
 
 `rounding` is one of the seven cases of Stet's own `Round`: `:floor`, `:ceiling`, `:down` (toward
@@ -53,7 +56,8 @@ a tie goes to the even digit, toward zero or away from zero.
 | `ExponentOutOfRange` | A written exponent isn't from -1,000,000 to 1,000,000, even on zero. |
 | `LimitBelowOne` | The limit on a denominator is below 1. |
 | `CountOutOfRange` | Places aren't from -10,000,000 to 10,000,000, or significant digits from 1 to 10,000,000. |
-| `TooLargeForFloat` | The value would round to infinity. |
+| `TooLargeForFloat` | The value would round to infinity as an F64. |
+| `TooLargeForF32` | It would as an F32. |
 | `NotFinite` | The float is infinite or NaN. |
 
 `to_scientific` writes an exponent of any size, so `parse` refuses its text for a value that's large
@@ -73,6 +77,7 @@ digits that are held in floats, and work on eight at a time with fused multiply-
 - closest.stet reads the closest fraction from the cofactors, and order.stet compares.
 - rounding.stet rounds by one exact division, notation.stet writes the digits, and decimal.stet
   reads them. binary64.stet takes a float apart, and the `big` library finds the nearest one.
+  binary32.stet does both jobs for an F32.
 - word_ratio.stet, closest_short.stet and euclid/short.stet do short numbers in registers.
 - ratio.stet, neighbors.stet, euclid/divisors.stet, euclid/cofactors.stet and the proofs/ folders
   hold the mathematics that the proofs use, and aren't compiled.
@@ -107,15 +112,18 @@ outright:
   `closest` and `closest_big` just when the limit is below 1. `parse` fails just when the text isn't
   a number, its denominator is 0 or its exponent is beyond the limit, each with its own failure.
 - `round`, `to_fixed` and `to_scientific` fail just when the count is out of range, and `from_float`
-  just when the float isn't finite.
+  and `from_f32` just when the float isn't finite.
+- `to_f32` fails just when the value would round to infinity. Otherwise its float is finite, no
+  other is nearer, and a tie goes to the even one. Its sign is the value's, and zero's is positive.
 - Fixed and scientific text spell the exact value rounded once, in the chosen way, at the place that
   was asked for. Fixed text has as many digits after its point as were asked for.
 - Every guess is certain. If its windows are within `window_doubt` of the whole numbers, its steps
   are the plain algorithm's own, whatever the other words are.
 
 These hold **if the float code is exact**, which the next section spells out:
-- `from_integers`, `parse`, `add`, `sub`, `mul` and `div` give the exact value. `from_float` gives
-  the value that IEEE 754 defines for the float's bits.
+- `from_integers`, `parse`, `add`, `sub`, `mul` and `div` give the exact value. `from_float` and
+  `from_f32` give the value that IEEE 754 defines for the float's bits.
+- A finite 32-bit float comes back from its fraction as an equal float.
 - `round` gives the exact value rounded once, in the chosen way. Fixed text reads back as that
   fraction, and so does scientific text, unless `parse` refuses its exponent.
 - Every fraction is in lowest terms, so two with the same value are `==`. `gcd` finds the greatest
@@ -170,14 +178,14 @@ error follows Percival (2003), and a wrong product would take an error half as l
 - Printing by `"{x}"`, and that `parse` reads it back.
 - The rest of the form of fixed and scientific text, such as the count of digits that scientific
   text shows, no padding and no minus sign on zero.
-- `to_float`, and so that a float comes back from its fraction. It's the `big` library's
+- `to_float`, and so that a 64-bit float comes back from its fraction. It's the `big` library's
   `divide_to_float`, whose answers aren't proved. The tests try it at ties and a hair to each side,
   from the subnormals to the largest float.
 - That every call ends without a panic.
 
 test/long.sh runs three optimized programs. checks/floats.stet tries the four functions on numbers
 of thousands of words, checks/long.stet checks known identities on up to two million bits, and
-checks/decimals.stet tries the largest counts and exponents.
+checks/decimals.stet tries the largest counts and exponents, and floats from long numbers.
 
 The proofs and tests are about answers, and none is about speed. So none would notice if factors
 were canceled only after multiplying. Run bench/load.stet for that.
