@@ -75,7 +75,6 @@ proof fn significand_rounds(significand: Int, scale: Int, n: Int, d: Int) {
     }
   } else {
     size_of_parts(significand - 1, scale)
-    prove size_at(bits - 1) * d == significand * step - step
     next_is_larger(bits)
     mul_monotonic(size_at(bits) + 1, size_at(bits + 1), d)
   }
@@ -94,8 +93,6 @@ proof fn beats_other_bits(bits: Int, other: Int, n: Int, d: Int) {
   } else {
     next_is_larger(bits - 1)
     sizes_are_in_order(other, bits - 1)
-    mul_monotonic(size_at(bits - 1) + 1, size_at(bits), d)
-    mul_monotonic(size_at(other), size_at(bits - 1), d)
   }
 }
 
@@ -126,6 +123,8 @@ proof fn sign_is_restored(x: F32, is_negative: Bool, bits: Int, n: Int, d: Int) 
   } by {
     spec other_bits = other.bits() % (1 << 31)
     if other_bits != bits { beats_other_bits(bits, other_bits, n * power(2, 149), d) }
+
+    // A float with the other sign is no nearer than zero is.
     if bits > 0 { beats_other_bits(bits, 0, n * power(2, 149), d) }
     sizes_are_in_order(0, other_bits)
     mul_monotonic(0, size_at(other_bits), d)
