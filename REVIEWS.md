@@ -1,5 +1,29 @@
 # Reviews
 
+## 2027-01-07: second review, with decimals and both sizes of float
+No bug was found, and there's nothing new for the owner to decide.
+
+### What was tried
+- An importing program against Python's `fractions`, on 1.5 million cases: all seven ways of
+  rounding at ties and a hair from them, carries into a new digit, text read back, both sizes of
+  float, arithmetic on chosen quotients, ties for `closest`, and the ends of an Int. They include
+  every text of up to six characters from `05.eE+-/`, but for those with four-digit exponents.
+  Another 210,000 ran on a development build or on one core.
+- `to_float`, which isn't proved, and `to_f32`, on 153,000 values from 1/2 to 2^-1199 of a step away
+  from a tie, at zero, the subnormals, powers of two and the largest float.
+- Canceling, multiplying and rounding against GMP, on 79,000 cases with factors of up to 1.5 million
+  bits: runs of extreme digits, and lengths on each side of where the method changes.
+- The four trusted functions on 0, 1, equal numbers and the edges of words and digits, since one
+  wrong answer there would empty every claim that assumes them.
+- The largest counts and exponents, for time and memory. Ten million places took at most 4.6 s and
+  79 MB, and putting 16 million bits in lowest terms took 1.2 s.
+- As an importer: README.md's example, equal values from different calls as one key of a Map, and
+  proofs of proved.stet's laws and of five new claims about floats and `round`.
+- The gaps that README.md names. `9.995e1000000` is read, but to three digits it's `1.00e1000001`,
+  which `parse` refuses. The ticket for decimals asked for that.
+
+Not tried: arm64, AVX2, JavaScript and Wasm.
+
 ## 2027-01-07: independent review
 No wrong answer, panic or runaway time was found.
 
