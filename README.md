@@ -103,56 +103,63 @@ With parts of 100,000 digits, rounding to a million places, writing them or read
 under half a second. Ten million take up to 6 s, and about 100 MB.
 
 ## What's proved
-The proofs rest on the `big` library's own claims, and are about calls that return. These hold
-outright:
-- Every denominator is positive.
-- `from_int` and `new` give the value that was asked for, and `new` gives it in lowest terms. `neg`
-  and `reciprocal` give the exact answer.
-- `new`, `from_integers`, `div` and `reciprocal` fail just when they would divide by zero, and
-  `closest` and `closest_big` just when the limit is below 1. `parse` fails just when the text isn't
-  a number, its denominator is 0 or its exponent is beyond the limit, each with its own failure.
-- `round`, `to_fixed` and `to_scientific` fail just when the count is out of range, and `from_float`
-  and `from_f32` just when the float isn't finite.
-- `to_f32` fails just when the value would round to infinity. Otherwise its float is finite, no
-  other is nearer, and a tie goes to the even one. Its sign is the value's, and zero's is positive.
+The proofs rest on the `big` library's own claims, and don't cover a call that panics or never ends.
+
+These need no other assumption:
+- Every denominator is positive. In `closest`, that relies on a check at run time.
+- `from_int`, `new`, `neg` and `reciprocal` give the exact value, and `new`'s is in lowest terms.
 - Fixed and scientific text spell the exact value rounded once, in the chosen way, at the place that
   was asked for. Fixed text has as many digits after its point as were asked for.
-- Every guess is certain. If its windows are within `window_doubt` of the whole numbers, its steps
-  are the plain algorithm's own, whatever the other words are.
+- `to_f32` gives the nearest finite float, and a tie goes to the even one. It keeps the value's
+  sign, and zero gives positive zero. The same rules for `to_float` are only tested.
+- These calls fail when they should, and at no other time:
+  - `new`, `from_integers`, `div` and `reciprocal`, when they would divide by zero.
+  - `parse`, when the text isn't a number, its denominator is 0 or its exponent is beyond the
+    limit, each with its own failure.
+  - `closest` and `closest_big`, when the limit is below 1.
+  - `round`, `to_fixed` and `to_scientific`, when the count is out of range.
+  - `from_float` and `from_f32`, when the float isn't finite.
+  - `to_f32`, when the value would round to infinity.
 
-These hold **if the float code is exact**, which the next section spells out:
-- `from_integers`, `parse`, `add`, `sub`, `mul` and `div` give the exact value. `from_float` and
-  `from_f32` give the value that IEEE 754 defines for the float's bits.
-- A finite 32-bit float comes back from its fraction as an equal float.
-- `round` gives the exact value rounded once, in the chosen way. Fixed text reads back as that
-  fraction, and so does scientific text, unless `parse` refuses its exponent.
-- Every fraction is in lowest terms, so two with the same value are `==`. `gcd` finds the greatest
-  common divisor.
-- `compare` agrees with cross-multiplying.
+These **assume that four inner functions are right**. Those do the fast arithmetic on long numbers,
+and are only tested. The next section lists them.
+- `from_integers`, `parse`, `add`, `sub`, `mul`, `div`, `from_float` and `from_f32` give the exact
+  value.
+- Every fraction is in lowest terms, so two with the same value are `==`.
+- `compare` is never wrong, and `gcd` finds the greatest common divisor.
 - `closest` and `closest_big` keep to the limit, and no fraction within it is closer. A tie goes to
   the smaller denominator, and then toward zero.
-- The half-gcd's steps are the plain algorithm's own, whatever the bits below its cut are.
+- `round` gives the exact value rounded once, in the chosen way.
+- Fixed and scientific text read back as the rounded value, unless `parse` refuses the exponent.
+- A finite 32-bit float comes back from its fraction as an equal float.
 
-Your own claims can use these, by starting with `if fractions.floats_are_exact()`. proved.stet has
-examples, such as that `x.add(y).sub(y)` is `x`. For a claim about what divides a number, cite
-`fractions.gcd_is_greatest`, as its last two do. Your first `stet prove` then proves this package
-again, which takes a minute or two.
+A step that's guessed from leading words is applied only when it's certain to hold for the whole
+numbers. **That rule is partly proved.** Given the right leading bits, a guess is proved to hold
+whatever the other words are. Picking out those bits and applying the guess are only tested, since
+two of the four functions do that. The half-gcd's longer guesses are proved to hold, assuming the
+four.
+
+Your own claims can use the rules about calls. To assume the four functions, start a claim with
+`if fractions.floats_are_exact()`. proved.stet has examples, such as that `x.add(y).sub(y)` is `x`.
+For a claim about what divides a number, cite `fractions.gcd_is_greatest`, as its last two do. Your
+first `stet prove` then proves this package again, which takes a minute or two.
 
 ## Where the proofs stop
-The prover can't follow float arithmetic that relies on a rounding being exact. So floats.stet takes
-four functions on trust, with all that they call, and `floats_are_exact()` says that they're right.
+Four functions hold a long number's digits in floats, for speed, and the prover can't follow that
+arithmetic. So floats.stet takes them on trust, with all that they call. `floats_are_exact()` says
+that these four are right, and says nothing about `to_float`.
 
 | Function | What's assumed | When it's used |
 |-|-|-|
 | `transformed_product` | A product that it returns is exact. | Both factors have 40 words or more. |
 | `long_divide` | Its quotient and remainder are exact. | The divisor and the quotient have about 18 words or more. |
-| `after_passes` | It keeps the common divisor, and the larger number first. | A common divisor, from three words up. |
-| `Run.after_passes` | It only adds steps of Euclid's algorithm, and keeps to its floor. | The half-gcd, and `closest` when one word can't decide. |
+| `after_passes` | It keeps the common divisor, and the larger number first. | A common divisor, from three words (about 39 decimal digits) up. |
+| `Run.after_passes` | It only adds steps of Euclid's algorithm, and stops before the numbers get too short. | The half-gcd, and `closest` at or very near a tie, or with a limit of about 60 bits or more. |
 
-The last two are the passes of euclid/pair.stet, which cut the windows, ask for a guess and apply
-it. The guess is proved, and so is that a window is near enough if the digits are within their
-bounds and its scale is right. That the passes keep to those bounds, and apply each guess exactly,
-is only tested.
+The last two are the passes of euclid/pair.stet. A pass cuts a window, which is a number's leading
+bits, from each number, asks for a guess and applies it. The guess is certain if each window is
+within `window_doubt` of its whole number. It's proved that a window is that near, so long as the
+pass keeps its digits within their bounds and scales them rightly.
 
 The bounds on float digits are constants, and it's proved that they leave room in a float or an Int.
 So a change to `rows_between_carries`, `cofactor_bits` or `max_transform_words` that breaks one is
@@ -162,11 +169,11 @@ error follows Percival (2003), and a wrong product would take an error half as l
 ## What's checked at run time
 - If a coefficient of a transform is over 1/4 from a whole number, the `big` library does the
   product instead. It also takes over from a long product or quotient that comes out as 0, which is
-  how denominators stay positive whatever the floats do.
+  how denominators stay positive even if the four functions are wrong.
 - A factor has to divide each long number that it's canceled from, guessed steps may not leave a
   negative number, and no division inside the package may be by 0. A call panics otherwise, which
   only a bug in this package could cause. In `closest`, that last check is what would stop a
-  denominator of 0 if the floats were wrong.
+  denominator of 0 if the four functions were wrong.
 
 ## What's only tested
 - The four functions above. They're compared with the `big` library and the plain form of Euclid's
