@@ -1,5 +1,30 @@
 # Reviews
 
+## 2027-01-07: third review, of other builds, other hosts and longer numbers
+No bug was found, and there's nothing new for the owner to decide.
+
+### What was tried
+- 342,000 cases against Python's `fractions`, on a plain build, AVX2, `--min` and an importer's
+  release, and 142,000 of them on JavaScript and Wasm. They cover arithmetic, `closest`, rounding,
+  text and both sizes of float. The numbers have repeating digits or quotients, or lie near a power,
+  and the text has hundreds of padding zeros, or a stray NUL, space or digit of another script.
+- Parts of up to ten million digits, where README.md's times for decimals stop at 100,000. Rounding
+  to ten million places and printing agreed with GMP, and no call took over 10 s. Reading ten
+  million digits, such as those of 1/2^10,000,000, took about a second at most.
+- `closest_big` with limits of about two million bits, at a tie and a hair to each side. The answers
+  were known from ten patterns of quotients, and each took under 2 s.
+- Calls from Python, through a caller that exports them: with the processor set to round up, down or
+  toward zero, or to flush subnormals, from eight threads with small stacks, and after a fork. The
+  answers didn't change, and memory stayed level over 220,000 calls.
+- Calls that `tasks.isolated` stops partway, for memory or time. Later calls were still right.
+- A long Fraction in a `const`, which equals the one that's worked out at run time. The compiler
+  refuses `<` and `sorted` on Fractions, so they can't be put in order of numerator by mistake.
+
+Node 22's own WASI crashed on a 22 MB input, before any call to this package. Running it with
+`--no-turbo-fast-api-calls` avoids that.
+
+Not tried: arm64, and a processor without fused multiply-adds.
+
 ## 2027-01-07: second review, with decimals and both sizes of float
 No bug was found, and there's nothing new for the owner to decide.
 
