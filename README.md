@@ -85,7 +85,8 @@ digits that are held in floats, and work on eight at a time with fused multiply-
 From ten words up, a call may use other cores, and `STET_CORES=1` prevents that. The speed on long
 numbers needs an optimized build and a processor with fused multiply-adds. JavaScript, Wasm and a
 development build give the same answers, but many times more slowly. There, from 4 to 1,000 words,
-`gcd` takes 3 to 6 times as long as `big`'s own.
+`gcd` takes 3 to 6 times as long as `big`'s own. The package hasn't been tried on arm64, or on a
+processor without fused multiply-adds.
 
 bench/load.stet times a caller's mix of work, and bench/main.stet times random numbers. These are
 rough figures from a shared x86-64 server with four cores and AVX-512. For `closest`, the limit is
