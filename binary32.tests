@@ -114,3 +114,10 @@ test "a value between 32-bit floats goes to the nearer, and a tie to the even on
 test "a ratio of short numbers gives the 32-bit float that dividing them does" (n: i16, d: u16) {
   expect Fraction.new(n, Int(d) + 1).to_f32() == F32(n) / F32(Int(d) + 1)
 }
+
+test "a tenth is a different fraction at each size, and each converts to the other size" {
+  (narrow, wide) = (Fraction.from_f32(0.1), Fraction.from_float(0.1))
+  expect narrow.to_float() == 0.10000000149011612
+  expect wide.to_f32() == 0.1
+  expect narrow.compare(wide) == 1
+}

@@ -21,6 +21,13 @@ test "a limit below 1 is refused" {
   expect Fraction.from_int(2).closest_big(nat(0)) fails LimitBelowOne {}
 }
 
+// From 2^62, a limit is too long for the method that works in registers.
+test "a Fibonacci ratio is found on each side of the longest short limit" {
+  x = Fraction.parse("573147844013817084101/354224848179261915075")
+  expect "{x.closest(each((1 << 62) - 1, 1 << 62))}" == "4660046610375530309/2880067194370816120"
+  expect "{x.closest(Int.max_value())}" == "12200160415121876738/7540113804746346429"
+}
+
 // Tries the numerators on either side of n/d for each denominator, in the order that wins a tie.
 fn closest_by_search(n: Int, d: Int, limit: Int) -> Fraction {
   var best = (n / d, 1)

@@ -182,3 +182,48 @@ test "the 100th harmonic number" {
   expect "{total}"
     == "14466636279520351160221518043104131447711/2788815009188499086581352357412492142272"
 }
+
+test "a reciprocal keeps its sign on top, and zero has none" {
+  expect Fraction.new(-3, 4).reciprocal() == Fraction.new(-4, 3)
+  expect "{Fraction.new(-1, 7).reciprocal()}" == "-7"
+  expect Fraction.from_int(0).reciprocal() fails DivisionByZero {}
+}
+
+test "one value is one key of a Map, however it was made" {
+  halves = [
+    Fraction.new(-2, -4),
+    Fraction.parse("0.50"),
+    Fraction.parse("5e-1"),
+    Fraction.from_float(0.5),
+    Fraction.from_f32(0.5),
+    Fraction.new(4, 9).round(1, :up),
+  ]
+
+  var counts = Map<Fraction, Int>()
+  for half in halves { counts.increment(half) }
+  expect counts.size == 1 and counts.get(Fraction.new(1, 2)) == 6
+}
+
+// The message that a call is refused with, or none if it succeeds.
+fn refusal_of<E: Shown>(call: fn() -> Fraction fails E) -> Text? {
+  _ = call() catch e { return "{e}" }
+  none
+}
+
+test "a refusal says what was wrong" {
+  expect refusal_of(() => Fraction.from_int(0).reciprocal()) == "can't divide by zero"
+  expect refusal_of(() => Fraction.parse("0/0")) == "can't divide by zero"
+  expect refusal_of(() => Fraction.parse("1/0x")) == "expected a number such as 7, -3/4 or 1.25"
+  expect refusal_of(() => Fraction.from_int(2).closest(0))
+    == "the limit on a denominator must be at least 1"
+  expect refusal_of(() => Fraction.from_float(F64.infinity()))
+    == "infinity and NaN aren't fractions"
+  expect refusal_of(() => Fraction.from_f32(F32.infinity())) == "infinity and NaN aren't fractions"
+}
+
+test "rounding can carry an exponent past the limit, and that text is then refused" {
+  text = Fraction.parse("9.995e1000000").to_scientific(3, :half_even)
+  expect text == "1.00e1000001"
+  expect refusal_of(() => Fraction.parse(text))
+    == "an exponent must be from -1,000,000 to 1,000,000"
+}

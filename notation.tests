@@ -40,6 +40,13 @@ test "a value that rounds to zero has no minus sign" {
   expect Fraction.new(-1, 1000).to_fixed(2, :floor) == "-0.01"
 }
 
+test "rounding can carry into a new digit of fixed text" {
+  x = Fraction.parse("-999.995")
+  expect x.to_fixed(2, :half_even) == "-1000.00"
+  expect x.to_fixed(2, :half_down) == "-999.99"
+  expect x.to_fixed(-3, :half_down) == "-1000"
+}
+
 test "fixed text is well formed, and reads back as the rounded value" (seed: u64, way: Round) {
   var rng = random.new(seed)
   places = [rng.between(-2, 2), rng.between(-30, 120)][rng.below(2)]
