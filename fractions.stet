@@ -5,7 +5,7 @@
 
 pub module
 
-part proofs/fractions
+part failures, vocabulary, proofs/fractions
 
 import big { Integer, Nat, power }
 import ./arithmetic/product { product, product_of_three, two_products }
@@ -52,60 +52,6 @@ Fraction is Shown {
   fn text(self) -> Text {
     if is_one(@denominator) { "{@numerator}" } else { "{@numerator}/{@denominator}" }
   }
-}
-
-pub data DivisionByZero {}
-
-DivisionByZero is Shown {
-  fn text(self) -> Text { "can't divide by zero" }
-}
-
-pub data NotAFraction {}
-
-NotAFraction is Shown {
-  fn text(self) -> Text { "expected a number such as 7, -3/4 or 1.25" }
-}
-
-// The exponent in a text wasn't from -`limit` to `limit`.
-pub data ExponentOutOfRange { limit: Int }
-
-ExponentOutOfRange is Shown {
-  fn text(self) -> Text {
-    "an exponent must be from -{@limit.with_commas()} to {@limit.with_commas()}"
-  }
-}
-
-pub data LimitBelowOne {}
-
-LimitBelowOne is Shown {
-  fn text(self) -> Text { "the limit on a denominator must be at least 1" }
-}
-
-// A count of places or of significant digits wasn't from `least` to `most`.
-pub data CountOutOfRange { least: Int, most: Int }
-
-CountOutOfRange is Shown {
-  fn text(self) -> Text {
-    "the count must be from {@least.with_commas()} to {@most.with_commas()}"
-  }
-}
-
-pub data NotFinite {}
-
-NotFinite is Shown {
-  fn text(self) -> Text { "infinity and NaN aren't fractions" }
-}
-
-pub data TooLargeForFloat {}
-
-TooLargeForFloat is Shown {
-  fn text(self) -> Text { "the number is too large for a 64-bit float" }
-}
-
-pub data TooLargeForF32 {}
-
-TooLargeForF32 is Shown {
-  fn text(self) -> Text { "the number is too large for a 32-bit float" }
 }
 
 pub fn Fraction.from_int(n: Int) -> Fraction {
@@ -588,54 +534,7 @@ fn signed(is_negative: Bool, take magnitude: Nat) -> Integer {
   Integer.from_sign_and_magnitude(is_negative, magnitude)
 }
 
-// The claims above are written in terms of these definitions, which are never compiled.
-
-// Whether the float code for long numbers gives exact answers. That's only tested, so a caller's
-// claim that rests on it begins with `if fractions.floats_are_exact()`.
-pub spec fn floats_are_exact() -> Bool { floats.floats_are_exact() }
-
-pub spec fn Fraction.top(self) -> Int { @numerator.value() }
-pub spec fn Fraction.bottom(self) -> Int { @denominator.value() }
-
-// Whether the fraction equals n/d.
-pub spec fn Fraction.has_value(self, n: Int, d: Int) -> Bool { @top() * d == n * @bottom() }
-
-pub spec fn Fraction.is_in_lowest_terms(self) -> Bool { euclid_gcd(@top().abs(), @bottom()) == 1 }
-
-// Whether this fraction keeps to the limit, and every other that does is further from the target.
-// Or else it's as far, and has a larger denominator, or the same one and is no nearer to zero.
-pub spec fn Fraction.is_closest_to(self, target: Fraction, limit: Int) -> Bool {
-  @bottom() <= limit and every other: Fraction {
-    if other.bottom() <= limit { @beats(other, target) }
-  }
-}
-
-pub spec fn Fraction.beats(self, other: Fraction, target: Fraction) -> Bool {
-  (@distance_to(target) * other.bottom(), @bottom(), @top().abs())
-    <= (other.distance_to(target) * @bottom(), other.bottom(), other.top().abs())
-}
-
-// How far apart two fractions are, times both of their denominators.
-pub spec fn Fraction.distance_to(self, other: Fraction) -> Int {
-  (other.top() * @bottom() - @top() * other.bottom()).abs()
-}
-
-// How many units of 10^-places the fraction rounds to. A `power` is 1 if its exponent is negative.
-pub spec fn Fraction.units(self, places: Int, rounding: Round) -> Int {
-  claim big.is_rounded_quotient(
-    result,
-    @top() * power(10, places),
-    @bottom() * power(10, -places),
-    rounding,
-  )
-
-  units_in(@top(), @bottom(), places, rounding)
-}
-
-// Whether the first significant digit stands for 10^exponent. Zero's exponent is 0.
-pub spec fn Fraction.has_leading_exponent(self, exponent: Int) -> Bool {
-  decimal_rounding.is_leading_exponent(exponent, @top().abs(), @bottom())
-}
+// The claims about text are written in terms of these definitions, which are never compiled.
 
 // Whether a text is a number, and its value is units times 10^-places.
 pub spec fn spells(text: [u8], units: Int, places: Int) -> Bool {
@@ -666,36 +565,3 @@ spec fn cut_at_exponent(text: [u8]) -> ([u8], [u8]) {
   at = text.find_where(c => c == 'e' or c == 'E') else return (text, "0")
   (text[..at], text[at + 1..])
 }
-
-// Two fractions with the same value are `==`.
-pub proof fn Fraction.equals_by_value(self, other: Fraction) {
-  require floats_are_exact(), @has_value(other.top(), other.bottom())
-  claim self == other
-
-  ratio.reduced_form_is_unique(@exact(), other.exact())
-  @numerator.equals_by_value(other.numerator)
-  @denominator.equals_by_value(other.denominator)
-}
-
-pub spec fn sign_of(n: Int) -> Int {
-  if n < 0 { -1 } else if n == 0 { 0 } else { 1 }
-}
-
-pub spec fn euclid_gcd(a: Int, b: Int) -> Int { divisors.euclid_gcd(a, b) }
-
-// What `euclid_gcd` means: it divides both numbers, and any factor that they share divides it.
-pub proof fn gcd_is_greatest(a: Int, b: Int, factor: Int) {
-  require a >= 0, b >= 0, factor > 0
-
-  spec common = euclid_gcd(a, b)
-  claim if a + b > 0 { common > 0 and a % common == 0 and b % common == 0 }
-  claim if a % factor == 0 and b % factor == 0 { common % factor == 0 }
-
-  if b > 0 { divisors.gcd_is_greatest(a, b, factor) }
-}
-
-spec fn ratio_of(top: Integer, bottom: Nat) -> Ratio {
-  Ratio { top: top.value(), bottom: bottom.value() }
-}
-
-spec fn Fraction.exact(self) -> Ratio { ratio_of(@numerator, @denominator) }
