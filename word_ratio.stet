@@ -1,5 +1,5 @@
-// Arithmetic on fractions whose parts are single words. It follows fractions.stet, but stays in
-// registers until the answer is known.
+// Arithmetic on fractions whose parts are single words. It follows sums_and_products.stet, but
+// stays in registers until the answer is known.
 import big { Integer, Nat }
 import u128 { U128, mul_wide }
 import ./arithmetic/words
