@@ -121,3 +121,8 @@ pub spec fn keeps_positive(found: Canceled?, a: Int, b: Int) -> Bool {
   parts = found else return true
   (a == 0 or parts.first.value() > 0) and (b == 0 or parts.second.value() > 0)
 }
+
+pub proof fn Canceled.holds_quotients(self, a: Int, b: Int) {
+  require a >= 0, b > 0, is_canceled(self, a, b)
+  claim @first.value() == a / euclid_gcd(a, b) and @second.value() == b / euclid_gcd(a, b)
+}

@@ -1,7 +1,7 @@
 // Fractions as the claims see them, and why canceling early gives lowest terms. None of this is
 // compiled.
 import big
-import ./euclid/divisors { are_coprime }
+import ./euclid/divisors { are_coprime, euclid_gcd }
 
 pub spec data Ratio { top: Int, bottom: Int }
 
@@ -26,8 +26,32 @@ pub spec fn with_sign(is_negative: Bool, n: Int) -> Int {
   if is_negative { -n } else { n }
 }
 
-// Henrici's method. The denominators are b and d times what they share, and that's `kept` times the
-// factor that's canceled from the total.
+// Whether this is what Henrici's method gives. The factor that the denominators share is canceled
+// first, and then whatever the total still has in common with that factor.
+pub spec fn Ratio.is_henrici_sum_of(self, x: Ratio, y: Ratio) -> Bool {
+  shared = euclid_gcd(x.bottom, y.bottom)
+  (b, d) = (x.bottom / shared, y.bottom / shared)
+  total = x.top * d + y.top * b
+  more = euclid_gcd(total.abs(), shared)
+  @top * more == total and @bottom == b * d * (shared / more)
+}
+
+pub proof fn henrici_is_right(found: Ratio, x: Ratio, y: Ratio) {
+  require x.bottom > 0, y.bottom > 0, found.is_henrici_sum_of(x, y)
+  claim found.is_sum_of(x, y)
+
+  spec shared = euclid_gcd(x.bottom, y.bottom)
+  spec (b, d) = (x.bottom / shared, y.bottom / shared)
+  spec total = x.top * d + y.top * b
+  spec more = euclid_gcd(total.abs(), shared)
+  divisors.quotients_are_rests(x.bottom, y.bottom)
+  divisors.quotients_are_rests(total.abs(), shared)
+  prove found.top.abs() == total.abs() / more
+  sum_is_reduced(found, x, y, b, d, shared / more, more)
+}
+
+// Why that method works. The denominators are b and d times what they share, and that's `kept`
+// times the factor that's canceled from the total.
 pub proof fn sum_is_reduced(
   found: Ratio,
   x: Ratio,

@@ -20,45 +20,32 @@ simd fn sum(x: Fraction, y: Fraction, subtracts: Bool) -> Fraction {
     return Fraction { numerator: short.numerator(), denominator: short.denominator() }
   }
 
-  // This is Henrici's method (Knuth, 4.5.1). The factor that the denominators share is canceled
-  // before anything is multiplied, and only that factor can then have any in common with the total.
-  b = x.denominator
-  shared = canceled(b, d) else {
-    (numerator, denominator) = (cross_sum(x.numerator, d, is_negative, c, b), product(b, d))
-    proof if floats_are_exact() {
-      ratio.sum_is_reduced(
-        ratio_of(numerator, denominator),
-        x.exact(),
-        term,
-        b.value(),
-        d.value(),
-        1,
-        1,
-      )
-    }
+  (numerator, denominator) = henrici_sum(x.numerator, x.denominator, is_negative, c, d)
+  spec found = ratio_of(numerator, denominator)
+  proof if floats_are_exact() { ratio.henrici_is_right(found, x.exact(), term) }
+  Fraction { numerator, denominator }
+}
 
-    return Fraction { numerator, denominator }
-  }
+// Returns the parts of a/b + c/d, or a/b - c/d, by Henrici's method (Knuth, 4.5.1). The factor that
+// the denominators share is canceled before anything is multiplied, and only that factor can then
+// have any in common with the total.
+inline fn henrici_sum(a: Integer, b: Nat, is_negative: Bool, c: Nat, d: Nat) -> (Integer, Nat) {
+  spec x = ratio_of(a, b)
+  spec y = Ratio { top: with_sign(is_negative, c.value()), bottom: d.value() }
+  proved require b.value() > 0, d.value() > 0
+  claim result.1.value() > 0
+  claim if floats_are_exact() { ratio_of(result.0, result.1).is_henrici_sum_of(x, y) }
 
-  spec (rest, other_rest) = (shared.first.value(), shared.second.value())
-  total = cross_sum(x.numerator, shared.second, is_negative, c, shared.first)
+  shared = canceled(b, d) else return (cross_sum(a, d, is_negative, c, b), product(b, d))
+  proof if floats_are_exact() { shared.holds_quotients(b.value(), d.value()) }
+  total = cross_sum(a, shared.second, is_negative, c, shared.first)
   if canceled(total.magnitude, shared.factor) is some(more) {
-    spec (kept, dropped) = (more.second.value(), more.factor.value())
-    numerator = signed(total.negative, more.first)
-    denominator = product_of_three(shared.first, shared.second, more.second)
     proof if floats_are_exact() {
-      ratio.sum_is_reduced(
-        ratio_of(numerator, denominator),
-        x.exact(),
-        term,
-        rest,
-        other_rest,
-        kept,
-        dropped,
-      )
+      more.holds_quotients(total.value().abs(), shared.factor.value())
     }
 
-    return Fraction { numerator, denominator }
+    numerator = signed(total.negative, more.first)
+    return (numerator, product_of_three(shared.first, shared.second, more.second))
   }
 
   denominator = if shared.first.limbs.size < shared.second.limbs.size {
@@ -67,19 +54,7 @@ simd fn sum(x: Fraction, y: Fraction, subtracts: Bool) -> Fraction {
     product(b, shared.second)
   }
 
-  proof if floats_are_exact() {
-    ratio.sum_is_reduced(
-      ratio_of(total, denominator),
-      x.exact(),
-      term,
-      rest,
-      other_rest,
-      shared.factor.value(),
-      1,
-    )
-  }
-
-  Fraction { numerator: total, denominator }
+  (total, denominator)
 }
 
 // Returns a d + c b, or a d - c b.
