@@ -9,6 +9,8 @@ import ./arithmetic/words { trailing_zeros, weight }
 import ./cancel { lowest_terms }
 import ./euclid/divisors { are_coprime }
 import ./floats { floats_are_exact }
+import ./fractions { are_digits }
+import ./powers { power_of_five }
 
 // Up to this many digits are read a word at a time. The `big` library is faster for long text.
 const max_short_digits = 400
@@ -16,15 +18,7 @@ const max_short_digits = 400
 // The most digits that always fit in a word.
 const word_digits = 19
 
-type PowersOfFive { powers: List<Nat> }
-  claim every n, found in @powers { found.value() == power(5, n) }
-
 const powers_of_ten: List<u64> = List.filled_by(word_digits + 1, n => u64(10).pow(n))
-const fives: PowersOfFive = PowersOfFive.new(100)
-
-fn PowersOfFive.new(count: Size) -> PowersOfFive {
-  PowersOfFive { powers: List.filled_by(count, n => Nat.from_u64(5).pow(n)) }
-}
 
 // Whether the text is one or more digits, with at most one point before, among or after them.
 pub fn is_decimal(text: Str) -> Bool {
@@ -161,35 +155,7 @@ inline fn scale_and_add(edit limbs: List<u64>, factor: u64, extra: u64) {
   if carry != 0 { limbs.push(carry) }
 }
 
-pub fn power_of_ten(n: Size) -> Nat {
-  claim result.value() == power(10, n)
-
-  proof ten_is_five_times_two(n)
-  power_of_five(n, n)
-}
-
-// Returns 5^n 2^shift.
-fn power_of_five(n: Size, shift: Size) -> Nat {
-  claim result.value() == power(5, n) * power(2, shift)
-
-  if n < fives.powers.size { fives.powers[n].shl(shift) } else { Nat.from_u64(5).pow(n).shl(shift) }
-}
-
-// The claims above are written in terms of these definitions, which are never compiled.
-
-pub spec fn are_digits(text: [u8]) -> Bool {
-  every c in text { '0' <= c <= '9' }
-}
-
-// The numerator and denominator that a whole number or a decimal spells, with no sign or exponent.
-pub spec fn decimal_parts(unsigned: [u8]) -> (Int, Int)? {
-  (whole, after_point) = unsigned.cut('.')
-  places = after_point else []
-  if not is_number(whole + places) { return none }
-  (value_of_digits(whole + places, 10), power(10, places.size))
-}
-
-pub spec fn is_number(text: [u8]) -> Bool { text.size > 0 and are_digits(text) }
+// The claims above are written in terms of this definition, which is never compiled.
 
 // Whether n/d is value / 10^count in lowest terms.
 spec fn is_over_ten(n: Int, d: Int, value: Int, count: Int) -> Bool {

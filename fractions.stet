@@ -5,14 +5,14 @@
 
 pub module
 
-part failures, sums_and_products, vocabulary, proofs/fractions
+part failures, sums_and_products, text_syntax, vocabulary, proofs/fractions
 
 import big { Integer, Nat, power }
 import ./binary32
 import ./binary64
 import ./cancel { canceled, is_one, lowest_terms }
 import ./closest { closest_ratio }
-import ./decimal { decimal_parts, is_number }
+import ./decimal
 import ./euclid/divisors
 import ./euclid/lehmer
 import ./floats
@@ -383,36 +383,4 @@ fn in_lowest_terms(is_negative: Bool, numerator: Nat, denominator: Nat) -> Fract
 
 fn signed(is_negative: Bool, take magnitude: Nat) -> Integer {
   Integer.from_sign_and_magnitude(is_negative, magnitude)
-}
-
-// The claims about text are written in terms of these definitions, which are never compiled.
-
-// Whether a text is a number, and its value is units times 10^-places.
-pub spec fn spells(text: [u8], units: Int, places: Int) -> Bool {
-  (n, d) = written_parts(text) else return false
-  d > 0 and n * power(10, places) == units * power(10, -places) * d
-}
-
-// The numerator and denominator that a text spells, as they're written, or none if it's not a
-// number.
-pub spec fn written_parts(text: [u8]) -> (Int, Int)? {
-  sign = if text.starts_with("-") { -1 } else { 1 }
-  unsigned = if text.starts_with("-") or text.starts_with("+") { text[1..] } else { text }
-  if unsigned.cut('/') is (above, some(below)) {
-    if not (is_number(above) and is_number(below)) { return none }
-    return (sign * value_of_digits(above, 10), value_of_digits(below, 10))
-  }
-
-  (mantissa, exponent_text) = cut_at_exponent(unsigned)
-  (n, d) = try decimal_parts(mantissa)
-  exponent = try parsed_int(exponent_text)
-  (sign * n * power(10, exponent), d * power(10, -exponent))
-}
-
-// The exponent that's written at the end of a number, which is 0 if there's none.
-pub spec fn written_exponent(text: [u8]) -> Int { parsed_int(cut_at_exponent(text).1) else 0 }
-
-spec fn cut_at_exponent(text: [u8]) -> ([u8], [u8]) {
-  at = text.find_where(c => c == 'e' or c == 'E') else return (text, "0")
-  (text[..at], text[at + 1..])
 }

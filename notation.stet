@@ -2,8 +2,8 @@
 part proofs/notation
 
 import big { Integer, Nat, power }
-import ./decimal as reading { are_digits }
-import ./fractions { spells, written_exponent, written_parts }
+import ./decimal as reading
+import ./fractions { are_digits, decimal_parts, spells, written_exponent, written_parts }
 import ./ratio { with_sign }
 
 // Writes units times 10^-places.

@@ -2,7 +2,7 @@
 part proofs/rounding
 
 import big { Integer, Nat, is_rounded_quotient, power }
-import ./decimal { power_of_ten }
+import ./powers { power_of_ten }
 
 const digits_per_bit = F64(2).log10()
 

@@ -3,6 +3,7 @@ part of fractions
 
 import ./arithmetic/product { product, product_of_three, two_products }
 import ./arithmetic/threads { both }
+import ./powers { power_of_ten }
 import ./word_ratio { WordRatio, word_ratio }
 
 // From this many words, a common divisor takes long enough to be worth a core of its own.
@@ -118,7 +119,7 @@ fn times_power_of_ten(x: Fraction, exponent: Int) -> Fraction {
     result.has_value(x.top() * power(10, exponent), x.bottom() * power(10, -exponent))
   }
 
-  scale = whole_number(decimal.power_of_ten(exponent.abs()).to_integer())
+  scale = whole_number(power_of_ten(exponent.abs()).to_integer())
   times(x, scale, divides: exponent < 0)
 }
 

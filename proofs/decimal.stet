@@ -33,13 +33,6 @@ proof fn zeros_are_dropped(whole: [u8], places: [u8], count: Int, n: Int, d: Int
   big.exponents_add(10, count, places.size - count)
 }
 
-proof fn ten_is_five_times_two(n: Int) {
-  decreases n
-  claim power(10, n) == power(5, n) * power(2, n)
-
-  if n > 0 { ten_is_five_times_two(n - 1) }
-}
-
 // Digits that end in 5 are odd, so only fives can cancel.
 proof fn fives_cancel(value: Int, count: Int, above: Int, below: Int) {
   require value >= 0,
@@ -49,7 +42,7 @@ proof fn fives_cancel(value: Int, count: Int, above: Int, below: Int) {
   claim above * power(10, count) == value * (below * power(2, count))
   claim are_coprime(above, below * power(2, count))
 
-  ten_is_five_times_two(count)
+  powers.ten_is_five_times_two(count)
   divisors.odd_is_coprime(value, count)
   divisors.coprime_to_product(above, below, power(2, count))
 }
@@ -62,7 +55,7 @@ proof fn twos_cancel(value: Int, count: Int, twos: Int, above: Int) {
   spec below = power(5, count) * power(2, count - twos)
   claim above * power(10, count) == value * below and are_coprime(above, below)
 
-  ten_is_five_times_two(count)
+  powers.ten_is_five_times_two(count)
   if twos < count { divisors.odd_is_coprime(above, count - twos) }
   if count > 0 {
     // This is the inverse of the value, modulo 5.

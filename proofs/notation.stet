@@ -26,7 +26,7 @@ proof fn point_is_read(digits: [u8], places: Int) {
   require are_digits(digits), 0 <= places < digits.size
 
   spec text = with_point(digits, places)
-  claim reading.decimal_parts(text) == (value_of_digits(digits, 10), power(10, places))
+  claim decimal_parts(text) == (value_of_digits(digits, 10), power(10, places))
   claim text.size > 0 and every c in text { '0' <= c <= '9' or c == '.' }
 }
 
