@@ -5,15 +5,15 @@
 
 pub module
 
-part failures, sums_and_products, text_syntax, vocabulary, proofs/fractions
+part failures, read_text, sums_and_products, text_syntax, vocabulary
+part proofs/fractions, proofs/read_text
 
-import big { Integer, Nat, power }
+import big { Integer, Nat, limbs_value, power }
 import ./binary32
 import ./binary64
 import ./cancel { canceled, is_one, lowest_terms }
 import ./closest { closest_ratio }
-import ./decimal
-import ./euclid/divisors
+import ./euclid/divisors { are_coprime }
 import ./euclid/lehmer
 import ./floats
 import ./neighbors
@@ -25,11 +25,6 @@ import ./rounding as decimal_rounding { leading_exponent, rounded_units, units_i
 // The most that a caller may round to. Places can be on either side of the point.
 const max_places = 10_000_000
 const max_significant_digits = 10_000_000
-
-// The largest exponent that's read, of either sign. It keeps short text from using up the memory.
-const max_exponent = 1_000_000
-
-const exponent_marks = ascii_set("eE")
 
 // A fraction in lowest terms, with a positive denominator. Each number has just one such form, so
 // `==` compares values, and a Fraction can be the key of a Map.
@@ -119,20 +114,7 @@ pub fn Fraction.parse(text: Str) -> Fraction
     result.has_value(n, d)
   }
 
-  is_negative = text.starts_with("-")
-  unsigned = if is_negative or text.starts_with("+") { text[1..] } else { text }
-
-  if unsigned.cut('/') is (above, some(below)) {
-    (numerator, denominator) = (parse_digits(above), parse_digits(below))
-    if denominator.is_zero() { fail DivisionByZero {} }
-    in_lowest_terms(is_negative, numerator, denominator)
-  } else {
-    // Looking for an exponent only after this saves a pass over text that has none.
-    parse_decimal(is_negative, unsigned) catch _ {
-      at = unsigned.bytes.find_in(exponent_marks) else fail NotAFraction {}
-      parse_scientific(is_negative, unsigned[..at], unsigned[at + 1..])
-    }
-  }
+  read_fraction(text)
 }
 
 pub fn Fraction.neg(self) -> Fraction {
@@ -320,53 +302,6 @@ inline fn whole_number(take n: Integer) -> Fraction {
   claim result.top() == (old n).value() and result.bottom() == 1
 
   Fraction { numerator: n, denominator: Nat.from_u64(1) }
-}
-
-// Malformed text is refused as that, whatever its exponent, and neither refusal waits for
-// arithmetic.
-fn parse_scientific(is_negative: Bool, mantissa: Str, exponent_text: Str) -> Fraction
-    fails NotAFraction | ExponentOutOfRange {
-  spec written = (decimal_parts(mantissa), parsed_int(exponent_text))
-  claim match written {
-    (some(_), some(e)) => if e.abs() > max_exponent { fails ExponentOutOfRange } else { succeeds }
-    else => fails NotAFraction
-  }
-
-  claim if succeeds and floats_are_exact() and written is (some((n, d)), some(e)) {
-    result.has_value(with_sign(is_negative, n) * power(10, e), d * power(10, -e))
-  }
-
-  if not (decimal.is_decimal(mantissa) and decimal.is_integer(exponent_text)) {
-    fail NotAFraction {}
-  }
-
-  if exponent_text.to_int() is some(exponent) and -max_exponent <= exponent <= max_exponent {
-    return times_power_of_ten(parse_decimal(is_negative, mantissa), exponent)
-  }
-
-  fail ExponentOutOfRange { limit: max_exponent }
-}
-
-inline fn parse_decimal(is_negative: Bool, unsigned: Str) -> Fraction fails NotAFraction {
-  claim succeeds == (decimal_parts(unsigned) is not none)
-  claim if succeeds and floats_are_exact() and decimal_parts(unsigned) is some((n, d)) {
-    result.has_value(with_sign(is_negative, n), d)
-  }
-
-  if unsigned.cut('.') is (whole, some(places)) {
-    (magnitude, denominator) = decimal.parts_of(whole, places) else fail NotAFraction {}
-    Fraction { numerator: signed(is_negative, magnitude), denominator }
-  } else {
-    whole_number(signed(is_negative, parse_digits(unsigned)))
-  }
-}
-
-fn parse_digits(digits: Str) -> Nat fails NotAFraction {
-  claim succeeds == is_number(digits)
-  claim if succeeds { result.value() == value_of_digits(digits, 10) }
-
-  if digits.is_empty() { fail NotAFraction {} }
-  decimal.number_of(digits, "") else fail NotAFraction {}
 }
 
 fn in_lowest_terms(is_negative: Bool, numerator: Nat, denominator: Nat) -> Fraction {

@@ -2,7 +2,6 @@
 part proofs/notation
 
 import big { Integer, Nat, power }
-import ./decimal as reading
 import ./fractions { are_digits, decimal_parts, spells, written_exponent, written_parts }
 import ./ratio { with_sign }
 

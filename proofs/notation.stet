@@ -17,9 +17,9 @@ proof fn zeros_around(n: Int, count: Int) {
   claim value_of_digits(decimal(n) + filler, 10) == n * power(10, count)
 
   // The zeros are worth nothing themselves, and only move the digits that come before them.
-  reading.zeros_add_nothing(filler)
-  reading.digits_join(filler, decimal(n))
-  reading.digits_join(decimal(n), filler)
+  fractions.zeros_add_nothing(filler)
+  fractions.digits_join(filler, decimal(n))
+  fractions.digits_join(decimal(n), filler)
 }
 
 proof fn point_is_read(digits: [u8], places: Int) {

@@ -14,18 +14,19 @@ test "a decimal is in lowest terms, however many twos and fives it has" (seed: u
   digits = "0".repeat(rng.below(3) * rng.below(40))
     + n.mul(nat(5).pow(rng.below(2) * rng.below(150))).decimal()
   point = rng.below(digits.size + 1)
-  expect parts_of(digits[..point], digits[point..]) == plain_parts(digits[..point], digits[point..])
+  expect reduced_decimal(digits[..point], digits[point..])
+    == plain_parts(digits[..point], digits[point..])
 }
 
 test "text of each length is read, and refused if any one character isn't a digit" {
   size = each(0, 1, 18, 19, 20, 38, 39, 100, max_short_digits - 1, max_short_digits)
   digits = "9".repeat(size)
-  expect parts_of("9", digits) == plain_parts("9", digits)
-  expect parts_of(digits, "") == plain_parts(digits, "")
+  expect reduced_decimal("9", digits) == plain_parts("9", digits)
+  expect reduced_decimal(digits, "") == plain_parts(digits, "")
   for at in [0, size / 2, min(size, word_digits), size] {
     for other in ["+", "-", " ", "_", "/", ":", "é"] {
       spoiled = digits[..at] + other + digits[at..]
-      expect parts_of("1", spoiled) is none and parts_of(spoiled, "0") is none
+      expect reduced_decimal("1", spoiled) is none and reduced_decimal(spoiled, "0") is none
     }
   }
 }

@@ -1,16 +1,16 @@
-// Reads digits. A decimal's denominator is a power of ten, so it's put in lowest terms without a
-// search for a common divisor.
-part proofs/decimal
+// Reads a fraction from text. A decimal's denominator is a power of ten, so it's put in lowest
+// terms without a search for a common divisor. text_syntax.stet defines what the text means.
+part of fractions
 
-import big { Nat, limbs_value, power }
 import system
 import u128 { U128, mul_wide }
 import ./arithmetic/words { trailing_zeros, weight }
-import ./cancel { lowest_terms }
-import ./euclid/divisors { are_coprime }
-import ./floats { floats_are_exact }
-import ./fractions { are_digits }
 import ./powers { power_of_five }
+
+// The largest exponent that's read, of either sign. It keeps short text from using up the memory.
+const max_exponent = 1_000_000
+
+const exponent_marks = ascii_set("eE")
 
 // Up to this many digits are read a word at a time. The `big` library is faster for long text.
 const max_short_digits = 400
@@ -20,15 +20,79 @@ const word_digits = 19
 
 const powers_of_ten: List<u64> = List.filled_by(word_digits + 1, n => u64(10).pow(n))
 
+// This is all of `Fraction.parse`, which has its claims.
+inline fn read_fraction(text: Str) -> Fraction
+    fails NotAFraction | DivisionByZero | ExponentOutOfRange {
+  is_negative = text.starts_with("-")
+  unsigned = if is_negative or text.starts_with("+") { text[1..] } else { text }
+
+  if unsigned.cut('/') is (above, some(below)) {
+    (numerator, denominator) = (read_digits(above), read_digits(below))
+    if denominator.is_zero() { fail DivisionByZero {} }
+    in_lowest_terms(is_negative, numerator, denominator)
+  } else {
+    // Looking for an exponent only after this saves a pass over text that has none.
+    read_decimal(is_negative, unsigned) catch _ {
+      at = unsigned.bytes.find_in(exponent_marks) else fail NotAFraction {}
+      read_scientific(is_negative, unsigned[..at], unsigned[at + 1..])
+    }
+  }
+}
+
+// Malformed text is refused as that, whatever its exponent, and neither refusal waits for
+// arithmetic.
+fn read_scientific(is_negative: Bool, mantissa: Str, exponent_text: Str) -> Fraction
+    fails NotAFraction | ExponentOutOfRange {
+  spec written = (decimal_parts(mantissa), parsed_int(exponent_text))
+  claim match written {
+    (some(_), some(e)) => if e.abs() > max_exponent { fails ExponentOutOfRange } else { succeeds }
+    else => fails NotAFraction
+  }
+
+  claim if succeeds and floats_are_exact() and written is (some((n, d)), some(e)) {
+    result.has_value(with_sign(is_negative, n) * power(10, e), d * power(10, -e))
+  }
+
+  if not (is_decimal(mantissa) and is_integer(exponent_text)) { fail NotAFraction {} }
+
+  if exponent_text.to_int() is some(exponent) and -max_exponent <= exponent <= max_exponent {
+    return times_power_of_ten(read_decimal(is_negative, mantissa), exponent)
+  }
+
+  fail ExponentOutOfRange { limit: max_exponent }
+}
+
+inline fn read_decimal(is_negative: Bool, unsigned: Str) -> Fraction fails NotAFraction {
+  claim succeeds == (decimal_parts(unsigned) is not none)
+  claim if succeeds and floats_are_exact() and decimal_parts(unsigned) is some((n, d)) {
+    result.has_value(with_sign(is_negative, n), d)
+  }
+
+  if unsigned.cut('.') is (whole, some(places)) {
+    (magnitude, denominator) = reduced_decimal(whole, places) else fail NotAFraction {}
+    Fraction { numerator: signed(is_negative, magnitude), denominator }
+  } else {
+    whole_number(signed(is_negative, read_digits(unsigned)))
+  }
+}
+
+fn read_digits(digits: Str) -> Nat fails NotAFraction {
+  claim succeeds == is_number(digits)
+  claim if succeeds { result.value() == value_of_digits(digits, 10) }
+
+  if digits.is_empty() { fail NotAFraction {} }
+  nat_of_text(digits, "") else fail NotAFraction {}
+}
+
 // Whether the text is one or more digits, with at most one point before, among or after them.
-pub fn is_decimal(text: Str) -> Bool {
+fn is_decimal(text: Str) -> Bool {
   (whole, after_point) = text.cut('.')
   places = after_point else ""
   whole.size + places.size > 0 and has_only_digits(whole) and has_only_digits(places)
 }
 
 // Whether the text is an optional sign and one or more digits.
-pub fn is_integer(text: Str) -> Bool {
+fn is_integer(text: Str) -> Bool {
   claim result == (parsed_int(text) is not none)
 
   digits = if text.starts_with("-") or text.starts_with("+") { text[1..] } else { text }
@@ -39,7 +103,7 @@ fn has_only_digits(text: [u8]) -> Bool { text.all(c => c.is_digit()) }
 
 // Returns the numerator and denominator of whole.places, or none unless they're all digits, and
 // there's at least one.
-pub fn parts_of(whole: Str, all_places: Str) -> (Nat, Nat)? {
+fn reduced_decimal(whole: Str, all_places: Str) -> (Nat, Nat)? {
   spec digits = whole.bytes + all_places.bytes
   claim (result is not none) == (digits.size > 0 and are_digits(whole) and are_digits(all_places))
   claim if result is some((_, d)) { d.value() > 0 }
@@ -56,7 +120,7 @@ pub fn parts_of(whole: Str, all_places: Str) -> (Nat, Nat)? {
   places = all_places[..count]
 
   // With no 0 at its end, a number can be a multiple of 2 or of 5, but not of both.
-  numerator = try number_of(whole, places)
+  numerator = try nat_of_text(whole, places)
   parts = if count > 0 and places[count - 1] == '5' {
     over_ten_by_fives(numerator, count)
   } else {
@@ -98,7 +162,7 @@ inline fn over_ten_by_twos(take n: Nat, count: Size) -> (Nat, Nat) {
 }
 
 // The number that two runs of digits make together, or none if there's anything else in them.
-pub fn number_of(first: Str, second: Str) -> Nat? {
+fn nat_of_text(first: Str, second: Str) -> Nat? {
   claim (result is not none) == (are_digits(first) and are_digits(second))
   claim if result is some(n) { n.value() == value_of_digits(first.bytes + second.bytes, 10) }
 

@@ -1,6 +1,6 @@
-part of decimal
+part of fractions
 
-pub proof fn digits_join(first: [u8], second: [u8]) {
+internal proof fn digits_join(first: [u8], second: [u8]) {
   decreases second.size
   claim value_of_digits(first + second, 10)
     == value_of_digits(first, 10) * power(10, second.size) + value_of_digits(second, 10)
@@ -14,7 +14,7 @@ proof fn chunk_fits(chunk: [u8]) {
   claim if are_digits(chunk) { value_of_digits(chunk, 10) < 1 << 64 }
 }
 
-pub proof fn zeros_add_nothing(zeros: [u8]) {
+internal proof fn zeros_add_nothing(zeros: [u8]) {
   require every c in zeros { c == '0' }
   decreases zeros.size
   claim value_of_digits(zeros, 10) == 0
