@@ -17,10 +17,13 @@ import ./euclid/divisors { are_coprime }
 import ./euclid/lehmer
 import ./floats
 import ./neighbors
-import ./notation
+import ./write_text
 import ./order
 import ./ratio { Ratio, with_sign }
-import ./rounding as decimal_rounding { leading_exponent, rounded_units, units_in }
+import ./rounding {
+  is_leading_exponent, leading_exponent, leading_exponent_is_unique, rounded_units,
+  units_have_digits, units_in,
+}
 
 // The most that a caller may round to. Places can be on either side of the point.
 const max_places = 10_000_000
@@ -236,7 +239,7 @@ pub fn Fraction.to_fixed(self, places: Int, rounding: Round) -> Text fails Count
   }
 
   check_count(places, -max_places, max_places)
-  notation.fixed(rounded_units(@numerator, @denominator, places, rounding), places)
+  write_text.fixed(rounded_units(@numerator, @denominator, places, rounding), places)
 }
 
 // Rounds to this many significant digits, and writes exactly that many, as in "1.43e-4" or "-2e2".
@@ -252,14 +255,14 @@ pub fn Fraction.to_scientific(self, digits: Int, rounding: Round) -> Text fails 
   check_count(digits, 1, max_significant_digits)
   exponent = leading_exponent(@numerator.magnitude, @denominator)
   units = rounded_units(@numerator, @denominator, digits - 1 - exponent, rounding)
-  proof decimal_rounding.units_have_digits(@top(), @bottom(), exponent, digits, rounding)
+  proof units_have_digits(@top(), @bottom(), exponent, digits, rounding)
   prove every other: Int {
     if @has_leading_exponent(other) { other == exponent }
   } by {
-    decimal_rounding.leading_exponent_is_unique(other, exponent, @top().abs(), @bottom())
+    leading_exponent_is_unique(other, exponent, @top().abs(), @bottom())
   }
 
-  notation.scientific(units, digits, exponent)
+  write_text.scientific(units, digits, exponent)
 }
 
 // Returns the nearest float, or the even one of two. A value that rounds to zero keeps its sign.

@@ -46,7 +46,7 @@ pub spec fn Fraction.units(self, places: Int, rounding: Round) -> Int {
 
 // Whether the first significant digit stands for 10^exponent. Zero's exponent is 0.
 pub spec fn Fraction.has_leading_exponent(self, exponent: Int) -> Bool {
-  decimal_rounding.is_leading_exponent(exponent, @top().abs(), @bottom())
+  is_leading_exponent(exponent, @top().abs(), @bottom())
 }
 
 // Two fractions with the same value are `==`.

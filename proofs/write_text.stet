@@ -1,4 +1,4 @@
-part of notation
+part of write_text
 
 spec fn laid_out(is_negative: Bool, digits: [u8], places: Int) -> [u8] {
   if is_negative { "-" + with_point(digits, places) } else { with_point(digits, places) }

@@ -1,5 +1,5 @@
 // Writes a number that's already rounded, as fixed or scientific text.
-part proofs/notation
+part proofs/write_text
 
 import big { Integer, Nat, power }
 import ./fractions { are_digits, decimal_parts, spells, written_exponent, written_parts }
