@@ -1,7 +1,8 @@
-// Takes a 32-bit float apart, and finds the one that's nearest to a ratio.
+// The value of a 32-bit float, and the one that's nearest to a ratio.
 part proofs/binary32
 
 import big { Nat, power }
+import ./float_bits
 import ./ratio { with_sign }
 
 const fraction_bits = 23
@@ -17,15 +18,7 @@ pub fn parts_of(x: F32) -> (Nat, Nat) {
   claim result.1.value() > 0
   claim result.0.value() * power(2, 149) == size_at(x.bits() % (1 << 31)) * result.1.value()
 
-  stored_exponent = Int(x.bits() >> fraction_bits) % 256
-  fraction = x.bits() % (1 << fraction_bits)
-
-  // Zero and the subnormals have no hidden 1, and have the scale of the smallest normal floats.
-  significand = if stored_exponent == 0 { fraction } else { fraction + (1 << fraction_bits) }
-  exponent = min_exponent + max(stored_exponent - 1, 0)
-  proof big.exponents_add(2, max(exponent, 0), 149)
-  proof big.exponents_add(2, exponent + 149, max(-exponent, 0))
-  (Nat.from_u64(significand).shl(max(exponent, 0)), Nat.from_u64(1).shl(max(-exponent, 0)))
+  float_bits.parts_of(x.bits() % sign_bit, fraction_bits, min_exponent)
 }
 
 // Returns the float that's nearest to n/d or its negative, or none if that's infinite. Narrowing
@@ -72,7 +65,8 @@ fn nearest_bits(n: Nat, d: Nat) -> Int {
   scale * (1 << fraction_bits) + significand
 }
 
-// The claims are written in terms of these definitions, which are never compiled.
+// The claims are written in terms of these definitions, which are never compiled. They spell out
+// their own numbers, so that a slip in a constant above can't change them too.
 
 // Whether x is finite, and every other finite float is further from n/d, or as far if x is even.
 pub spec fn is_nearest(x: F32, n: Int, d: Int) -> Bool {
@@ -92,8 +86,4 @@ spec fn distance(x: F32, n: Int, d: Int) -> Int { (signed_size(x) * d - n * powe
 // A finite float's value, as a multiple of the smallest positive one.
 pub spec fn signed_size(x: F32) -> Int { with_sign(x < 0.0, size_at(x.bits() % (1 << 31))) }
 
-// The same for the bits of a float that isn't negative. Infinity's stand for 2^128.
-spec fn size_at(bits: Int) -> Int {
-  (exponent, fraction) = (bits / (1 << 23), bits % (1 << 23))
-  if exponent == 0 { fraction } else { ((1 << 23) + fraction) * power(2, exponent - 1) }
-}
+spec fn size_at(bits: Int) -> Int { float_bits.size_at(bits, 23) }

@@ -82,7 +82,7 @@ pub fn Fraction.from_integers(numerator: Integer, denominator: Integer) -> Fract
 pub fn Fraction.from_float(x: F64) -> Fraction fails NotFinite {
   claim succeeds == x.is_finite()
   claim if succeeds and floats_are_exact() {
-    result.has_value(with_sign(x < 0.0, binary64.smallest_floats_in(x)), power(2, 1074))
+    result.has_value(binary64.signed_size(x), power(2, 1074))
   }
 
   if not x.is_finite() { fail NotFinite {} }
@@ -267,6 +267,9 @@ pub fn Fraction.to_scientific(self, digits: Int, rounding: Round) -> Text fails 
 
 // Returns the nearest float, or the even one of two. A value that rounds to zero keeps its sign.
 pub fn Fraction.to_float(self) -> F64 fails TooLargeForFloat {
+  // The `big` library already rounds a ratio once to an F64. It claims nothing about its answer, so
+  // neither can this, and binary64.tests checks it instead. The library has no such call for an
+  // F32, which is why `to_f32` has code of its own, and a proof.
   @numerator.divide_to_float(@denominator.to_integer()) else fail TooLargeForFloat {}
 }
 
