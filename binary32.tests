@@ -1,15 +1,9 @@
-import random { Rng }
-import ./fractions { Fraction, NotFinite, TooLargeForF32, TooLargeForFloat }
+import random
+import ./float_bits { any_bits, values_around_tie }
+import ./fractions { Fraction, NotFinite, TooLargeForF32 }
 import ./rounding { power_of }
 
-// The bits of a finite float that isn't negative, often at the edge of a power of two or the range.
-fn any_bits(edit rng: Rng) -> u32 {
-  exponent = [0, 1, 254, rng.between(120, 160), rng.below(255)][rng.below(5)]
-  fraction = [0, 1, (1 << 23) - 1, rng.below(1 << 23), rng.below(1 << rng.below(23))][rng.below(5)]
-  u32(exponent * (1 << 23) + fraction)
-}
-
-// The slow model, which reads those bits as IEEE 754 defines them.
+// The slow model, which reads the bits of a float that isn't negative as IEEE 754 defines them.
 fn plain_value(bits: u32) -> Fraction {
   (exponent, fraction) = (Int(bits >> 23), Fraction.new(bits % (1 << 23), 1 << 23))
   if exponent == 0 { return fraction.mul(power_of(2, -126)) }
@@ -31,7 +25,7 @@ test "a 32-bit infinity and NaN are refused" {
 
 test "a 32-bit float's fraction agrees with the model" (seed: u64) {
   var rng = random.new(seed)
-  bits = any_bits(edit rng)
+  bits = u32(any_bits(edit rng, exponent_bits: 8, fraction_bits: 23))
   expect Fraction.from_f32(F32.from_bits(bits)) == plain_value(bits)
   expect Fraction.from_f32(F32.from_bits(bits + (1 << 31))) == plain_value(bits).neg()
 }
@@ -82,30 +76,17 @@ test "the 32-bit range ends exactly halfway from the largest float to 2^128" {
   expect inside.to_f32() == F32.max_value() and inside.neg().to_f32() == -F32.max_value()
 }
 
-test "a 64-bit float has its own range and message" {
-  expect Fraction.parse("-1e39").to_float() == -1e39
-  expect Fraction.parse("1e400").to_float() fails TooLargeForFloat {}
-  expect "{TooLargeForFloat {}}" == "the number is too large for a 64-bit float"
-}
-
 test "a finite 32-bit float comes back from its fraction" (x: F32) {
   if x.is_finite() { expect Fraction.from_f32(x).to_f32() == x }
 }
 
 test "a value between 32-bit floats goes to the nearer, and a tie to the even one" (seed: u64) {
   var rng = random.new(seed)
-  low = min(any_bits(edit rng), F32.max_value().bits() - 1)
-  gap = plain_value(low + 1).sub(plain_value(low))
-  (half, hair) = (Fraction.new(1, 2), power_of(u64(rng.between(2, 3)), -rng.between(2, 300)))
-  for (part, bits) in [
-    (Fraction.from_int(0), low),
-    (hair, low),
-    (half.sub(hair), low),
-    (half, low + low % 2),
-    (half.add(hair), low + 1),
-    (Fraction.from_int(1).sub(hair), low + 1),
-  ] {
-    x = plain_value(low).add(gap.mul(part))
+  low = min(
+    u32(any_bits(edit rng, exponent_bits: 8, fraction_bits: 23)),
+    F32.max_value().bits() - 1,
+  )
+  for (x, bits) in values_around_tie(edit rng, low, plain_value(low), plain_value(low + 1)) {
     expect x.to_f32().bits() == bits
     expect x.numerator.is_zero() or x.neg().to_f32().bits() == bits + (1 << 31)
   }
@@ -113,11 +94,4 @@ test "a value between 32-bit floats goes to the nearer, and a tie to the even on
 
 test "a ratio of short numbers gives the 32-bit float that dividing them does" (n: i16, d: u16) {
   expect Fraction.new(n, Int(d) + 1).to_f32() == F32(n) / F32(Int(d) + 1)
-}
-
-test "a tenth is a different fraction at each size, and each converts to the other size" {
-  (narrow, wide) = (Fraction.from_f32(0.1), Fraction.from_float(0.1))
-  expect narrow.to_float() == 0.10000000149011612
-  expect wide.to_f32() == 0.1
-  expect narrow.compare(wide) == 1
 }

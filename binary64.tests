@@ -1,14 +1,8 @@
-import random { Rng }
+import random
 import ./euclid/plain { nat, plain_gcd }
+import ./float_bits { any_bits, values_around_tie }
 import ./fractions { Fraction, NotFinite, TooLargeForFloat }
 import ./rounding { power_of }
-
-// The bits of a finite float that isn't negative, often at the edge of a power of two or the range.
-fn any_bits(edit rng: Rng) -> u64 {
-  exponent = [0, 1, 2046, rng.between(1020, 1080), rng.below(2047)][rng.below(5)]
-  fraction = [0, 1, (1 << 52) - 1, rng.below(1 << 52), rng.below(1 << rng.below(52))][rng.below(5)]
-  u64(exponent * (1 << 52) + fraction)
-}
 
 // The slow model. It halves or doubles the float, which is exact, until it's a whole number.
 fn plain_value(x: F64) -> Fraction {
@@ -34,7 +28,9 @@ test "infinity and NaN are refused" {
 
 test "a float's fraction agrees with the model, and is in lowest terms" (seed: u64, sign: Bool) {
   var rng = random.new(seed)
-  x = F64.from_bits(any_bits(edit rng) | (u64(Int(sign)) << 63))
+  x = F64.from_bits(
+    any_bits(edit rng, exponent_bits: 11, fraction_bits: 52) | (u64(Int(sign)) << 63)
+  )
   found = Fraction.from_float(x)
   expect found == plain_value(x)
   expect plain_gcd(found.numerator.magnitude, found.denominator) == nat(1)
@@ -65,25 +61,22 @@ test "a value that would round to infinity is refused" {
   expect edge.sub(Fraction.from_int(sign)).to_float() == F64(sign) * F64.max_value()
 }
 
+test "a 64-bit float has its own range and message" {
+  expect Fraction.parse("-1e39").to_float() == -1e39
+  expect Fraction.parse("1e400").to_float() fails TooLargeForFloat {}
+  expect "{TooLargeForFloat {}}" == "the number is too large for a 64-bit float"
+}
+
 test "a finite float comes back from its fraction" (x: F64) {
   if x.is_finite() { expect Fraction.from_float(x).to_float() == x }
 }
 
 test "a value between two floats goes to the nearer, and a tie to the even one" (seed: u64) {
   var rng = random.new(seed)
-  low = min(any_bits(edit rng), F64.max_value().bits() - 1)
+  low = min(any_bits(edit rng, exponent_bits: 11, fraction_bits: 52), F64.max_value().bits() - 1)
   below = Fraction.from_float(F64.from_bits(low))
-  gap = Fraction.from_float(F64.from_bits(low + 1)).sub(below)
-  (half, hair) = (Fraction.new(1, 2), power_of(u64(rng.between(2, 3)), -rng.between(2, 300)))
-  for (part, bits) in [
-    (Fraction.from_int(0), low),
-    (hair, low),
-    (half.sub(hair), low),
-    (half, low + low % 2),
-    (half.add(hair), low + 1),
-    (Fraction.from_int(1).sub(hair), low + 1),
-  ] {
-    x = below.add(gap.mul(part))
+  above = Fraction.from_float(F64.from_bits(low + 1))
+  for (x, bits) in values_around_tie(edit rng, low, below, above) {
     expect x.to_float().bits() == bits
     expect x.numerator.is_zero() or x.neg().to_float().bits() == bits + (1 << 63)
   }
