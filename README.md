@@ -147,7 +147,7 @@ first `stet prove` then proves this package again, which takes a minute or two.
 
 ## Where the proofs stop
 Four functions hold a long number's digits in floats, for speed, and the prover can't follow that
-arithmetic. So floats.stet takes them on trust, with all that they call. `floats_are_exact()` says
+arithmetic. So trusted.stet takes them on trust, with all that they call. `floats_are_exact()` says
 that these four are right, and says nothing about `to_float`.
 
 | Function | What's assumed | When it's used |
@@ -182,7 +182,7 @@ error follows Percival (2003), and a wrong product would take an error half as l
 - That digits keep to their bounds in a long division and in a pass, and that each window is within
   `window_doubt` of its whole number. These are `tested claim`s, so they're checked during other
   tests too. `stet test` calls them partly tested, since it leaves out a claim that takes too many
-  steps. floats.tests gives them the steps for numbers of 60 to 300 words.
+  steps. trusted.tests gives them the steps for numbers of 60 to 300 words.
 - Printing by `"{x}"`, and that `parse` reads it back.
 - The rest of the form of fixed and scientific text, such as the count of digits that scientific
   text shows, no padding and no minus sign on zero.
@@ -191,7 +191,7 @@ error follows Percival (2003), and a wrong product would take an error half as l
   from the subnormals to the largest float.
 - That every call ends without a panic.
 
-test/long.sh runs three optimized programs. checks/floats.stet tries the four functions on numbers
+test/long.sh runs three optimized programs. checks/trusted.stet tries the four functions on numbers
 of thousands of words, checks/long.stet checks known identities on up to two million bits, and
 checks/decimals.stet tries the largest counts and exponents, and floats from long numbers.
 

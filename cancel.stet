@@ -6,7 +6,7 @@ import ./arithmetic/short_division { short_exact_quotient }
 import ./euclid/divisors { are_coprime, are_rests, euclid_gcd }
 import ./euclid/lehmer { gcd }
 import ./euclid/short { as_u128, word_gcd }
-import ./floats { floats_are_exact }
+import ./trusted { floats_are_exact }
 
 // What's left of two numbers, and the factor that was canceled.
 pub data Canceled { first: Nat, second: Nat, factor: Nat }

@@ -5,7 +5,7 @@ import ./arithmetic/product { product }
 import ./arithmetic/quotient { divide }
 import ./closest_short { closest_short }
 import ./euclid/run { Run, is_above }
-import ./floats { floats_are_exact }
+import ./trusted { floats_are_exact }
 import ./neighbors { Convergents, is_closest }
 import ./ratio { Ratio }
 import ./word_ratio { nat_of }

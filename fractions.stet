@@ -15,7 +15,7 @@ import ./cancel { canceled, is_one, lowest_terms }
 import ./closest { closest_ratio }
 import ./euclid/divisors { are_coprime }
 import ./euclid/lehmer
-import ./floats
+import ./trusted
 import ./neighbors
 import ./write_text
 import ./order

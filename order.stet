@@ -5,7 +5,7 @@ import big { Nat, power }
 import u128 { mul_wide }
 import ./arithmetic/product { two_products }
 import ./arithmetic/words { three_words, weight }
-import ./floats { floats_are_exact }
+import ./trusted { floats_are_exact }
 
 // A product of two estimates is rounded down by less than this, in its last place.
 const doubt = 3

@@ -4,7 +4,7 @@ part of fractions
 
 // Whether the float code for long numbers gives exact answers. That's only tested, so a caller's
 // claim that rests on it begins with `if fractions.floats_are_exact()`.
-pub spec fn floats_are_exact() -> Bool { floats.floats_are_exact() }
+pub spec fn floats_are_exact() -> Bool { trusted.floats_are_exact() }
 
 pub spec fn Fraction.top(self) -> Int { @numerator.value() }
 pub spec fn Fraction.bottom(self) -> Int { @denominator.value() }

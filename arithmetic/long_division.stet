@@ -3,7 +3,7 @@
 // Each digit of the quotient is rounded to the nearest, so it and the remainder may be negative.
 // That needs no correction until the end, and carries are only moved on now and then.
 import big { Nat, NatDivision }
-import ../floats { is_division }
+import ../trusted { is_division }
 import ./rows { Row, are_whole, bits_from, is_whole, lanes, low_digit, moved_up, rounder, whole }
 
 // Four digits are three words.

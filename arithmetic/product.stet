@@ -1,6 +1,6 @@
 // Multiplies by the method that's fastest for the numbers' lengths.
 import big { Nat }
-import ../floats { floats_are_exact }
+import ../trusted { floats_are_exact }
 import ./fourier { ComplexRow, max_rows, min_rows, multiply_rows, transform, transform_back }
 import ./rows { Row, are_whole, lanes, moved_up, rounder }
 import ./threads { both }

@@ -1,6 +1,6 @@
 // Divides by the method that's fastest for the numbers' lengths.
 import big { Nat, NatDivision }
-import ../floats { floats_are_exact, is_division }
+import ../trusted { floats_are_exact, is_division }
 import ./long_division { long_divide }
 import ./product { product }
 

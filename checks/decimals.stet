@@ -1,19 +1,11 @@
-// Checks decimals and floats on long numbers, and at the largest counts and exponents allowed.
-import big { Integer }
+// Checks decimals on long numbers, and at the largest counts and exponents allowed.
 import fractions { Fraction }
-import ./numbers { check }
-
-fn power(base: Int, exponent: Size) -> Fraction {
-  Fraction.from_integers(Integer.from_int(base).pow(exponent), Integer.from_int(1))
-}
+import ./numbers { check, harmonic_sum, power }
 
 fn check_harmonic_sum() {
-  var total = Fraction.from_int(0)
-  for n in 1..=100_000 { total = total.add(Fraction.new(1, n)) }
+  total = harmonic_sum(100_000)
   check("a long sum has its floor", total.to_fixed(20, :floor) == "12.09014612986342794736")
   check("it has its ceiling", total.to_fixed(20, :ceiling) == "12.09014612986342794737")
-  check("it has its float", total.to_float() == 12.090146129863427)
-  check("it has its 32-bit float", total.to_f32() == 12.090146)
 }
 
 fn check_million_places() {
@@ -39,21 +31,6 @@ fn check_long_exponents() {
 
   tiny = Fraction.parse("-0.01e-1000000")
   check("an exponent is written beyond the limit", tiny.to_scientific(2, :up) == "-1.0e-1000002")
-  check("its float is negative zero", tiny.to_float().bits() == 1 << 63)
-}
-
-fn check_long_f32s() {
-  (large, tie) = (power(10, 1_000_000), Fraction.from_int(16_777_217))
-  hair = large.reciprocal()
-  check("a hair above a tie goes up at 32 bits", tie.add(hair).to_f32() == 16_777_218.0)
-  check("a hair below it goes down", tie.sub(hair).to_f32() == 16_777_216.0)
-  check("a negative hair is negative zero", hair.neg().to_f32().bits() == 1 << 31)
-  check("a long whole number is too large", not fits_f32(large))
-}
-
-fn fits_f32(x: Fraction) -> Bool {
-  _ = x.to_f32() catch _ { return false }
-  true
 }
 
 fn check_largest_counts() {
@@ -71,6 +48,5 @@ fn main() {
   check_harmonic_sum()
   check_million_places()
   check_long_exponents()
-  check_long_f32s()
   check_largest_counts()
 }

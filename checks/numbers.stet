@@ -1,5 +1,6 @@
 // What the checks in this folder share.
-import big { Nat }
+import big { Integer, Nat }
+import fractions { Fraction }
 import random { Rng }
 
 pub data Wrong { what: Text }
@@ -36,4 +37,15 @@ fn ones(digit_bits: Size, count: Int) -> Nat {
   }
 
   Nat.from_limbs(words)
+}
+
+pub fn power(base: Int, exponent: Size) -> Fraction {
+  Fraction.from_integers(Integer.from_int(base).pow(exponent), Integer.from_int(1))
+}
+
+// 1 + 1/2 + … + 1/count, whose parts are long.
+pub fn harmonic_sum(count: Int) -> Fraction {
+  var total = Fraction.from_int(0)
+  for n in 1..=count { total = total.add(Fraction.new(1, n)) }
+  total
 }

@@ -2,7 +2,7 @@
 import big { Nat }
 import ../arithmetic/quotient { divide }
 import ../arithmetic/words
-import ../floats { floats_are_exact }
+import ../trusted { floats_are_exact }
 import ./divisors { euclid_gcd }
 import ./pair { Pair, may_take_pass }
 import ./run { default_split_bits, take_leading_steps }

@@ -5,7 +5,7 @@ import big { Nat, NatDivision, power }
 import ../arithmetic/product { min_threaded_words, product }
 import ../arithmetic/quotient { divide }
 import ../arithmetic/threads { both }
-import ../floats { floats_are_exact, is_division }
+import ../trusted { floats_are_exact, is_division }
 import ./cofactors { Cofactors, euclid_reaches, no_steps, one_step }
 import ./pair { Pair, may_take_pass }
 

@@ -5,7 +5,7 @@ set -eu
 
 folder=$(mktemp -d)
 trap 'rm -rf "$folder"' EXIT
-for name in floats long decimals; do
+for name in trusted long decimals to_floats; do
   stet build "checks/$name.stet" -o "$folder/$name"
   "$folder/$name"
 done

@@ -1,4 +1,4 @@
-// Where the proofs stop.
+// The four functions that the proofs take on trust.
 //
 // The prover can't follow float arithmetic that relies on a rounding being exact. So the functions
 // that are named here are only tested, and a claim that depends on them says

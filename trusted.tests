@@ -1,6 +1,6 @@
 // Other tests leave out a claim that takes too many steps, which long numbers do. These give each
-// of floats.stet's claims the steps to be checked in full, at the lengths where it's first used.
-// checks/floats.stet goes on from there.
+// of trusted.stet's claims the steps to be checked in full, at the lengths where it's first used.
+// checks/trusted.stet goes on from there.
 import random
 import ./euclid/plain { any_nat, extreme_nat, nat, plain_gcd }
 

@@ -1,4 +1,4 @@
-// Checks what floats.stet takes on trust, with the real vector code and up to the longest numbers
+// Checks what trusted.stet takes on trust, with the real vector code and up to the longest numbers
 // that each function is given. The answers come from the `big` library.
 import big { Nat }
 import random { Rng }
