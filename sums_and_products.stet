@@ -7,7 +7,7 @@ import ./powers { power_of_ten }
 import ./word_ratio { WordRatio, word_ratio }
 
 // From this many words, a common divisor takes long enough to be worth a core of its own.
-const min_threaded_words = 10
+const min_threaded_gcd_words = 10
 
 simd fn sum(x: Fraction, y: Fraction, subtracts: Bool) -> Fraction {
   spec term = Ratio { top: with_sign(subtracts, y.top()), bottom: y.bottom() }
@@ -98,7 +98,8 @@ simd fn times(x: Fraction, y: Fraction, divides: Bool) -> Fraction {
   }
 
   words = min(min(a.limbs.size, d.limbs.size), min(c.limbs.size, b.limbs.size))
-  (down, up) = both(words >= min_threaded_words, () => lowest_terms(a, d), () => lowest_terms(c, b))
+  (down, up) =
+    both(words >= min_threaded_gcd_words, () => lowest_terms(a, d), () => lowest_terms(c, b))
   (magnitude, denominator) = two_products(down.0, up.0, down.1, up.1)
   numerator = signed(x.numerator.negative != y.numerator.negative, magnitude)
   proof if floats_are_exact() {

@@ -61,17 +61,17 @@ pub simd fn long_divide(dividend: Nat, divisor: Nat) -> NatDivision {
     if i % rows_between_carries == rows_between_carries - 1 { move_carries(edit remainder) }
   }
 
-  rest = number_of(remainder, shift) else {
+  rest = nat_of_rows(remainder, shift) else {
     digits[0][0] -= 1.0
     for i, edit row in remainder {
       for k in 0..lanes { row[k] += subtrahend[i][k] }
     }
 
-    number_of(remainder, shift) else panic("a remainder is within a divisor of 0")
+    nat_of_rows(remainder, shift) else panic("a remainder is within a divisor of 0")
   }
 
   NatDivision {
-    quotient: number_of(digits, 0) else panic("a quotient isn't negative"),
+    quotient: nat_of_rows(digits, 0) else panic("a quotient isn't negative"),
     remainder: rest,
   }
 }
@@ -167,7 +167,7 @@ simd fn rows_of(n: Nat, shift: Size, size: Size) -> List<Row> {
 }
 
 // The value of some digits, over 2^shift. Returns none if it's negative.
-fn number_of(rows: [Row], shift: Size) -> Nat? {
+fn nat_of_rows(rows: [Row], shift: Size) -> Nat? {
   var words = List.filled(6 * rows.size + 1, u64(0)), carry = 0
   for i, row in rows {
     edit packed = words[6 * i..][..6]

@@ -35,7 +35,7 @@ claim max_coefficient * ((1 << digit_bits) + 1) < 1 << 62
 const max_pieced_words = 8000
 
 // From this many words in each factor, a product is worth a core of its own.
-pub const min_threaded_words = 64
+pub const min_threaded_product_words = 64
 
 pub fn product(a: Nat, b: Nat) -> Nat {
   claim if floats_are_exact() { result.value() == a.value() * b.value() }
@@ -51,7 +51,7 @@ pub fn two_products(a: Nat, b: Nat, c: Nat, d: Nat) -> (Nat, Nat) {
   claim if c.value() > 0 and d.value() > 0 { result.1.value() > 0 }
 
   words = min(min(a.limbs.size, b.limbs.size), min(c.limbs.size, d.limbs.size))
-  both(words >= min_threaded_words, () => product(a, b), () => product(c, d))
+  both(words >= min_threaded_product_words, () => product(a, b), () => product(c, d))
 }
 
 // Leaves the longer of a and b until last.
@@ -99,7 +99,7 @@ pub fn transformed_product(a: Nat, b: Nat) -> Nat? {
   var xs = transformed(a, size)
   multiply_rows(edit xs, transformed(b, size))
   transform_back(edit xs)
-  number_of(xs, a.limbs.size + b.limbs.size)
+  nat_of_coefficients(xs, a.limbs.size + b.limbs.size)
 }
 
 simd fn transformed(n: Nat, size: Size) -> List<ComplexRow> {
@@ -136,7 +136,7 @@ inline fn digits_at(words: [u64], at: Size, edit carries: Row) -> Row {
 }
 
 // Rounds the coefficients, and follows their carries.
-simd fn number_of(rows: [ComplexRow], word_count: Size) -> Nat? {
+simd fn nat_of_coefficients(rows: [ComplexRow], word_count: Size) -> Nat? {
   scale = 1.0 / F64(rows.size)
   count = min(word_count.ceil_div(2), 2 * rows.size)
   var errors = [0.0; lanes]

@@ -26,7 +26,7 @@ test "a coefficient that's off by between 1/4 and 3/4 is never rounded" {
   (at, k, error) = (each(0..min_rows), each(0, lanes - 1), each(-0.74, -0.26, 0.26, 0.5, 0.74))
   coefficient = (5.0 + error) * F64(min_rows)
   if each(false, true) { rows[at].re[k] = coefficient } else { rows[at].im[k] = coefficient }
-  expect number_of(rows, 4 * min_rows) is none
+  expect nat_of_coefficients(rows, 4 * min_rows) is none
 }
 
 test "a pair of the largest coefficients doesn't wrap" {

@@ -10,7 +10,7 @@ import ./words {
 }
 
 // Two vectors' worth, so that one is multiplied while the other waits.
-const lanes = 16
+const fold_lanes = 16
 
 // With fewer words, setting up the lanes costs more than it saves.
 const min_lane_words = 64
@@ -29,7 +29,7 @@ pub fn short_remainder(words: [u64], word: u64) -> u64 {
 
 // Returns a row of words that have the same remainder. Each is folded by halves, in a lane of its
 // own.
-simd fn folded_to_row(words: [u64], divisor: u32) -> [u64; lanes] {
+simd fn folded_to_row(words: [u64], divisor: u32) -> [u64; fold_lanes] {
   claim limbs_value(result) % divisor == limbs_value(words) % divisor
 
   require 1 < divisor < 1 << 30
@@ -45,30 +45,34 @@ simd fn folded_to_row(words: [u64], divisor: u32) -> [u64; lanes] {
   }
 
   high_weight = u32(u64(low_weight) * half_weight % divisor)
-  proof weights_multiply(low_weight, half_weight, weight(lanes), 1 << 32, divisor)
+  proof weights_multiply(low_weight, half_weight, weight(fold_lanes), 1 << 32, divisor)
 
-  weights = [[u64(half_weight); lanes], [u64(low_weight); lanes], [u64(high_weight); lanes]]
+  weights = [
+    [u64(half_weight); fold_lanes],
+    [u64(low_weight); fold_lanes],
+    [u64(high_weight); fold_lanes],
+  ]
 
-  whole_rows = words.size / lanes
-  var folded = [u64(0); lanes]
-  for k in 0..lanes { folded[k] = words.get(whole_rows * lanes + k) else 0 }
-  proof value_of_padded(words[whole_rows * lanes..], folded)
+  whole_rows = words.size / fold_lanes
+  var folded = [u64(0); fold_lanes]
+  for k in 0..fold_lanes { folded[k] = words.get(whole_rows * fold_lanes + k) else 0 }
+  proof value_of_padded(words[whole_rows * fold_lanes..], folded)
   for i in reverse 0..whole_rows {
     // The row stands for all the words that have been folded into it.
-    invariant congruent(limbs_value(folded), limbs_value(words[i * lanes..]), divisor)
+    invariant congruent(limbs_value(folded), limbs_value(words[i * fold_lanes..]), divisor)
 
-    next = words[i * lanes..][..lanes]
+    next = words[i * fold_lanes..][..fold_lanes]
     spec before = folded
-    for k in 0..lanes {
+    for k in 0..fold_lanes {
       invariant every j in 0..k {
-        congruent(folded[j], next[j] + weight(lanes) * before[j], divisor)
+        congruent(folded[j], next[j] + weight(fold_lanes) * before[j], divisor)
       }
 
       proof lane_holds(next[k], folded[k], half_weight, low_weight, high_weight, divisor)
       folded[k] = folded_word(next[k], folded[k], weights[0][k], weights[1][k], weights[2][k])
     }
 
-    proof row_holds(folded, words[i * lanes..], before, divisor)
+    proof row_holds(folded, words[i * fold_lanes..], before, divisor)
   }
 
   folded

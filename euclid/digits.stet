@@ -48,7 +48,7 @@ inline fn row_of_words(words: [u64], at: Size) -> [u64; lanes] {
 }
 
 // Follows the carries at last. Returns none if the digits add up to a negative number.
-pub fn number_of(digits: [F64]) -> Nat? {
+pub fn nat_of_digits(digits: [F64]) -> Nat? {
   var words = List.filled((digits.size + 1) * digit_bits / 64 + 2, u64(0))
   var carry = 0, word: u64 = 0, filled = 0, size = 0
   for i in 0..=digits.size {

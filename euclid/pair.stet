@@ -4,7 +4,7 @@ part proofs/pair
 import big { Nat, power }
 import ../arithmetic/rows { Row, are_whole, is_whole, lanes, moved_up, rounder, row, whole }
 import ./cofactors
-import ./digits { base, digit_bits, digits_of, max_digit, max_whole_digit, number_of }
+import ./digits { base, digit_bits, digits_of, max_digit, max_whole_digit, nat_of_digits }
 import ./guess { Steps, Window, cofactor_bits, is_window_of, window_bits }
 
 // Both lists are whole rows of digits, as `digits_of` lays them out. Those above `top` are 0, and
@@ -56,7 +56,7 @@ pub fn Pair.numbers(self) -> (Nat, Nat) {
 }
 
 fn positive(digits: [F64]) -> Nat {
-  number_of(digits) else panic("a guessed step didn't hold for the whole numbers")
+  nat_of_digits(digits) else panic("a guessed step didn't hold for the whole numbers")
 }
 
 // Takes steps of Euclid's algorithm for as long as the leading words make them certain, or until

@@ -2,7 +2,7 @@
 part proofs/run
 
 import big { Nat, NatDivision, power }
-import ../arithmetic/product { min_threaded_words, product }
+import ../arithmetic/product { min_threaded_product_words, product }
 import ../arithmetic/quotient { divide }
 import ../arithmetic/threads { both }
 import ../trusted { floats_are_exact, is_division }
@@ -204,7 +204,7 @@ fn Run.applied_to_cofactors(self, x: Nat, y: Nat) -> (Nat, Nat) {
 }
 
 // Whether products with the cofactors take long enough to share between cores.
-fn Run.is_long(self) -> Bool { @v1.limbs.size >= min_threaded_words }
+fn Run.is_long(self) -> Bool { @v1.limbs.size >= min_threaded_product_words }
 
 // Applies steps that are guessed from two leading words, until no more are certain.
 pub simd fn Run.after_passes(self, floor_bits: Int) -> Run {

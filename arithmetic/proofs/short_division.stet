@@ -56,24 +56,34 @@ spec fn lane_sum(next: u64, folded: u64, half: Int, low: Int, high: Int) -> Int 
 }
 
 proof fn lane_holds(next: u64, folded: u64, half: Int, low: Int, high: Int, m: Int) {
-  require m > 0, congruent(half, 1 << 32, m), congruent(low, weight(lanes), m)
-  require congruent(high, weight(lanes) * (1 << 32), m)
-  claim congruent(lane_sum(next, folded, half, low, high), next + weight(lanes) * folded, m)
+  require m > 0, congruent(half, 1 << 32, m), congruent(low, weight(fold_lanes), m)
+  require congruent(high, weight(fold_lanes) * (1 << 32), m)
+  claim congruent(lane_sum(next, folded, half, low, high), next + weight(fold_lanes) * folded, m)
 }
 
 proof fn row_holds(after: [u64], words: [u64], before: [u64], m: Int) {
-  require m > 0, after.size == lanes, before.size == lanes, words.size >= lanes
-  require congruent(limbs_value(before), limbs_value(words[lanes..]), m)
-  require every k in 0..lanes { congruent(after[k], words[k] + weight(lanes) * before[k], m) }
+  require m > 0, after.size == fold_lanes, before.size == fold_lanes, words.size >= fold_lanes
+  require congruent(limbs_value(before), limbs_value(words[fold_lanes..]), m)
+  require every k in 0..fold_lanes {
+    congruent(after[k], words[k] + weight(fold_lanes) * before[k], m)
+  }
+
   claim congruent(limbs_value(after), limbs_value(words), m)
 
-  spec next = limbs_value(words[..lanes])
-  lanes_fold(after, words[..lanes], before, weight(lanes), m)
-  congruent_weighted(next, next, weight(lanes), limbs_value(before), limbs_value(words[lanes..]), m)
-  value_splits(words, lanes)
+  spec next = limbs_value(words[..fold_lanes])
+  lanes_fold(after, words[..fold_lanes], before, weight(fold_lanes), m)
+  congruent_weighted(
+    next,
+    next,
+    weight(fold_lanes),
+    limbs_value(before),
+    limbs_value(words[fold_lanes..]),
+    m,
+  )
+  value_splits(words, fold_lanes)
   congruent_through(
     limbs_value(after),
-    next + weight(lanes) * limbs_value(before),
+    next + weight(fold_lanes) * limbs_value(before),
     limbs_value(words),
     m,
   )
