@@ -1,7 +1,7 @@
 import random
 import ./float_bits { any_bits, values_around_tie }
 import ./fractions { Fraction, NotFinite, TooLargeForF32 }
-import ./rounding { power_of }
+import ./helpers/ratios { power_of }
 
 // The slow model, which reads the bits of a float that isn't negative as IEEE 754 defines them.
 fn plain_value(bits: u32) -> Fraction {

@@ -1,8 +1,9 @@
 import random
-import ./euclid/plain { nat, plain_gcd }
+import ./euclid/plain { plain_gcd }
 import ./float_bits { any_bits, values_around_tie }
 import ./fractions { Fraction, NotFinite, TooLargeForFloat }
-import ./rounding { power_of }
+import ./helpers/nats { nat }
+import ./helpers/ratios { power_of }
 
 // The slow model. It halves or doubles the float, which is exact, until it's a whole number.
 fn plain_value(x: F64) -> Fraction {

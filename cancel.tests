@@ -1,5 +1,6 @@
 import random
-import ./euclid/plain { any_nat, nat, plain_gcd }
+import ./euclid/plain { plain_gcd }
+import ./helpers/nats { any_nat, nat }
 
 test "the whole common divisor is canceled, whatever the lengths" (seed: u64) {
   var rng = random.new(seed)

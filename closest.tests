@@ -1,6 +1,8 @@
 import random
-import ./euclid/plain { PlainEuclid, any_nat, coprime_pair, nat }
+import ./euclid/plain { PlainEuclid }
 import ./fractions { Fraction, LimitBelowOne }
+import ./helpers/nats { any_nat, coprime_pair, nat }
+import ./helpers/ratios { ratio }
 
 test "the well-known approximations of pi" {
   pi = Fraction.parse("3.14159265358979323846264338327950288419716939937510")
@@ -84,7 +86,7 @@ test "it agrees with a walk down the tree for long fractions and limits" (seed: 
   var rng = random.new(seed)
   (d, part) = coprime_pair(edit rng, 2 + rng.below(400))
   n = part.add(d.mul(any_nat(edit rng, rng.below(2))))
-  x = Fraction.from_integers(n.to_integer(), d.to_integer())
+  x = ratio(n, d)
 
   // The limits that are likeliest to be off by one are at an answer's denominator, and just below.
   var limit = any_nat(edit rng, 8).low_bits(rng.below(d.bit_length() + 2)).add(nat(1))

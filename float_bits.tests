@@ -1,7 +1,7 @@
 // What binary32.tests and binary64.tests share, and a test of both sizes together.
 import random { Rng }
 import ./fractions { Fraction }
-import ./rounding { power_of }
+import ./helpers/ratios { power_of }
 
 // The bits of a finite float that isn't negative, often at the edge of a power of two or the range.
 pub fn any_bits(edit rng: Rng, exponent_bits: Int, fraction_bits: Int) -> u64 {

@@ -1,6 +1,7 @@
 import random { Rng }
-import ./euclid/plain { any_nat, nat, plain_gcd }
-import ./rounding { power_of }
+import ./euclid/plain { plain_gcd }
+import ./helpers/nats { any_nat, nat }
+import ./helpers/ratios { harmonic_sum, power_of }
 
 // Whether a fraction has this value, in lowest terms and with a positive denominator.
 fn Fraction.is_reduced_form_of(self, numerator: Integer, denominator: Integer) -> Bool {
@@ -177,9 +178,7 @@ test "arithmetic is right for long fractions with shared factors" (seed: u64) {
 }
 
 test "the 100th harmonic number" {
-  var total = Fraction.from_int(0)
-  for n in 1..=100 { total = total.add(Fraction.new(1, n)) }
-  expect "{total}"
+  expect "{harmonic_sum(100)}"
     == "14466636279520351160221518043104131447711/2788815009188499086581352357412492142272"
 }
 

@@ -1,5 +1,5 @@
 import random
-import ./euclid/plain { any_nat, nat }
+import ./helpers/nats { any_nat, nat }
 
 test "ratios of any lengths compare as their cross products do" (seed: u64) {
   var rng = random.new(seed)

@@ -1,5 +1,6 @@
 import random
-import ./euclid/plain { nat, plain_gcd }
+import ./euclid/plain { plain_gcd }
+import ./helpers/nats { nat }
 
 // Reads all the digits as one number, and cancels it against a power of ten.
 fn plain_parts(whole: Str, places: Str) -> (Nat, Nat)? {

@@ -1,15 +1,10 @@
 import random { Rng }
-import ./euclid/plain { any_nat, nat, plain_gcd }
+import ./euclid/plain { plain_gcd }
 import ./fractions { CountOutOfRange, Fraction }
+import ./helpers/nats { any_nat, nat }
+import ./helpers/ratios { power_of, whole }
 
 pub type Exponent = Int where -1200 <= it <= 1200
-
-pub fn whole(n: Nat) -> Fraction { Fraction.from_integers(n.to_integer(), Integer.from_int(1)) }
-
-pub fn power_of(base: u64, exponent: Exponent) -> Fraction {
-  size = whole(nat(base).pow(exponent.abs()))
-  if exponent < 0 { size.reciprocal() } else { size }
-}
 
 // The slow model. It finds the multiples of the unit on each side, and chooses between them.
 pub fn plain_round(x: Fraction, places: Exponent, way: Round) -> Fraction {

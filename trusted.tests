@@ -2,7 +2,8 @@
 // of trusted.stet's claims the steps to be checked in full, at the lengths where it's first used.
 // checks/trusted.stet goes on from there.
 import random
-import ./euclid/plain { any_nat, extreme_nat, nat, plain_gcd }
+import ./euclid/plain { plain_gcd }
+import ./helpers/nats { any_nat, extreme_nat, nat, random_nat }
 
 test "a transform's claim holds for long factors" {
   set_max_claim_steps(500_000_000)
@@ -32,8 +33,8 @@ test "the passes' claims hold for long numbers" {
   var rng = random.new(3)
 
   // From 8 rows of digits, each guess has more than one row of the last pass to finish.
-  b = Nat.from_limbs(List.filled_by(60, _ => rng.next()))
-  a = b.add(b.shr(1)).add(Nat.from_limbs(List.filled_by(60, _ => rng.next())))
+  b = random_nat(edit rng, 60)
+  a = b.add(b.shr(1)).add(random_nat(edit rng, 60))
   (larger, smaller) = after_passes(a, b) else panic("random numbers have certain steps")
   expect larger.limbs.size <= 3 and plain_gcd(larger, smaller) == plain_gcd(a, b)
   expect Run(a, b).after_passes(1000).larger.bit_length() < 1064

@@ -1,6 +1,7 @@
 import random
 import ./fractions { CountOutOfRange, Fraction }
-import ./rounding { awkward_fraction, plain_round, plain_round_to_digits, power_of }
+import ./helpers/ratios { power_of }
+import ./rounding { awkward_fraction, plain_round, plain_round_to_digits }
 
 fn is_digits(text: Str) -> Bool { not text.is_empty() and text.bytes.all(c => c.is_digit()) }
 

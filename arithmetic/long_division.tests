@@ -1,5 +1,5 @@
 import random
-import ../euclid/plain { any_nat, extreme_nat, nat }
+import ../helpers/nats { any_nat, extreme_nat, nat }
 
 fn expect_plain_division(dividend: Nat, divisor: Nat) {
   if dividend.limbs.size < divisor.limbs.size { return }

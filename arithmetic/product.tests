@@ -1,5 +1,5 @@
 import random
-import ../euclid/plain { any_nat, extreme_nat, nat }
+import ../helpers/nats { any_nat, extreme_nat, nat }
 
 test "a transform gives the big library's product" (seed: u64) {
   var rng = random.new(seed)

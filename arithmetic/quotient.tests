@@ -1,5 +1,5 @@
 import random
-import ../euclid/plain { any_nat, nat }
+import ../helpers/nats { any_nat, nat }
 
 test "every method agrees with the big library, on and around a multiple" (seed: u64) {
   var rng = random.new(seed)

@@ -1,5 +1,5 @@
 import random
-import ../euclid/plain { any_nat, nat }
+import ../helpers/nats { any_nat, nat }
 
 test "a remainder agrees with the big library's, and no fold overflows" (seed: u64) {
   var rng = random.new(seed)

@@ -5,6 +5,8 @@
 import big { Nat }
 import fractions { Fraction }
 import random { Rng }
+import ../helpers/nats { random_nat }
+import ../helpers/ratios { harmonic_sum, ratio }
 
 const parts = ["solve", "harmonic", "prices", "sort", "decimals", "long"]
 
@@ -19,12 +21,6 @@ fn report(name: Str, start: MonotonicTime, checksum: u64) {
   Log.line("{name}: {(Clock.monotonic() - start).ms()} ms")
   Console.print("{name}: {checksum.hex(16)}")
 }
-
-fn random_nat(edit rng: Rng, words: Int) -> Nat {
-  Nat.from_limbs(List.filled_by(words, _ => rng.next()))
-}
-
-fn ratio(n: Nat, d: Nat) -> Fraction { Fraction.from_integers(n.to_integer(), d.to_integer()) }
 
 // Solves 80 dense linear equations by elimination.
 fn solve(edit rng: Rng) {
@@ -55,8 +51,7 @@ fn solve(edit rng: Rng) {
 
 fn harmonic() {
   start = Clock.monotonic()
-  var total = Fraction.from_int(0)
-  for n in 1..=100_000 { total = total.add(Fraction.new(1, n)) }
+  total = harmonic_sum(100_000)
   report("harmonic", start, mixed_in(0, total))
 }
 

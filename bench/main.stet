@@ -1,13 +1,11 @@
 // Times the package on random numbers of each length, beside the `big` library's own gcd.
 import big { Nat }
-import fractions { Fraction }
-import random { Rng }
+import fractions
+import random
+import ../helpers/nats { random_nat }
+import ../helpers/ratios { ratio }
 
 const lengths = [1, 2, 4, 16, 100, 1000, 10_000, 100_000]
-
-fn random_nat(edit rng: Rng, words: Int) -> Nat {
-  Nat.from_limbs(List.filled_by(words, _ => rng.next()))
-}
 
 // Goes round the inputs for a fifth of a second, and returns a column with the time of one call.
 fn column(input_count: Int, call: fn(Int) -> Int) -> Text {
@@ -35,10 +33,7 @@ fn main() {
   for words in lengths {
     count = max(1, 2000 / words)
     numbers = List.filled_by(2 * count + 2, _ => random_nat(edit rng, words))
-    xs = List.filled_by(
-      count + 1,
-      i => Fraction.from_integers(numbers[2 * i].to_integer(), numbers[2 * i + 1].to_integer()),
-    )
+    xs = List.filled_by(count + 1, i => ratio(numbers[2 * i], numbers[2 * i + 1]))
     limit = Nat.from_u64(1).shl(32 * words)
 
     row = [

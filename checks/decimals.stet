@@ -1,6 +1,7 @@
 // Checks decimals on long numbers, and at the largest counts and exponents allowed.
 import fractions { Fraction }
-import ./numbers { check, harmonic_sum, power }
+import ../helpers/ratios { harmonic_sum, power_of }
+import ./numbers { check }
 
 fn check_harmonic_sum() {
   total = harmonic_sum(100_000)
@@ -22,10 +23,10 @@ fn check_million_places() {
 fn check_long_exponents() {
   check(
     "a long denominator has its exponent",
-    power(3, 100_000).reciprocal().to_scientific(5, :half_even) == "7.4908e-47713",
+    power_of(3, 100_000).reciprocal().to_scientific(5, :half_even) == "7.4908e-47713",
   )
 
-  large = power(10, 1_000_000)
+  large = power_of(10, 1_000_000)
   check("the largest exponent is read", Fraction.parse("1e1000000") == large)
   check("so is the smallest", Fraction.parse("1e-1000000") == large.reciprocal())
 
@@ -36,7 +37,7 @@ fn check_long_exponents() {
 fn check_largest_counts() {
   (most, eighth) = (10_000_000, Fraction.new(1, 8))
   check("the most places are rounded to", eighth.round(most, :up) == eighth)
-  check("so are the fewest", eighth.round(-most, :up) == power(10, most))
+  check("so are the fewest", eighth.round(-most, :up) == power_of(10, most))
   check("the fewest places are written", eighth.to_fixed(-most, :up) == "1" + "0".repeat(most))
 
   third = Fraction.new(-1, 3)

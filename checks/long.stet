@@ -3,15 +3,13 @@
 import big { Nat }
 import fractions { Fraction }
 import random
+import ../helpers/nats { nat, random_nat }
+import ../helpers/ratios { ratio, whole }
 import ./numbers { check, extreme_number }
-
-fn one() -> Nat { Nat.from_u64(1) }
-
-fn ratio(n: Nat, d: Nat) -> Fraction { Fraction.from_integers(n.to_integer(), d.to_integer()) }
 
 // Returns F(n) and F(n + 1).
 fn fibonacci(n: u64) -> (Nat, Nat) {
-  var a = Nat.zero(), b = one()
+  var a = Nat.zero(), b = nat(1)
   for bit in reverse 0..n.bit_width() {
     odd = a.mul(a).add(b.mul(b))
     even = a.mul(b.shl(1).checked_sub(a) else panic("the sequence rises"))
@@ -40,23 +38,23 @@ fn check_all_ones() {
 }
 
 fn all_ones(bits: Size) -> Nat {
-  one().shl(bits).checked_sub(one()) else panic("2^n is positive")
+  nat(1).shl(bits).checked_sub(nat(1)) else panic("2^n is positive")
 }
 
 // Powers of different primes have ordinary quotients, and no common factor.
 fn check_powers() {
-  (a, b) = (Nat.from_u64(3).pow(600_000), Nat.from_u64(5).pow(400_000))
-  factor = Nat.from_u64(7).pow(200_000)
+  (a, b) = (nat(3).pow(600_000), nat(5).pow(400_000))
+  factor = nat(7).pow(200_000)
   x = ratio(a.mul(factor), b.mul(factor))
   check("a long factor is canceled", x.numerator.magnitude == a and x.denominator == b)
 
-  y = ratio(b, factor.mul(Nat.from_u64(15)))
+  y = ratio(b, factor.mul(nat(15)))
   check("(x + y) - y is x", x.add(y).sub(y) == x)
   check("(x y) / y is x", x.mul(y).div(y) == x)
   check("text is read back", Fraction.parse("{x}") == x)
 
   // Two fractions with denominators of at most b differ by at least 1 / b^2.
-  nearby = x.add(ratio(one(), b.mul(b).mul(Nat.from_u64(2)).add(one())))
+  nearby = x.add(ratio(nat(1), b.mul(b).mul(nat(2)).add(nat(1))))
   check("the last bits decide a comparison", x.compare(nearby) == -1 and nearby.compare(x) == 1)
   check("a fraction is recovered from one that's very near it", nearby.closest_big(b) == x)
 }
@@ -65,8 +63,9 @@ fn check_powers() {
 fn check_against_library() {
   var rng = random.new(1), agrees = true
   for _ in 0..40 {
-    parts = [2000, 2000, 500].map(words => {
-      Nat.from_limbs(List.filled_by(1 + rng.below(words), _ => rng.next()))
+    parts = [2000, 2000, 500].map(most => {
+      words = 1 + rng.below(most)
+      random_nat(edit rng, words)
     })
 
     (a, b) = (parts[0].mul(parts[2]), parts[1].mul(parts[2]))
@@ -100,7 +99,7 @@ fn check_products() {
     ] {
       a = Nat.from_limbs(List.filled_by(size, _ => if pattern == 0 { rng.next() } else { pattern }))
       b = Nat.from_limbs(List.filled_by(other_size, i => a.limbs[i % size]))
-      agrees = agrees and ratio(a, one()).mul(ratio(b, one())).numerator.magnitude == a.mul(b)
+      agrees = agrees and whole(a).mul(whole(b)).numerator.magnitude == a.mul(b)
     }
   }
 
@@ -120,7 +119,7 @@ fn check_extreme_digits() {
       and is_reduced_by_library(a.mul(factor), b.mul(factor))
       and is_reduced_by_library(a.mul(factor), factor)
       and is_reduced_by_library(a.shl(b.bit_length()), b)
-      and ratio(a, one()).mul(ratio(b, one())).numerator.magnitude == a.mul(b)
+      and whole(a).mul(whole(b)).numerator.magnitude == a.mul(b)
   }
 
   check("runs of extreme digits are canceled and multiplied as by the big library", agrees)

@@ -1,6 +1,5 @@
 // What the checks in this folder share.
-import big { Integer, Nat }
-import fractions { Fraction }
+import big { Nat }
 import random { Rng }
 
 pub data Wrong { what: Text }
@@ -8,10 +7,6 @@ pub data Wrong { what: Text }
 pub fn check(what: Str, holds: Bool) {
   if not holds { fail Wrong { what } }
   Console.print("ok: {what}")
-}
-
-pub fn random_number(edit rng: Rng, words: Int) -> Nat {
-  Nat.from_limbs(List.filled_by(words, _ => rng.next()))
 }
 
 // A positive number with this many digits, in long runs of those that push a float's bounds
@@ -37,15 +32,4 @@ fn ones(digit_bits: Size, count: Int) -> Nat {
   }
 
   Nat.from_limbs(words)
-}
-
-pub fn power(base: Int, exponent: Size) -> Fraction {
-  Fraction.from_integers(Integer.from_int(base).pow(exponent), Integer.from_int(1))
-}
-
-// 1 + 1/2 + … + 1/count, whose parts are long.
-pub fn harmonic_sum(count: Int) -> Fraction {
-  var total = Fraction.from_int(0)
-  for n in 1..=count { total = total.add(Fraction.new(1, n)) }
-  total
 }

@@ -1,6 +1,7 @@
 // Checks `to_float` and `to_f32` on long numbers.
 import fractions { Fraction }
-import ./numbers { check, harmonic_sum, power }
+import ../helpers/ratios { harmonic_sum, power_of }
+import ./numbers { check }
 
 fn check_harmonic_sum() {
   total = harmonic_sum(100_000)
@@ -14,7 +15,7 @@ fn check_long_exponent() {
 }
 
 fn check_long_f32s() {
-  (large, tie) = (power(10, 1_000_000), Fraction.from_int(16_777_217))
+  (large, tie) = (power_of(10, 1_000_000), Fraction.from_int(16_777_217))
   hair = large.reciprocal()
   check("a hair above a tie goes up at 32 bits", tie.add(hair).to_f32() == 16_777_218.0)
   check("a hair below it goes down", tie.sub(hair).to_f32() == 16_777_216.0)

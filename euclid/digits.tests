@@ -1,5 +1,5 @@
 import random
-import ./plain { any_nat, nat }
+import ../helpers/nats { any_nat, nat }
 
 test "a number is read back from its digits" (seed: u64) {
   var rng = random.new(seed)

@@ -1,6 +1,7 @@
 import big { Integer, Nat }
 import random
-import ./plain { PlainEuclid, coprime_pair, nat }
+import ../helpers/nats { coprime_pair, nat }
+import ./plain { PlainEuclid }
 
 fn window_of(n: Nat) -> Window { n.to_integer().to_i128() else panic("it fits") }
 

@@ -1,6 +1,7 @@
 import random
+import ../helpers/nats { any_nat, coprime_pair, extreme_nat, nat }
 import ./digits { digit_bits }
-import ./plain { any_nat, coprime_pair, extreme_nat, nat, plain_gcd }
+import ./plain { plain_gcd }
 
 test "small divisors" {
   expect gcd(nat(0), nat(0)) == nat(0)

@@ -1,5 +1,6 @@
 import random
-import ./plain { PlainEuclid, any_nat, coprime_pair, nat }
+import ../helpers/nats { any_nat, coprime_pair, nat }
+import ./plain { PlainEuclid }
 
 // Follows each pass with the plain algorithm, which has to take just the same steps. Returns the
 // remainders that are left.

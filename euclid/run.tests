@@ -1,5 +1,6 @@
 import random
-import ./plain { PlainEuclid, any_nat, coprime_pair, nat }
+import ../helpers/nats { any_nat, coprime_pair, nat }
+import ./plain { PlainEuclid }
 
 fn plain_run(larger: Nat, smaller: Nat, floor_bits: Int) -> Run {
   var plain = PlainEuclid(larger, smaller)

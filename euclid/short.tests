@@ -1,5 +1,6 @@
 import random
-import ./plain { any_nat, nat, plain_gcd }
+import ../helpers/nats { any_nat, nat }
+import ./plain { plain_gcd }
 
 test "it agrees with the plain algorithm" (seed: u64) {
   var rng = random.new(seed)
