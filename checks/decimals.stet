@@ -1,7 +1,7 @@
 // Checks decimals on long numbers, and at the largest counts and exponents allowed.
 import fractions { Fraction }
 import ../helpers/ratios { harmonic_sum, power_of }
-import ./numbers { check }
+import ./verdict { check }
 
 fn check_harmonic_sum() {
   total = harmonic_sum(100_000)

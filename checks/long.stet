@@ -3,9 +3,9 @@
 import big { Nat }
 import fractions { Fraction }
 import random
-import ../helpers/nats { nat, random_nat }
+import ../helpers/nats { few_runs_nat, nat, random_nat }
 import ../helpers/ratios { ratio, whole }
-import ./numbers { check, extreme_number }
+import ./verdict { check }
 
 // Returns F(n) and F(n + 1).
 fn fibonacci(n: u64) -> (Nat, Nat) {
@@ -112,7 +112,7 @@ fn check_extreme_digits() {
   for round in 0..1500 {
     digit_bits = [16, 48, 48, 48, 51][round % 5]
     [a, b, factor] = [0; 3].map(_ => {
-      extreme_number(edit rng, digit_bits, (1 + rng.below(60)) * 384 / digit_bits)
+      few_runs_nat(edit rng, digit_bits, (1 + rng.below(60)) * 384 / digit_bits)
     }) else panic("there are three")
 
     agrees = agrees

@@ -6,15 +6,15 @@ import ../arithmetic/long_division { long_divide }
 import ../arithmetic/product { max_transform_words, transformed_product }
 import ../euclid/lehmer { after_passes }
 import ../euclid/run { Run }
-import ../helpers/nats { random_nat }
-import ./numbers { check, extreme_number }
+import ../helpers/nats { few_runs_nat, random_nat }
+import ./verdict { check }
 
 // A number of about this many words, which is as often extreme as random.
 fn any_number(edit rng: Rng, digit_bits: Size, words: Int) -> Nat {
   if rng.chance(0.5) {
     random_nat(edit rng, words)
   } else {
-    extreme_number(edit rng, digit_bits, max(words * 64 / digit_bits - 1, 1))
+    few_runs_nat(edit rng, digit_bits, max(words * 64 / digit_bits - 1, 1))
   }
 }
 

@@ -21,19 +21,27 @@ pub fn any_nat(edit rng: Rng, words: Int) -> Nat {
   }))
 }
 
-// A number with this many digits, in long runs of those that push a float's bounds furthest.
-pub fn extreme_nat(edit rng: Rng, digit_bits: Size, count: Int) -> Nat {
+// A number with this many digits, in long runs of those that push a float's bounds furthest. A new
+// run starts at each digit with this chance.
+pub fn extreme_nat(edit rng: Rng, digit_bits: Size, count: Int, chance: F64 = 0.03) -> Nat {
   half = u64(1) << (digit_bits - 1)
-  var n = nat(0), digit = half
-  for i in 0..count {
-    if i == 0 or rng.chance(0.03) {
+  var words = List.filled(count * digit_bits / 64 + 2, u64(0)), digit = half
+  for i in reverse 0..count {
+    if i == count - 1 or rng.chance(chance) {
       digit = [0, 1, half - 1, half, half + 1, 2 * half - 2, 2 * half - 1][rng.below(7)]
     }
 
-    n = n.shl(digit_bits).add(nat(digit))
+    (at, shift) = (i * digit_bits / 64, i * digit_bits % 64)
+    words[at] |= digit <<% shift
+    words[at + 1] |= (digit >> 1) >> (63 - shift)
   }
 
-  n
+  Nat.from_limbs(words)
+}
+
+// A positive one with about three runs, however long it is.
+pub fn few_runs_nat(edit rng: Rng, digit_bits: Size, count: Int) -> Nat {
+  extreme_nat(edit rng, digit_bits, count, chance: 2.0 / F64(count)).add(nat(1))
 }
 
 const awkward_widths = [7, 16, 21, 28, 30, 31, 32, 33, 48, 49, 50, 62, 63, 64, 65, 128]
