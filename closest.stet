@@ -3,11 +3,11 @@ import big { Nat }
 import u128 { U128, mul_wide }
 import ./arithmetic/product { product }
 import ./arithmetic/quotient { divide }
-import ./closest_short { closest_short }
+import ./closest_short { ShortLimit, closest_short }
 import ./euclid/run { Run, is_above }
 import ./trusted { floats_are_exact }
 import ./neighbors { Convergents, is_closest }
-import ./ratio { Ratio }
+import ./ratio { Ratio, ratio_of }
 import ./word_ratio { nat_of }
 
 // Returns the numerator and denominator, in lowest terms, of the closest fraction to n/d whose
@@ -28,8 +28,8 @@ pub fn closest_ratio(n: Nat, d: Nat, limit: Nat) -> (Nat, Nat) {
   spec (part, whole_part) = (ratio_of(whole.remainder, d), whole.quotient.value())
   prove if floats_are_exact() { part.plus_whole(whole_part) == ratio_of(n, d) }
   if limit.to_u64() is some(word)
-      and word < 1 << 62
-      and closest_short(whole.remainder, d, Int(word)) is some((above, below)) {
+      and ShortLimit.of(word) is some(short_limit)
+      and closest_short(whole.remainder, d, short_limit) is some((above, below)) {
     proof neighbors.whole_part_is_added(part, Ratio { top: above, bottom: below }, word, whole_part)
     return (scaled(whole.quotient, u64(below), u64(above)), Nat.from_u64(u64(below)))
   }
@@ -122,10 +122,6 @@ fn scaled(n: Nat, factor: u64, extra: u64) -> Nat {
 fn minus(a: Nat, b: Nat) -> Nat { a.checked_sub(b) else panic("a run went past its limit") }
 
 // The rest is for proofs, and is never compiled.
-
-spec fn ratio_of(top: Nat, bottom: Nat) -> Ratio {
-  Ratio { top: top.value(), bottom: bottom.value() }
-}
 
 spec fn convergents_of(run: Run) -> Convergents {
   Convergents {

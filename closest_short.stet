@@ -9,7 +9,7 @@ import ./arithmetic/words { three_words, weight }
 import ./euclid/cofactors { Cofactors }
 import ./euclid/guess { Steps, Window, certain_steps, window_bits }
 import ./neighbors { Convergents, is_closest, miss }
-import ./ratio { Ratio }
+import ./ratio { Ratio, ratio_of }
 
 // Fractions within such a limit are over 2^-124 apart, which is twice a window's rounding error.
 pub type ShortLimit = Int where 1 <= it < 1 << 62
@@ -23,7 +23,7 @@ data ShortRun { larger: Window, smaller: Window, u0: Int, v0: Int, u1: Int, v1: 
 // Returns the numerator and denominator of the closest fraction to n/d, which has to be below 1.
 // Returns none if n/d is too near the middle of two fractions to tell.
 pub simd fn closest_short(n: Nat, d: Nat, limit: ShortLimit) -> (Int, Int)? {
-  spec x = Ratio { top: n.value(), bottom: d.value() }
+  spec x = ratio_of(n, d)
   claim if result is some((top, bottom)) {
     is_closest(x, Ratio { top, bottom }, limit) and bottom > 0
   }

@@ -19,7 +19,7 @@ import ./trusted
 import ./neighbors
 import ./write_text
 import ./order
-import ./ratio { Ratio, with_sign }
+import ./ratio { Ratio, ratio_of, with_sign }
 import ./rounding {
   is_leading_exponent, leading_exponent, leading_exponent_is_unique, rounded_units,
   units_have_digits, units_in,
@@ -208,7 +208,7 @@ pub fn Fraction.closest_big(self, max_denominator: Nat) -> Fraction fails LimitB
   }
 
   (magnitude, denominator) = closest_ratio(@numerator.magnitude, @denominator, max_denominator)
-  spec unsigned = Ratio { top: magnitude.value(), bottom: denominator.value() }
+  spec unsigned = ratio_of(magnitude, denominator)
   proof if floats_are_exact() {
     neighbors.closest_beats(@unsigned(), unsigned, unsigned, max_denominator.value())
   }

@@ -5,6 +5,7 @@ import big { Nat, power }
 import u128 { mul_wide }
 import ./arithmetic/product { two_products }
 import ./arithmetic/words { three_words, weight }
+import ./fractions { sign_of }
 import ./trusted { floats_are_exact }
 
 // A product of two estimates is rounded down by less than this, in its last place.
@@ -97,11 +98,7 @@ inline fn leading_bits(high: u64, low: u64) -> u64 {
 // The bits on the scale of another length, if that's the longer.
 inline fn Estimate.bits_at(self, length: Size) -> u64 { @bits >> (length - @length).clamp(0, 63) }
 
-// The claims above are written in terms of these definitions, which are never compiled.
-
-pub spec fn sign_of(n: Int) -> Int {
-  if n < 0 { -1 } else if n == 0 { 0 } else { 1 }
-}
+// The claims above are written in terms of this definition, which is never compiled.
 
 spec fn Estimate.is_of(self, n: Int, error: Int) -> Bool {
   @bits * power(2, @length) <= n * (1 << 64) < (@bits + error) * power(2, @length)

@@ -1,9 +1,13 @@
 // Fractions as the claims see them, and why canceling early gives lowest terms. None of this is
 // compiled.
-import big
+import big { Nat }
 import ./euclid/divisors { are_coprime, euclid_gcd }
 
 pub spec data Ratio { top: Int, bottom: Int }
+
+pub spec fn ratio_of(top: Nat, bottom: Nat) -> Ratio {
+  Ratio { top: top.value(), bottom: bottom.value() }
+}
 
 pub spec fn Ratio.equals(self, other: Ratio) -> Bool { @top * other.bottom == other.top * @bottom }
 pub spec fn Ratio.is_reduced(self) -> Bool { are_coprime(@top, @bottom) }
@@ -29,25 +33,29 @@ pub spec fn with_sign(is_negative: Bool, n: Int) -> Int {
 // Whether this is what Henrici's method gives. The factor that the denominators share is canceled
 // first, and then whatever the total still has in common with that factor.
 pub spec fn Ratio.is_henrici_sum_of(self, x: Ratio, y: Ratio) -> Bool {
-  shared = euclid_gcd(x.bottom, y.bottom)
-  (b, d) = (x.bottom / shared, y.bottom / shared)
-  total = x.top * d + y.top * b
+  (shared, total) = (euclid_gcd(x.bottom, y.bottom), henrici_total(x, y))
   more = euclid_gcd(total.abs(), shared)
-  @top * more == total and @bottom == b * d * (shared / more)
+  @top * more == total and @bottom * more == x.bottom / shared * y.bottom
+}
+
+// The numerator of x + y, over the least common multiple of their denominators.
+pub spec fn henrici_total(x: Ratio, y: Ratio) -> Int {
+  shared = euclid_gcd(x.bottom, y.bottom)
+  x.top * (y.bottom / shared) + y.top * (x.bottom / shared)
 }
 
 pub proof fn henrici_is_right(found: Ratio, x: Ratio, y: Ratio) {
   require x.bottom > 0, y.bottom > 0, found.is_henrici_sum_of(x, y)
   claim found.is_sum_of(x, y)
 
-  spec shared = euclid_gcd(x.bottom, y.bottom)
-  spec (b, d) = (x.bottom / shared, y.bottom / shared)
-  spec total = x.top * d + y.top * b
+  spec (shared, total) = (euclid_gcd(x.bottom, y.bottom), henrici_total(x, y))
   spec more = euclid_gcd(total.abs(), shared)
+  spec (b, d, kept) = (x.bottom / shared, y.bottom / shared, shared / more)
   divisors.quotients_are_rests(x.bottom, y.bottom)
   divisors.quotients_are_rests(total.abs(), shared)
   prove found.top.abs() == total.abs() / more
-  sum_is_reduced(found, x, y, b, d, shared / more, more)
+  prove (found.bottom - b * d * kept) * more == 0
+  sum_is_reduced(found, x, y, b, d, kept, more)
 }
 
 // Why that method works. The denominators are b and d times what they share, and that's `kept`

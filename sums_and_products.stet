@@ -22,7 +22,7 @@ simd fn sum(x: Fraction, y: Fraction, subtracts: Bool) -> Fraction {
   }
 
   (numerator, denominator) = henrici_sum(x.numerator, x.denominator, is_negative, c, d)
-  spec found = ratio_of(numerator, denominator)
+  spec found = Ratio { top: numerator.value(), bottom: denominator.value() }
   proof if floats_are_exact() { ratio.henrici_is_right(found, x.exact(), term) }
   Fraction { numerator, denominator }
 }
@@ -31,20 +31,23 @@ simd fn sum(x: Fraction, y: Fraction, subtracts: Bool) -> Fraction {
 // the denominators share is canceled before anything is multiplied, and only that factor can then
 // have any in common with the total.
 inline fn henrici_sum(a: Integer, b: Nat, is_negative: Bool, c: Nat, d: Nat) -> (Integer, Nat) {
-  spec x = ratio_of(a, b)
+  spec x = Ratio { top: a.value(), bottom: b.value() }
   spec y = Ratio { top: with_sign(is_negative, c.value()), bottom: d.value() }
   proved require b.value() > 0, d.value() > 0
   claim result.1.value() > 0
-  claim if floats_are_exact() { ratio_of(result.0, result.1).is_henrici_sum_of(x, y) }
+  claim if floats_are_exact() {
+    Ratio { top: result.0.value(), bottom: result.1.value() }.is_henrici_sum_of(x, y)
+  }
 
-  shared = canceled(b, d) else return (cross_sum(a, d, is_negative, c, b), product(b, d))
-  proof if floats_are_exact() { shared.holds_quotients(b.value(), d.value()) }
+  shared = canceled(b, d) else {
+    proof divisors.gcd_of_simple(ratio.henrici_total(x, y).abs())
+    return (cross_sum(a, d, is_negative, c, b), product(b, d))
+  }
+
   total = cross_sum(a, shared.second, is_negative, c, shared.first)
+  proof if floats_are_exact() { shared.holds_quotients(b.value(), d.value()) }
+  prove if floats_are_exact() { total.value() == ratio.henrici_total(x, y) }
   if canceled(total.magnitude, shared.factor) is some(more) {
-    proof if floats_are_exact() {
-      more.holds_quotients(total.value().abs(), shared.factor.value())
-    }
-
     numerator = signed(total.negative, more.first)
     return (numerator, product_of_three(shared.first, shared.second, more.second))
   }
@@ -55,6 +58,7 @@ inline fn henrici_sum(a: Integer, b: Nat, is_negative: Bool, c: Nat, d: Nat) -> 
     product(b, shared.second)
   }
 
+  prove if floats_are_exact() { denominator.value() == shared.first.value() * d.value() }
   (total, denominator)
 }
 
@@ -104,11 +108,11 @@ simd fn times(x: Fraction, y: Fraction, divides: Bool) -> Fraction {
   numerator = signed(x.numerator.negative != y.numerator.negative, magnitude)
   proof if floats_are_exact() {
     ratio.product_is_reduced(
-      ratio_of(numerator, denominator),
+      Ratio { top: numerator.value(), bottom: denominator.value() },
       x.exact(),
       factor,
-      Ratio { top: down.0.value(), bottom: down.1.value() },
-      Ratio { top: up.0.value(), bottom: up.1.value() },
+      ratio_of(down.0, down.1),
+      ratio_of(up.0, up.1),
     )
   }
 

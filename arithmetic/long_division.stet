@@ -5,6 +5,7 @@
 import big { Nat, NatDivision }
 import ../trusted { is_division }
 import ./rows { Row, are_whole, bits_from, is_whole, lanes, low_digit, moved_up, rounder, whole }
+import ./words { trimmed }
 
 // Four digits are three words.
 const digit_bits = 48
@@ -183,8 +184,7 @@ fn nat_of_rows(rows: [Row], shift: Size) -> Nat? {
   }
 
   if carry != 0 { return none }
-  while words.last() == 0 { words.pop() }
-  n = Nat { limbs: words }
+  n = trimmed(words)
   if shift == 0 { n } else { n.shr(shift) }
 }
 

@@ -4,6 +4,7 @@ import ../trusted { floats_are_exact }
 import ./fourier { ComplexRow, max_rows, min_rows, multiply_rows, transform, transform_back }
 import ./rows { Row, are_whole, lanes, moved_up, rounder }
 import ./threads { both }
+import ./words { trimmed }
 
 // A transform treats a number as a polynomial in 2^16, with coefficients from -2^15 to 2^15.
 const digit_bits = 16
@@ -156,8 +157,7 @@ simd fn nat_of_coefficients(rows: [ComplexRow], word_count: Size) -> Nat? {
     }
   }
 
-  while words.last() == 0 { words.pop() }
-  Nat { limbs: words }
+  trimmed(words)
 }
 
 // Adds up a row's coefficients in pairs, which fit if none is over `max_coefficient`.

@@ -2,6 +2,7 @@
 // product exactly, for eight digits at a time, where integer instructions would manage one.
 import big { Nat }
 import ../arithmetic/rows { bits_from, lanes, low_digit, whole }
+import ../arithmetic/words { trimmed }
 
 pub const digit_bits = 51
 pub const base = F64(1 << digit_bits)
@@ -67,6 +68,5 @@ pub fn nat_of_digits(digits: [F64]) -> Nat? {
 
   if carry != 0 { return none }
   words[size] = word
-  while words.last() == 0 { words.pop() }
-  Nat { limbs: words }
+  trimmed(words)
 }

@@ -1,11 +1,6 @@
 part of fractions
 
-spec fn ratio_of(top: Integer, bottom: Nat) -> Ratio {
-  Ratio { top: top.value(), bottom: bottom.value() }
-}
-
-spec fn Fraction.exact(self) -> Ratio { ratio_of(@numerator, @denominator) }
-
+spec fn Fraction.exact(self) -> Ratio { Ratio { top: @top(), bottom: @bottom() } }
 spec fn Fraction.unsigned(self) -> Ratio { Ratio { top: @top().abs(), bottom: @bottom() } }
 
 proof fn is_its_own_closest(x: Fraction, limit: Int) {
