@@ -21,17 +21,16 @@ pub fn divide(dividend: Nat, divisor: Nat, split_words: Int = default_split_word
   quotient_words = dividend.limbs.size - divisor.limbs.size
   words = min(divisor.limbs.size, quotient_words)
   if words >= min(min_float_words, split_words) {
+    // A quotient hardly depends on more of the divisor than its own length and two words. Leaving
+    // out the spare words costs a product, so that's only done for over a quarter of the divisor.
+    // Otherwise the quotient is found in halves, each of which has more words to spare.
+    spare_words = divisor.limbs.size - (quotient_words + 2)
     division = if words < split_words {
       long_divide(dividend, divisor)
-    } else if 4 * quotient_words > 3 * divisor.limbs.size - 12 {
+    } else if spare_words <= divisor.limbs.size.ceil_div(4) {
       divide_in_halves(dividend, divisor, quotient_words / 2 * 64, split_words)
     } else {
-      divide_by_leading(
-        dividend,
-        divisor,
-        (divisor.limbs.size - quotient_words - 2) * 64,
-        split_words,
-      )
+      divide_by_leading(dividend, divisor, spare_words * 64, split_words)
     }
 
     // As with a product, refusing a 0 shows that a denominator stays positive.

@@ -90,7 +90,7 @@ pub inline fn Pair.take_certain_steps(
 // Returns none if the leading digits don't show the numbers' size.
 inline fn Pair.windows(self) -> Windows? {
   (first, second) = (@first[@top - 3..=@top], @second[@top - 3..=@top])
-  bits = Int(first[3].mul_add(base, first[2]).bits() >> 52) - 1022
+  bits = bit_length_of(first[3].mul_add(base, first[2]))
   if not (digit_bits < bits <= leading_bits) { return none }
 
   scale = 1 << (leading_bits - bits)
@@ -100,6 +100,11 @@ inline fn Pair.windows(self) -> Windows? {
     cut: (@top - 1 - lanes) * digit_bits + bits - window_bits,
   }
 }
+
+// How many bits a whole number has, read from its float's exponent. A float stores that plus 1023,
+// and a number from 2^e up has e + 1 bits. The sign is just above, so a negative number comes out
+// longer than any float, and 0 comes out negative.
+inline fn bit_length_of(n: F64) -> Int { Int(n.bits() >> 52) - 1023 + 1 }
 
 // Most of each pass is done during the next guess. Its steps are only certain if `has_windows`.
 pub inline fn Pair.guess_during(
