@@ -19,6 +19,7 @@ const roots: List<Complex> = List.filled_by(max_rows, node => on_circle(modulus_
 
 // The angle of w in the modulus x^m - w, as an exact fraction of a turn.
 fn modulus_turns(node: Size) -> F64 {
+  // allow(may-not-terminate): each level halves the node, which starts below `max_rows`.
   if node <= 1 { 0.25 } else { modulus_turns(node / 2) / 2.0 + F64(node % 2) / 2.0 }
 }
 

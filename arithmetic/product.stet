@@ -42,6 +42,7 @@ pub fn product(a: Nat, b: Nat) -> Nat {
   claim if floats_are_exact() { result.value() == a.value() * b.value() }
   claim (result.value() == 0) == (a.value() == 0 or b.value() == 0)
 
+  // allow(may-not-terminate): each level halves the longer factor, until the two fit a transform.
   if a.limbs.size >= b.limbs.size { product_in_order(a, b) } else { product_in_order(b, a) }
 }
 

@@ -28,6 +28,7 @@ pub fn divide(dividend: Nat, divisor: Nat, split_words: Int = default_split_word
     division = if words < split_words {
       long_divide(dividend, divisor)
     } else if spare_words <= divisor.limbs.size.ceil_div(4) {
+      // allow(may-not-terminate): at least every other level halves the quotient's length.
       divide_in_halves(dividend, divisor, quotient_words / 2 * 64, split_words)
     } else {
       divide_by_leading(dividend, divisor, spare_words * 64, split_words)
