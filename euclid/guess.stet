@@ -282,6 +282,10 @@ pub spec fn is_window_of(window: Int, n: Int, unit: Int) -> Bool {
   (n - window * unit).abs() < window_doubt * unit
 }
 
+// Three lemmas state what's proved of the rule that a guessed step is applied only when it's
+// certain to hold: this one, `window_is_near` in pair.stet, and `run_is_euclids` in run.stet.
+// They're results in their own right, so no other proof cites them.
+//
 // Whatever else is in the whole numbers a and b, and however long they are, steps that are certain
 // for their windows are the plain algorithm's own, and keep to the floor.
 pub proof fn certain_steps_hold(

@@ -265,7 +265,9 @@ spec fn is_cut_from(found: Int, digits: [F64], scale: Int) -> Bool {
   0 <= digits_value(digits) * scale - found * (1 << 80) < 2 << 80
 }
 
-// A window of the four leading digits is near enough to the whole number, however many lie below.
+// This states part of the rule on guessed steps, so it stays although no proof cites it. It gives
+// `certain_steps_hold` what that needs: a window of the four leading digits is near enough to the
+// whole number, however many lie below. That a pass meets these requirements is only tested.
 pub proof fn window_is_near(digits: [F64], scale: Int, found: Int) {
   spec below = digits.size - 4
 

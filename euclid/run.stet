@@ -262,8 +262,9 @@ pub spec fn is_above(larger: Int, smaller: Int, floor_bits: Int) -> Bool {
   min(smaller, larger - smaller) >= power(2, floor_bits)
 }
 
-// However its steps were found, a run that has kept to a floor is where the plain algorithm gets
-// to.
+// This states part of the rule on guessed steps, so it stays although no proof cites it. However
+// its steps were found, a valid run that has kept to a floor is where the plain algorithm gets to.
+// `Run.advance` claims that its run is one of those, unless it took no step.
 pub proof fn run_is_euclids(run: Run, floor_bits: Int) {
   require run.is_valid(), is_above(run.larger.value(), run.smaller.value(), floor_bits)
   claim euclid_reaches(run.start().0, run.start().1, run.larger.value(), run.smaller.value())
