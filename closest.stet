@@ -26,7 +26,6 @@ pub fn closest_ratio(n: Nat, d: Nat, limit: Nat) -> (Nat, Nat) {
 
   whole = divide(n, d)
   spec (part, whole_part) = (ratio_of(whole.remainder, d), whole.quotient.value())
-  prove if floats_are_exact() { part.plus_whole(whole_part) == ratio_of(n, d) }
   if limit.to_u64() is some(word)
       and ShortLimit.of(word) is some(short_limit)
       and closest_short(whole.remainder, d, short_limit) is some((above, below)) {

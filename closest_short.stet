@@ -32,6 +32,8 @@ pub simd fn closest_short(n: Nat, d: Nat, limit: ShortLimit) -> (Int, Int)? {
 
   (part, whole) = (window(n, d), window(d, d))
   spec estimate = Ratio { top: part, bottom: whole }
+
+  // The windows are rounded down on one scale, so their ratio is near enough to stand for n/d.
   proof estimate_is_near(x, estimate, window_scale(d), weight(d.limbs.size - 1))
   run = last_convergent(part, whole, limit)
   count = (limit - run.v0) / run.v1

@@ -69,7 +69,6 @@ proof fn winner_beats(x: Ratio, found: Ratio, rival: Ratio, other: Ratio, limit:
   spec (q, s, b, d) = (found.bottom, rival.bottom, other.bottom, x.bottom)
   spec (side, past) = (side_of(found, rival), toward(x, found, rival))
   spec (i, j) = (side * side_of(other, rival), side * side_of(found, other))
-  prove side * side == 1
   prove b == i * q + j * s and other.top == i * found.top + j * rival.top
   prove b * past - j * d == side * ((x.top * b - other.top * d) * q)
   prove miss(x, found) == past.abs()
@@ -78,12 +77,7 @@ proof fn winner_beats(x: Ratio, found: Ratio, rival: Ratio, other: Ratio, limit:
   if j == 0 {
     mul_monotonic(1, i, q)
     mul_monotonic(1, i, found.top)
-  } else if j < 0 {
-    if past < 0 { mul_monotonic(b, limit, -past) }
-  } else {
-    mul_monotonic(1, j, d)
-    mul_monotonic(1, j, s)
-
+  } else if j > 0 {
     // The other fraction is at or beyond the rival, since one between them is over the limit.
     prove i <= 0
     mul_monotonic(i, 0, q)
@@ -131,8 +125,6 @@ pub proof fn neighbors_surround(run: Convergents, x: Ratio, limit: Int, count: I
   claim are_neighbors(last, other, limit) and are_neighbors(other, last, limit)
   claim toward(x, last, other) == run.smaller and toward(x, other, last) == rest
   claim count >= 0 and rest >= 0 and x.bottom == last.bottom * rest + other.bottom * run.smaller
-
-  if run.smaller > 0 { mul_monotonic(count, run.larger / run.smaller, run.smaller) }
 }
 
 // With the whole remainders, the nearer neighbor is the one whose remainder over its denominator is
@@ -187,7 +179,6 @@ pub proof fn whole_part_is_added(x: Ratio, found: Ratio, limit: Int, whole: Int)
   require is_closest(x, found, limit), whole >= 0
   claim is_closest(x.plus_whole(whole), found.plus_whole(whole), limit)
 
-  unfold is_closest(x, found, limit)
   prove every other: Ratio {
     if 0 < other.bottom <= limit { beats(x.plus_whole(whole), found.plus_whole(whole), other) }
   } by {

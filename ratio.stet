@@ -54,7 +54,6 @@ pub proof fn henrici_is_right(found: Ratio, x: Ratio, y: Ratio) {
   divisors.quotients_are_rests(x.bottom, y.bottom)
   divisors.quotients_are_rests(total.abs(), shared)
   prove found.top.abs() == total.abs() / more
-  prove (found.bottom - b * d * kept) * more == 0
   sum_is_reduced(found, x, y, b, d, kept, more)
 }
 

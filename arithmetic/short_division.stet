@@ -106,6 +106,7 @@ simd fn folded_remainder(words: [u64], word: u64) -> u64 {
 
   var folded = U128 {}
   for at, next in reverse words[4 * in_fours..] {
+    // The two words stand for all those that have been folded into them.
     invariant congruent(folded.value(), limbs_value(words[4 * in_fours + at..]), word)
 
     proof one_word_folds(folded, words[4 * in_fours + at..], w1, w2, word)

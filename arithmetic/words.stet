@@ -28,9 +28,7 @@ pub inline fn odd_part(n: U128) -> U128 {
   }
 
   shift = n.low.trailing_zeros()
-  odd = U128 { high: n.high >> shift, low: bits_from(n.low, n.high, shift) }
-  proof shift_of_sum(63 - shift, 1)
-  odd
+  U128 { high: n.high >> shift, low: bits_from(n.low, n.high, shift) }
 }
 
 // The number that has these words, which may end in zeros.

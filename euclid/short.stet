@@ -95,8 +95,10 @@ inline fn gcd_of_odd(a: U128, b: U128) -> U128 {
 
   var x = a, y = b
   while (x.high | y.high) != 0 and x != y {
-    // Both numbers stay odd, and keep their common divisor.
+    // Both numbers stay odd.
     invariant x.low % 2 == 1 and y.low % 2 == 1
+
+    // They keep their common divisor.
     invariant euclid_gcd(x.value(), y.value()) == euclid_gcd(a.value(), b.value())
 
     (gap, smaller) = gap_and_smaller(x, y)

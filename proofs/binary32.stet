@@ -16,10 +16,6 @@ proof fn size_of_parts(significand: Int, scale: Int) {
 proof fn next_is_larger(bits: Int) {
   require bits >= 0
   claim 0 <= size_at(bits) < size_at(bits + 1)
-
-  spec scale = max(bits / (1 << 23) - 1, 0)
-  size_of_parts(bits - scale * (1 << 23), scale)
-  size_of_parts(bits - scale * (1 << 23) + 1, scale)
 }
 
 proof fn sizes_are_in_order(low: Int, high: Int) {
@@ -27,7 +23,6 @@ proof fn sizes_are_in_order(low: Int, high: Int) {
   claim 0 <= size_at(low) and size_at(low) + (high - low) <= size_at(high)
   decreases high - low
 
-  next_is_larger(low)
   if low < high { sizes_are_in_order(low + 1, high) }
 }
 
@@ -48,10 +43,6 @@ proof fn scale_fits(n: Int, d: Int, whole: Int, length: Int) {
   claim scale == 0 or n >= (1 << 23) * (d * power(2, scale))
 
   big.exponents_add(2, scale, 24)
-  big.exponents_add(2, scale, 23)
-  big.power_of_two_is_monotonic(length, scale + 24)
-  mul_monotonic(whole + 1, (1 << 24) * power(2, scale), d)
-  if scale > 0 { mul_monotonic((1 << 23) * power(2, scale), whole, d) }
 }
 
 proof fn significand_rounds(significand: Int, scale: Int, n: Int, d: Int) {
@@ -66,18 +57,7 @@ proof fn significand_rounds(significand: Int, scale: Int, n: Int, d: Int) {
   prove 0 <= significand <= 1 << 24 and (scale == 0 or significand >= 1 << 23)
   size_of_parts(significand, scale)
   prove size_at(bits) * d == significand * step
-  if significand * step <= n {
-    size_of_parts(significand + 1, scale)
-    prove size_at(bits + 1) * d == significand * step + step
-    if bits > 0 {
-      next_is_larger(bits - 1)
-      mul_monotonic(size_at(bits - 1) + 1, size_at(bits), d)
-    }
-  } else {
-    size_of_parts(significand - 1, scale)
-    next_is_larger(bits)
-    mul_monotonic(size_at(bits) + 1, size_at(bits + 1), d)
-  }
+  if significand * step > n { size_of_parts(significand - 1, scale) }
 }
 
 // Bits that beat their neighbors beat all the others.
@@ -86,10 +66,7 @@ proof fn beats_other_bits(bits: Int, other: Int, n: Int, d: Int) {
   claim (size_at(bits) * d - n).abs() + bits % 2 <= (size_at(other) * d - n).abs()
 
   if other > bits {
-    next_is_larger(bits)
     sizes_are_in_order(bits + 1, other)
-    mul_monotonic(size_at(bits) + 1, size_at(bits + 1), d)
-    mul_monotonic(size_at(bits + 1), size_at(other), d)
   } else {
     next_is_larger(bits - 1)
     sizes_are_in_order(other, bits - 1)

@@ -47,7 +47,6 @@ proof fn top_word_is_no_larger(n: Nat, d: Nat) {
     words.leading_words(d.limbs, top)
     prove three_words(n.limbs, top) < three_words(d.limbs, top) + 1
     prove 1 << 63 <= d.limbs[top] * (1 << shift) < 1 << 64
-    mul_monotonic(n.limbs.get(top) else 0, d.limbs[top], 1 << shift)
   }
 }
 
@@ -94,7 +93,6 @@ proof fn guess_keeps_to_limit(
 
   spec floor = 1 << floor_bits
   shift_of_sum(floor_bits, shift)
-  prove (later.larger - later.smaller) * (1 << shift) >= 0
   prove later.larger >= later.smaller >= floor
 
   cofactors.steps_lead_back(steps, run.larger, run.smaller)

@@ -64,7 +64,6 @@ proof fn more_bits_is_larger(x: Estimate, a: Int, y: Estimate, b: Int) {
   words.power_is_shift(min(gap, 63))
   if x.length >= y.length {
     prove y.bits + doubt <= x.bits * step
-    mul_monotonic(step, power(2, gap), x.bits)
   } else {
     prove gap < 63 and (y.bits + doubt) * step <= x.bits
   }

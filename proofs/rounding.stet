@@ -25,10 +25,7 @@ pub proof fn leading_exponent_is_unique(a: Int, b: Int, n: Int, d: Int) {
   claim a == b
 
   spec (low, high) = (min(a, b) + 1, max(a, b))
-  if low <= high {
-    comparison_scales(n, d, low, -low)
-    comparison_scales(n, d, high, -low)
-  }
+  if low <= high { comparison_scales(n, d, high, -low) }
 }
 
 // Rounding to `count` digits gives that many, or else the next power of ten.

@@ -16,9 +16,11 @@ proof fn zeros_around(n: Int, count: Int) {
   claim value_of_digits(filler + decimal(n), 10) == n
   claim value_of_digits(decimal(n) + filler, 10) == n * power(10, count)
 
-  // The zeros are worth nothing themselves, and only move the digits that come before them.
+  // The zeros are worth nothing themselves.
   fractions.zeros_add_nothing(filler)
   fractions.digits_join(filler, decimal(n))
+
+  // They only move the digits that come before them.
   fractions.digits_join(decimal(n), filler)
 }
 

@@ -111,12 +111,6 @@ proof fn words_shift_down(words: [u64], bits: Int) {
 
   value_splits(words, bits / 64)
   power_of_words(bits / 64, bits % 64)
-  division_is_unique(
-    limbs_value(words),
-    weight(bits / 64),
-    limbs_value(words[bits / 64..]),
-    limbs_value(words[..bits / 64]),
-  )
 }
 
 proof fn bits_shift_down(words: [u64], shifted: [u64], bits: Int) {

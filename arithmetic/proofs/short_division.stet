@@ -6,18 +6,6 @@ spec fn congruent(a: Int, b: Int, modulus: Int) -> Bool {
   modulus > 0 and (a - b) % modulus == 0
 }
 
-// If x stands for u, so does whatever stands for x.
-proof fn congruent_through(a: Int, x: Int, u: Int, m: Int) {
-  require congruent(a, x, m), congruent(x, u, m)
-  claim congruent(a, u, m)
-}
-
-// A sum gains a word times a weight that stands for its place.
-proof fn congruent_weighted(a: Int, b: Int, word: Int, w: Int, place: Int, m: Int) {
-  require congruent(a, b, m), congruent(w, place, m)
-  claim congruent(a + word * w, b + word * place, m)
-}
-
 proof fn weights_multiply(x: Int, y: Int, u: Int, v: Int, m: Int) {
   require m > 0, x >= 0, y >= 0, congruent(x, u, m), congruent(y, v, m)
   claim congruent(x * y % m, u * v, m)
@@ -70,23 +58,8 @@ proof fn row_holds(after: [u64], words: [u64], before: [u64], m: Int) {
 
   claim congruent(limbs_value(after), limbs_value(words), m)
 
-  spec next = limbs_value(words[..fold_lanes])
   lanes_fold(after, words[..fold_lanes], before, weight(fold_lanes), m)
-  congruent_weighted(
-    next,
-    next,
-    weight(fold_lanes),
-    limbs_value(before),
-    limbs_value(words[fold_lanes..]),
-    m,
-  )
   value_splits(words, fold_lanes)
-  congruent_through(
-    limbs_value(after),
-    next + weight(fold_lanes) * limbs_value(before),
-    limbs_value(words),
-    m,
-  )
 }
 
 proof fn next_weight_holds(last: Int, place: Int, m: Int) {
@@ -109,7 +82,6 @@ proof fn one_word_folds(folded: U128, words: [u64], w1: u64, w2: u64, m: u64) {
   spec total = words[0] + folded.low * w1 + folded.high * w2
   claim total < 1 << 128 and congruent(total, limbs_value(words), m)
 
-  product_grows(folded.low, w1, (1 << 64) - 1, w1)
   product_grows(folded.high, w2, (1 << 64) - 1, w2)
 }
 

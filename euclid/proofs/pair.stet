@@ -12,8 +12,6 @@ proof fn four_digits(digits: [F64], scale: Int) {
   claim digits_value(digits) == d0 + d1 * (1 << 51) + d2 * (1 << 102) + d3 * (1 << 153)
   claim fit_when_scaled(d3 * scale, d2 * scale, d1 * scale, d0 * scale)
 
-  cofactors.product_is_within(d0, scale, 1 << 52, 1 << 52)
-  cofactors.product_is_within(d1, scale, 1 << 52, 1 << 52)
   cofactors.product_is_within(d2, scale, 1 << 52, 1 << 52)
 }
 

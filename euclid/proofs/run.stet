@@ -66,9 +66,10 @@ proof fn leading_steps_hold(run: Run, a: Int, b: Int, cut: Int, leading_bits: In
   big.exponents_add(2, leading_bits / 2, leading_bits / 2 + 1)
   big.exponents_add(2, leading_bits / 2, cut)
 
-  // Each pair of cofactors adds up to less than half the floor, or the leading parts would be
-  // longer.
+  // These two cofactors add up to less than half the floor, or a's leading part would be longer.
   cofactors_are_small(v0, v1, run.larger.value(), run.smaller.value(), half)
+
+  // So do these, or b's would be.
   cofactors_are_small(u0, u1, run.larger.value(), run.smaller.value(), half)
 
   run_leads_from_start(run)
