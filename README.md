@@ -1,10 +1,13 @@
 # fractions
 
-Exact fractions of unlimited size, as a Stet package. Common factors are canceled by Lehmer's
-algorithm, which works out many steps of Euclid's from the leading words, and applies them to the
-whole numbers in one pass.
+This Stet package does exact arithmetic on fractions of any size. Use it where a float's rounding
+won't do, or where the numbers outgrow an Int. It adds, multiplies, divides and compares fractions,
+finds the closest one with a small denominator, and converts to and from decimals and floats. Every
+fraction that it gives you is in lowest terms, with a positive denominator.
 
-Add it to a project with `stet add PATH/TO/THIS/FOLDER local/fractions`.
+## Using it
+Add it to your project with `stet add PATH/TO/THIS/FOLDER local/fractions`. Then put this program in
+src/main.stet, and run `stet run src/main.stet`. It prints what the comments show.
 
 ```stet
 import local/fractions { Fraction }
@@ -25,7 +28,7 @@ fn main() {
 }
 ```
 
-demo/main.stet is a longer example. Build it with `stet build demo/main.stet -o tmp/demo`.
+demo/main.stet is a longer example, which `stet run demo/main.stet` runs from this folder.
 
 | Call | What it does |
 |-|-|
@@ -35,7 +38,7 @@ demo/main.stet is a longer example. Build it with `stet build demo/main.stet -o 
 | `x.numerator`, `x.denominator` | A `big.Integer` and a `big.Nat`, in lowest terms. |
 | `add`, `sub`, `mul`, `div`, `neg`, `reciprocal` | Exact arithmetic, which cancels before it multiplies. |
 | `x.compare(y)`, `x == y` | `compare` returns -1, 0 or 1. A Fraction can be a Map's key. |
-| `x.closest(max_denominator)` | The closest fraction whose denominator is at most that Int. |
+| `x.closest(max_denominator)` | The closest fraction whose denominator is at most that Int. A tie goes to the smaller denominator, and then toward zero. |
 | `x.closest_big(max_denominator)` | The same, for a `big.Nat`. |
 | `x.round(places, rounding)` | A fraction, rounded to hundredths for 2 places, a whole number for 0, or hundreds for -2. |
 | `x.to_fixed(places, rounding)` | That value with exactly that many places, as in `0.500`, `-12.30` or `1200`. |
@@ -48,6 +51,8 @@ demo/main.stet is a longer example. Build it with `stet build demo/main.stet -o 
 `rounding` is one of the seven cases of Stet's own `Round`: `:floor`, `:ceiling`, `:down` (toward
 zero), `:up` (away from zero), or to the nearest by `:half_even`, `:half_down` or `:half_up`, where
 a tie goes to the even digit, toward zero or away from zero.
+
+A call that's refused fails with one of these.
 
 | Failure | When |
 |-|-|
@@ -64,29 +69,121 @@ a tie goes to the even digit, toward zero or away from zero.
 or small enough. Nothing else limits a number's size, so limit input from outside yourself. Even
 `1e1000000` takes 415 KB. The time depends on the values, so don't use it for secrets.
 
-## How it works
-Numbers are arrays of 64-bit words, in the `big` library's types. The long loops turn them into
-digits that are held in floats, and work on eight at a time with fused multiply-adds.
+## What's proved, and what's only tested
+The short answer is this.
 
-- euclid/guess.stet finds about 45 bits' worth of certain steps from the leading 126 bits.
-- euclid/pair.stet applies those steps to both numbers in one pass, during the next guess.
-- euclid/run.stet keeps the cofactors of all the steps. For hundreds of words or more, it guesses
-  from long leading parts in the same way (the half-gcd), so the time isn't quadratic.
-- euclid/lehmer.stet is the common divisor, and cancel.stet divides by it.
-- arithmetic/ multiplies and divides, and leaves some lengths to the `big` library.
-- closest.stet reads the closest fraction from the cofactors, and order.stet compares.
-- rounding.stet rounds by one exact division, notation.stet writes the digits, and decimal.stet
-  reads them. binary64.stet takes a float apart, and the `big` library finds the nearest one.
-  binary32.stet does both jobs for an F32.
-- word_ratio.stet, closest_short.stet and euclid/short.stet do short numbers in registers.
-- ratio.stet, neighbors.stet, euclid/divisors.stet, euclid/cofactors.stet and the proofs/ folders
-  hold the mathematics that the proofs use, and aren't compiled.
+- **It's proved that the answers are right, so long as four inner functions are.** That covers
+  arithmetic, lowest terms, comparing, the closest fraction, rounding, reading text, and a float's
+  exact value. Those four functions do the fast arithmetic on long numbers, and are only tested. A
+  slip in one could give you a wrong answer with no panic.
+- **Some things are proved without them.** Denominators are positive, fixed and scientific text
+  spell the rounded value, and `to_f32` gives the nearest float. Every call but `to_float` is
+  refused just when it should be.
+- **The rule on guessed steps is only partly proved.** For speed, the package guesses steps of
+  Euclid's algorithm from a number's leading words. A guess is proved to hold if it's made from the
+  right leading bits, but picking out those bits and applying the guess are only tested.
+- **`to_float` is only tested.** So are printing by `"{x}"`, some details of how text is laid out,
+  and that every call ends without a panic.
+- **The package hasn't been tried on arm64,** or on a processor without fused multiply-adds.
 
+The rest of this section gives the details. All the proofs rest on the `big` library's own claims,
+and don't cover a call that panics or never ends.
+
+### Proved with no other assumption
+- Every denominator is positive. In `closest`, that relies on a check at run time.
+- `from_int`, `new`, `neg` and `reciprocal` give the exact value, and `new`'s is in lowest terms.
+- Fixed and scientific text spell the exact value rounded once, in the chosen way, at the place that
+  was asked for. Fixed text has as many digits after its point as were asked for.
+- `to_f32` gives the nearest finite float, and a tie goes to the even one. It keeps the value's
+  sign, and zero gives positive zero.
+- Every call but `to_float` fails when the table of failures says, and at no other time. `parse` is
+  also proved to choose the right one of its three failures.
+
+### Proved if the four trusted functions are right
+- `from_integers`, `parse`, `add`, `sub`, `mul`, `div`, `from_float` and `from_f32` give the exact
+  value.
+- Every fraction is in lowest terms, so two with the same value are `==`.
+- `compare` is never wrong, and `gcd` finds the greatest common divisor.
+- `closest` and `closest_big` keep to the limit, no fraction within it is closer, and a tie goes as
+  the table of calls says.
+- `round` gives the exact value rounded once, in the chosen way.
+- Fixed and scientific text read back as the rounded value, unless `parse` refuses the exponent.
+- A finite 32-bit float comes back from its fraction as an equal float.
+
+The four hold a long number's digits in floats, and the prover can't follow that arithmetic. So
+trusted.stet takes them on trust, with all that they call.
+
+| Its job | What's assumed | When it's used |
+|-|-|-|
+| Multiplying (`transformed_product`) | A product that it returns is exact. | Both factors have 40 words or more. |
+| Dividing (`long_divide`) | Its quotient and remainder are exact. | The divisor and the quotient have about 18 words or more. |
+| Applying guesses to find a common divisor (`after_passes`) | It keeps the common divisor, and the larger number first. | The numbers have three words (about 39 decimal digits) or more. |
+| Applying guesses and recording them (`Run.after_passes`) | It only adds steps of Euclid's algorithm, and stops before the numbers get too short. | Common divisors use it for numbers of hundreds of words. `closest` uses it at or very near a tie, or with a limit of about 60 bits or more. |
+
+It's proved that the bounds set on their digits leave room in a float or an Int, so a change to a
+constant that breaks one is refused. But the formulas for those bounds were worked out by hand. The
+one for a product's rounding error follows Percival (2003), and a wrong product would take an error
+half as large again.
+
+### Partly proved: the rule on guessed steps
+A step that's guessed from leading words is applied only when it's certain to hold for the whole
+numbers. Three lemmas in euclid/ state the parts of that rule that are proved.
+
+- If the leading bits are near enough to the whole numbers, a guess holds whatever the other words
+  are (`certain_steps_hold`).
+- The leading bits are that near, so long as the digits that they're cut from are within their
+  bounds and are scaled rightly (`window_is_near`).
+- On very long numbers, longer guesses are made from long leading parts. Those are steps of the
+  plain algorithm too, assuming the four trusted functions (`run_is_euclids`).
+
+Keeping the digits within their bounds, picking out the leading bits and applying a guess are the
+work of the last two trusted functions, and so are only tested.
+
+### Only tested
+- The four trusted functions are compared with the `big` library and with the plain form of Euclid's
+  algorithm, on random numbers and on long runs of extreme digits.
+- Tests check that their digits keep to their bounds, and that the leading bits are near enough.
+  These are `tested claim`s, which `stet test` calls partly tested, since it leaves out a claim that
+  takes too many steps. trusted.tests gives them the steps for numbers of 60 to 300 words.
+- `to_float` calls the `big` library's `divide_to_float`, whose answers aren't proved. So it's only
+  tested that it gives the nearest float, that it refuses the right values, and that a 64-bit float
+  comes back from its fraction. The tests try ties and a hair to each side of them, from the
+  subnormals to the largest float.
+- Tests check printing by `"{x}"`, and that `parse` reads it back.
+- They check the rest of the form of fixed and scientific text, such as the count of digits that
+  scientific text shows, and that there's no padding and no minus sign on zero.
+- Only the tests show that calls end, and don't panic.
+
+test/long.sh runs the programs in checks/ as optimized builds. They try the four trusted functions
+on thousands of words, known identities on up to two million bits, the largest counts and exponents,
+and floats from long numbers.
+
+No proof or test is about speed, so none would notice if factors were canceled only after
+multiplying. Run bench/load.stet for that.
+
+### Checked at run time
+- If a fast product's rounding leaves a digit in doubt, by over 1/4, the `big` library does the
+  product instead. It also takes over from a long product or quotient that comes out as 0, which is
+  how denominators stay positive even if the four trusted functions are wrong.
+- A factor has to divide each long number that it's canceled from, guessed steps may not leave a
+  negative number, and no division inside the package may be by 0. A call panics otherwise, which
+  only a bug in this package could cause. In `closest`, that last check is what would stop a
+  denominator of 0 if the four trusted functions were wrong.
+
+### In your own proofs
+Your claims can rely on what's proved about the calls, and vocabulary.stet and text_syntax.stet
+define the terms to write them in. To assume the four trusted functions, start a claim with
+`if fractions.floats_are_exact()`. Despite its name, that says nothing about `to_float`.
+
+proved.stet has examples, such as that `x.add(y).sub(y)` is `x`. For a claim about what divides a
+number, cite `fractions.gcd_is_greatest`, as its last two do. Your first `stet prove` then proves
+this package again, which can take a minute or two.
+
+## Speed
 From ten words up, a call may use other cores, and `STET_CORES=1` prevents that. The speed on long
 numbers needs an optimized build and a processor with fused multiply-adds. JavaScript, Wasm and a
 development build give the same answers, but many times more slowly. There, from 4 to 1,000 words,
-`gcd` takes 3 to 6 times as long as `big`'s own. The package hasn't been tried on arm64, or on a
-processor without fused multiply-adds.
+`gcd` takes 3 to 6 times as long as `big`'s own.
 
 bench/load.stet times a caller's mix of work, and bench/main.stet times random numbers. These are
 rough figures from a shared x86-64 server with four cores and AVX-512. For `closest`, the limit is
@@ -103,97 +200,26 @@ half as long as the denominator.
 With parts of 100,000 digits, rounding to a million places, writing them or reading them back takes
 under half a second. Ten million take up to 6 s, and about 100 MB.
 
-## What's proved
-The proofs rest on the `big` library's own claims, and don't cover a call that panics or never ends.
+## How it works
+Numbers are arrays of 64-bit words, in the `big` library's types. Common factors are canceled by
+Lehmer's algorithm, which works out many steps of Euclid's from the leading words, and applies them
+to the whole numbers in one pass. The long loops turn the words into digits that are held in floats,
+and work on eight at a time with fused multiply-adds.
 
-These need no other assumption:
-- Every denominator is positive. In `closest`, that relies on a check at run time.
-- `from_int`, `new`, `neg` and `reciprocal` give the exact value, and `new`'s is in lowest terms.
-- Fixed and scientific text spell the exact value rounded once, in the chosen way, at the place that
-  was asked for. Fixed text has as many digits after its point as were asked for.
-- `to_f32` gives the nearest finite float, and a tie goes to the even one. It keeps the value's
-  sign, and zero gives positive zero. The same rules for `to_float` are only tested.
-- These calls fail when they should, and at no other time:
-  - `new`, `from_integers`, `div` and `reciprocal`, when they would divide by zero.
-  - `parse`, when the text isn't a number, its denominator is 0 or its exponent is beyond the
-    limit, each with its own failure.
-  - `closest` and `closest_big`, when the limit is below 1.
-  - `round`, `to_fixed` and `to_scientific`, when the count is out of range.
-  - `from_float` and `from_f32`, when the float isn't finite.
-  - `to_f32`, when the value would round to infinity.
-
-These **assume that four inner functions are right**. Those do the fast arithmetic on long numbers,
-and are only tested. The next section lists them.
-- `from_integers`, `parse`, `add`, `sub`, `mul`, `div`, `from_float` and `from_f32` give the exact
-  value.
-- Every fraction is in lowest terms, so two with the same value are `==`.
-- `compare` is never wrong, and `gcd` finds the greatest common divisor.
-- `closest` and `closest_big` keep to the limit, and no fraction within it is closer. A tie goes to
-  the smaller denominator, and then toward zero.
-- `round` gives the exact value rounded once, in the chosen way.
-- Fixed and scientific text read back as the rounded value, unless `parse` refuses the exponent.
-- A finite 32-bit float comes back from its fraction as an equal float.
-
-A step that's guessed from leading words is applied only when it's certain to hold for the whole
-numbers. **That rule is partly proved.** Given the right leading bits, a guess is proved to hold
-whatever the other words are. Picking out those bits and applying the guess are only tested, since
-two of the four functions do that. The half-gcd's longer guesses are proved to hold, assuming the
-four.
-
-Your own claims can use the rules about calls. To assume the four functions, start a claim with
-`if fractions.floats_are_exact()`. proved.stet has examples, such as that `x.add(y).sub(y)` is `x`.
-For a claim about what divides a number, cite `fractions.gcd_is_greatest`, as its last two do. Your
-first `stet prove` then proves this package again, which takes a minute or two.
-
-## Where the proofs stop
-Four functions hold a long number's digits in floats, for speed, and the prover can't follow that
-arithmetic. So trusted.stet takes them on trust, with all that they call. `floats_are_exact()` says
-that these four are right, and says nothing about `to_float`.
-
-| Function | What's assumed | When it's used |
-|-|-|-|
-| `transformed_product` | A product that it returns is exact. | Both factors have 40 words or more. |
-| `long_divide` | Its quotient and remainder are exact. | The divisor and the quotient have about 18 words or more. |
-| `after_passes` | It keeps the common divisor, and the larger number first. | A common divisor, from three words (about 39 decimal digits) up. |
-| `Run.after_passes` | It only adds steps of Euclid's algorithm, and stops before the numbers get too short. | The half-gcd, and `closest` at or very near a tie, or with a limit of about 60 bits or more. |
-
-The last two are the passes of euclid/pair.stet. A pass cuts a window, which is a number's leading
-bits, from each number, asks for a guess and applies it. The guess is certain if each window is
-within `window_doubt` of its whole number. It's proved that a window is that near, so long as the
-pass keeps its digits within their bounds and scales them rightly.
-
-The bounds on float digits are constants, and it's proved that they leave room in a float or an Int.
-So a change to `rows_between_carries`, `cofactor_bits` or `max_transform_words` that breaks one is
-refused. The formulas for those bounds were worked out by hand. The one for a transform's rounding
-error follows Percival (2003), and a wrong product would take an error half as large again.
-
-## What's checked at run time
-- If a coefficient of a transform is over 1/4 from a whole number, the `big` library does the
-  product instead. It also takes over from a long product or quotient that comes out as 0, which is
-  how denominators stay positive even if the four functions are wrong.
-- A factor has to divide each long number that it's canceled from, guessed steps may not leave a
-  negative number, and no division inside the package may be by 0. A call panics otherwise, which
-  only a bug in this package could cause. In `closest`, that last check is what would stop a
-  denominator of 0 if the four functions were wrong.
-
-## What's only tested
-- The four functions above. They're compared with the `big` library and the plain form of Euclid's
-  algorithm, on random numbers and on long runs of extreme digits.
-- That digits keep to their bounds in a long division and in a pass, and that each window is within
-  `window_doubt` of its whole number. These are `tested claim`s, so they're checked during other
-  tests too. `stet test` calls them partly tested, since it leaves out a claim that takes too many
-  steps. trusted.tests gives them the steps for numbers of 60 to 300 words.
-- Printing by `"{x}"`, and that `parse` reads it back.
-- The rest of the form of fixed and scientific text, such as the count of digits that scientific
-  text shows, no padding and no minus sign on zero.
-- `to_float`, and so that a 64-bit float comes back from its fraction. It's the `big` library's
-  `divide_to_float`, whose answers aren't proved. The tests try it at ties and a hair to each side,
-  from the subnormals to the largest float.
-- That every call ends without a panic.
-
-test/long.sh runs three optimized programs. checks/trusted.stet tries the four functions on numbers
-of thousands of words, checks/long.stet checks known identities on up to two million bits, and
-checks/decimals.stet tries the largest counts and exponents, and floats from long numbers.
-
-The proofs and tests are about answers, and none is about speed. So none would notice if factors
-were canceled only after multiplying. Run bench/load.stet for that.
+- fractions.stet has the public calls and their claims, and failures.stet has their refusals.
+- sums_and_products.stet adds and multiplies, order.stet compares, and closest.stet reads the
+  closest fraction from the steps of Euclid's algorithm.
+- read_text.stet reads a number, and write_text.stet writes one that rounding.stet has rounded.
+  powers.stet makes their powers of ten.
+- float_bits.stet takes a float apart, for binary32.stet and binary64.stet. binary32.stet also finds
+  the nearest F32.
+- euclid/lehmer.stet finds the common divisor, and cancel.stet divides by it.
+- euclid/guess.stet finds about 45 bits' worth of certain steps from the leading 126 bits.
+  euclid/pair.stet applies them to both numbers in one pass, during the next guess.
+- euclid/run.stet keeps the cofactors of all the steps. For hundreds of words or more, it guesses
+  from long leading parts in the same way (the half-gcd), so the time isn't quadratic.
+- arithmetic/ multiplies and divides whole numbers, and leaves some lengths to the `big` library.
+- word_ratio.stet, closest_short.stet and euclid/short.stet do short numbers in registers.
+- ratio.stet, neighbors.stet, euclid/divisors.stet, euclid/cofactors.stet and the proofs/ folders
+  hold the mathematics that the proofs use, and aren't compiled.
+- helpers/ makes the numbers that the tests, checks and benchmarks try.

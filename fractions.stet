@@ -2,6 +2,9 @@
 //
 //     third = Fraction.new(2, 6)
 //     text = "{third.add(Fraction.parse("0.5"))}"  // "5/6"
+//
+// This file has the public calls and their claims. Its parts have the failures, the longer code,
+// and the terms that the claims are written in.
 
 pub module
 
